@@ -1,0 +1,115 @@
+// The methods that a dragon can adopt, and how each one works a problem, a digit at a time.
+import ./subtraction { Column, Digit, Example, Place, Problem, Working }
+
+// A dragon tries these in order. All but the last are muddles: mistakes that children really make.
+// Each is ruled out by a different kind of example, so a dragon can meet them all, one by one.
+pub type Method =
+  | adds
+  | flips
+  | always_borrows
+  | stops_early
+  | borrows_once
+  | zero_gobbles
+  | zero_lends
+  | correct
+
+pub const muddles: List<Method> = Method.all.filter(method => method is not :correct)
+
+// What a dragon does in one column. Only the first two are ever right.
+pub type Move =
+  | takes_away
+  | borrows
+  | adds
+  | flips
+  | borrows_anyway
+  | stops
+  | gives_up
+  | gobbles
+  | conjures_nine
+  | runs_out
+
+// A column's top digit once it has lent to its right. It's -1 if a 0 has had to lend.
+pub type Lent = Int where -1 <= it <= 9
+
+pub data Step { place: Place, move: Move, top: Lent, bottom: Digit, column: Column }
+
+// One step for each of the four places, starting with the ones.
+fn Method.all_steps(self, problem: Problem) -> [Step; 4] {
+  ones = @step(problem, :ones, lends: false, has_borrowed: false)
+  var has_borrowed = ones.column.borrows
+  tens = @step(problem, :tens, lends: ones.column.borrows, has_borrowed: has_borrowed)
+  has_borrowed = has_borrowed or tens.column.borrows
+  hundreds = @step(problem, :hundreds, lends: tens.column.borrows, has_borrowed: has_borrowed)
+  has_borrowed = has_borrowed or hundreds.column.borrows
+  thousands = @step(problem, :thousands, lends: hundreds.column.borrows, has_borrowed: has_borrowed)
+  [ones, tens, hundreds, thousands]
+}
+
+fn Method.step(self, problem: Problem, place: Place, lends: Bool, has_borrowed: Bool) -> Step {
+  top = place.digit_of(problem.top) - (if lends { 1 } else { 0 })
+  bottom = place.digit_of(problem.bottom)
+  (has_bottom, has_lender) = (place.is_in(problem.bottom), problem.has_lender(place))
+
+  // A muddle has one arm each. Wherever that doesn't apply, the dragon does the right thing.
+  move: Move = match self {
+    :adds => :adds
+    :flips if top < bottom => :flips
+    :always_borrows if top >= bottom and has_lender => :borrows_anyway
+    :stops_early if not has_bottom => :stops
+    :borrows_once if top < bottom and has_borrowed => :gives_up
+    :zero_gobbles if has_bottom and bottom == 0 and top != 0 => :gobbles
+    :zero_lends if top < 0 => :conjures_nine
+    else => if top >= bottom { :takes_away } else if has_lender { :borrows } else { :runs_out }
+  }
+
+  Step { place, move, top, bottom, column: move.write(top, bottom) }
+}
+
+fn Move.write(self, top: Lent, bottom: Digit) -> Column {
+  match self {
+    :takes_away => Column { digit: top - bottom }
+    :borrows | :borrows_anyway => Column { borrows: true, digit: (top + 10 - bottom) % 10 }
+    :adds => Column { digit: (top + bottom) % 10 }
+    :flips => Column { digit: bottom - top }
+    :gobbles => Column { borrows: top < 0, digit: 0 }
+    :conjures_nine => Column { digit: 9 - bottom }
+    :stops | :gives_up | :runs_out => Column { digit: 0 }
+  }
+}
+
+// What the dragon does in each of the problem's columns, starting with the ones.
+pub fn Method.steps(self, problem: Problem) -> List<Step> {
+  @all_steps(problem).filter(step => step.place.is_in(problem.top))
+}
+
+// What the dragon writes down for a problem.
+pub fn Method.work(self, problem: Problem) -> Example {
+  claim result.problem == problem
+
+  // The last method gets every problem right, with each borrow.
+  claim if self is :correct { result.is_right() }
+  claim if self is :correct { result.working.answer() == problem.top - problem.bottom }
+
+  [ones, tens, hundreds, thousands] = @all_steps(problem).map(step => step.column) else never
+  Example { problem, working: Working { ones, tens, hundreds, thousands } }
+}
+
+pub fn Method.reproduces(self, example: Example) -> Bool { @work(example.problem) == example }
+
+pub fn Method.solves(self, problem: Problem) -> Bool { @work(problem).is_right() }
+
+// A problem that shows a muddle, so that its right working cures it. Taught in order, these take a
+// dragon through every muddle.
+pub table Method.telltale(self) -> Problem {
+  :adds                   => Problem { top: 7, bottom: 3 }
+  :flips                  => Problem { top: 52, bottom: 17 }
+  :always_borrows         => Problem { top: 58, bottom: 23 }
+  :stops_early            => Problem { top: 345, bottom: 21 }
+  :borrows_once           => Problem { top: 432, bottom: 156 }
+  :zero_gobbles           => Problem { top: 57, bottom: 20 }
+  :zero_lends or :correct => Problem { top: 503, bottom: 127 }
+}
+
+pub proof fn every_muddle_has_a_cure(method: Method) {
+  claim method.solves(method.telltale()) == (method is :correct)
+}
