@@ -1,7 +1,91 @@
-// A dragon, as it's saved.
+// A dragon, as it's saved, and how it learns. Its method isn't saved, but is worked out from its
+// examples each time, so the two can't disagree.
 import ../share/colors { Color }
+import ../share/methods { Method }
+import ../share/subtraction { Example, Fault }
+
+// These keep one child from filling the server.
+pub const max_lessons = 200
+pub const max_slips = 30
 
 pub type DragonName = Text
   where not it.is_blank() and it.char_count() <= 20, "Choose a name of up to 20 letters."
 
-pub data Dragon { name: DragonName, color: Color, hatched_at: Moment }
+// An example that the dragon accepted.
+pub data Lesson { example: Example, at: Moment } where example.is_right()
+
+// An example that it sent back.
+pub data Slip { example: Example, at: Moment }
+
+pub data Dragon {
+  name: DragonName,
+  color: Color,
+  hatched_at: Moment,
+  lessons: List<Lesson> = [],  // oldest first
+  slips: List<Slip> = [],      // only the latest, oldest first
+  slip_count: Int = 0,
+  tries_since_cure: Int = 0,
+}
+
+fn fits(method: Method, lessons: [Lesson]) -> Bool {
+  lessons.all(lesson => method.reproduces(lesson.example))
+}
+
+pub fn simplest_method(lessons: [Lesson]) -> Method {
+  // It reproduces every example, and no method before it on the list does.
+  claim every lesson in lessons { result.work(lesson.example.problem) == lesson.example }
+  claim every simpler: Method { Int(simpler) >= Int(result) or not fits(simpler, lessons) }
+
+  Method.all.first_where(method => fits(method, lessons)) else never
+}
+
+pub fn Dragon.method(self) -> Method { simplest_method(@lessons) }
+
+pub fn Dragon.is_grown(self) -> Bool { @method() is :correct }
+
+// What came of an example. One that's `accepted` is right, but the dragon's method already fits it.
+pub type Outcome = sent_back(Fault) | repeated | no_room | accepted | cured(Method)
+
+pub fn Dragon.teach(edit self, example: Example, now: Moment) -> Outcome {
+  // Just the wrong examples are sent back, each with its faulty column.
+  claim (result is :sent_back(_)) == not example.is_right()
+  claim if result is :sent_back(fault) { example.fault() == fault }
+
+  // An example that's accepted is added to the rest, and any other teaches nothing.
+  claim if result is :accepted | :cured(_) {
+    @lessons == (old @lessons) + [Lesson { example, at: now }]
+  } else {
+    @lessons == old @lessons
+  }
+
+  // A muddle never comes back, and a right example that shows the muddle always cures it.
+  claim Int(@method()) >= Int((old self).method())
+  claim (result is :cured(_))
+    == (example.is_right() and not (old self).method().reproduces(example))
+  claim (result is :cured(_)) == (@method() != (old self).method())
+
+  if example.fault() is some(fault) {
+    @remember_slip(Slip { example, at: now })
+    return :sent_back(fault)
+  }
+
+  method = @method()
+  if not method.reproduces(example) {
+    @lessons.push(Lesson { example, at: now })
+    @tries_since_cure = 0
+    return :cured(method)
+  }
+
+  if @lessons.any(lesson => lesson.example == example) { return :repeated }
+  if @lessons.size >= max_lessons { return :no_room }
+  @lessons.push(Lesson { example, at: now })
+  @tries_since_cure += 1
+  :accepted
+}
+
+fn Dragon.remember_slip(edit self, slip: Slip) {
+  if @slips.size >= max_slips { _ = @slips.remove(0) }
+  @slips.push(slip)
+  @slip_count += 1
+  @tries_since_cure += 1
+}

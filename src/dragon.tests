@@ -1,0 +1,62 @@
+import ../share/methods { muddles }
+import ../share/subtraction { Number, Problem, written }
+
+pub fn hatchling() -> Dragon {
+  Dragon { name: "Pip", color: :moss, hatched_at: Moment.epoch() }
+}
+
+pub fn solved(top: Number, bottom: Number) -> Example { Problem { top, bottom }.solved() }
+
+fn Dragon.show(edit self, example: Example) -> Outcome { @teach(example, Moment.epoch()) }
+
+test "a dragon can meet every muddle in turn, and be cured of each" {
+  var pip = hatchling()
+  for muddle in muddles {
+    expect pip.method() == muddle
+    expect pip.show(muddle.telltale().solved()) == :cured(muddle)
+  }
+
+  expect pip.is_grown()
+}
+
+test "one clever example can rule out every muddle" {
+  var pip = hatchling()
+  expect pip.show(written(5_403, 107, "52'9'6")) == :cured(:adds)
+  expect pip.is_grown()
+}
+
+test "an early example keeps ruling out a later muddle" {
+  var pip = hatchling()
+  _ = pip.show(written(58, 23, "35"))
+  expect pip.method() is :flips
+  _ = pip.show(written(52, 17, "3'5"))
+  expect pip.method() is :stops_early
+}
+
+test "a right example that fits the muddle is accepted once, and changes nothing" {
+  var pip = hatchling()
+  _ = pip.show(solved(7, 3))
+  expect pip.show(solved(58, 23)) is :accepted
+  expect pip.show(solved(58, 23)) is :repeated
+  expect pip.method() is :flips and pip.lessons.size == 2 and pip.tries_since_cure == 1
+}
+
+test "a wrong example is sent back, even if it's just what the dragon would write" {
+  var pip = hatchling()
+  expect pip.show(written(5, 3, "8")) == :sent_back(Fault { place: :ones, kind: :wrong_digit })
+  expect pip.lessons.is_empty() and pip.slip_count == 1
+}
+
+test "only the latest slips are kept, but all of them are counted" {
+  var pip = hatchling()
+  for top in 100..140 { _ = pip.show(written(top, 1, "0")) }
+  expect pip.slip_count == 40 and pip.tries_since_cure == 40
+  expect pip.slips.size == 30 and pip.slips[0].example.problem.top == 110
+}
+
+test "a dragon whose notebook is full can still be cured" {
+  var pip = hatchling()
+  for top in 0..200 { expect pip.show(solved(top, 0)) is :accepted }
+  expect pip.show(solved(200, 0)) is :no_room
+  expect pip.show(solved(7, 3)) == :cured(:adds)
+}
