@@ -1,7 +1,10 @@
 import server/access_test { Customer }
-import server/scenarios { anonymous }
+import server/scenarios { TestClient, anonymous }
 import server/two_worlds
+import ../share/subtraction { written }
 import ./account { joined, signed_in }
+import ./den { with_dragon }
+import ./dragon { solved }
 import ./main { play }
 import ./people { invited }
 
@@ -27,7 +30,29 @@ test "only staff can tell what a member's email address is" with scenarios {
       () => admin.post_call(Server.people.invite("Ann", "ann@example.com", :child)),
       () => admin.post_call(Server.people.invite("Ann", "amy@example.com", :child)),
     )
+    play_a_little(bo)
   })
+}
+
+test "another child can't tell what a dragon was taught, or whether that was right" with scenarios {
+  set_time_limit(5m)
+  two_worlds.run(play, worlds => {
+    (ann, bo) = (with_dragon("ann", "Pip"), joined("bo"))
+    _ = worlds.secretly_either(
+      owner: ann,
+      outsiders: [bo, anonymous()],
+      () => ann.post_call(Server.den.teach(1, solved(52, 17))),
+      () => ann.post_call(Server.den.teach(1, written(61, 28, "47"))),
+    )
+    play_a_little(bo)
+  })
+}
+
+// The test can't make up a valid example by itself.
+fn play_a_little(outsider: TestClient) {
+  outsider.send(Server.den.hatch(:sky, "Zog"))
+  _ = outsider.send(Server.den.teach(1, solved(52, 17)))
+  _ = anonymous().post_call(Server.den.teach(1, solved(52, 17)))
 }
 
 // List what a lower role may use after `except`, so that a route that's added later is refused too.
@@ -39,7 +64,8 @@ const only_for_admins = """
 // This is called for each of two users, on one server. If the test can't make an export work, it
 // prints a line to add here, and a release waits for that.
 fn set_up_users(name: Str) -> Customer {
-  (user, signed_out, admin) = (joined(name), joined("old-{name}"), signed_in("admin"))
+  (user, signed_out, admin) =
+    (with_dragon(name, "Pip-{name}", [(7, 3)]), joined("old-{name}"), signed_in("admin"))
   expect signed_out.post("/_calls/sign_out", "").status() == 204
   ((clerk, _), (leaver, leaver_id)) =
     (invited("clerk-{name}", :tutor), invited("left-{name}", :tutor))

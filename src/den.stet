@@ -3,18 +3,20 @@ import calls
 import server/backend { Tx, User }
 import server/private_rows { Private }
 import ../share/colors { Color }
+import ../share/subtraction { Example }
 import ./access
 import ./dragon { Dragon }
 import ./state { State }
+import ./summary { Summary }
 
 pub type DragonName = dragon.DragonName
 
-pub data MyDragon { number: Int, name: Text, color: Color }
+pub type Outcome = dragon.Outcome
 
 // This is none until the child has hatched an egg.
-export query mine(user: User, db: State) -> MyDragon? {
+export query mine(user: User, db: State) -> Summary? {
   (number, saved) = try access.newest_dragon(db, user, user.id)
-  MyDragon { number, name: saved.name, color: saved.color }
+  Summary(number, saved)
 }
 
 export mutation hatch(user: User, edit db: State, edit tx: Tx, color: Color, name: DragonName) {
@@ -25,4 +27,18 @@ export mutation hatch(user: User, edit db: State, edit tx: Tx, color: Color, nam
 
   hatchling = Dragon { name, color, hatched_at: tx.now }
   db.dragons.insert((tx.user_id, 1), Private(tx.user_id, hatchling))
+}
+
+// A wrong example isn't a refusal, since it's saved for the notebook.
+export mutation teach(
+  user: User,
+  edit db: State,
+  edit tx: Tx,
+  number: Int,
+  example: Example,
+) -> Outcome {
+  var pupil = access.dragon_to_teach(db, user, number)
+  outcome = pupil.teach(example, tx.now)
+  db.dragons.put((tx.user_id, number), Private(tx.user_id, pupil))
+  outcome
 }

@@ -1,9 +1,24 @@
+import tasks
 import test_tabs { css, open_tab }
-import server/scenarios { anonymous }
+import server/scenarios { TestClient, anonymous, kill, start }
+import ../share/subtraction { Fault, Number, written }
 import ./account { join_by_form, joined, signed_in }
+import ./dragon { solved }
 import ./main { play }
 
 with scenarios
+
+// Has a child join and hatch a dragon, and teach it these problems.
+pub fn with_dragon(child: Str, name: DragonName, lessons: [(Number, Number)] = []) -> TestClient {
+  client = joined(child)
+  client.send(Server.den.hatch(:moss, name))
+  for (top, bottom) in lessons { _ = client.send(Server.den.teach(1, solved(top, bottom))) }
+  client
+}
+
+pub fn dragon_of(child: TestClient) -> Summary {
+  child.send(Server.den.mine()) else panic("they have no dragon")
+}
 
 test "a child joins, and hatches a dragon with the name and color that they chose" with test_tabs {
   play(() => {
@@ -35,5 +50,54 @@ test "neither a tutor nor a visitor can hatch a dragon" {
     hatching = Server.den.hatch(:moss, "Pip")
     expect signed_in("admin").send(hatching) fails e and e.kind is :forbidden
     expect anonymous().send(hatching) fails e and e.kind is :signed_out
+  })
+}
+
+test "a right example changes the method, and a wrong one comes back with its column" {
+  play(() => {
+    ann = with_dragon("ann", "Pip")
+    expect ann.send(Server.den.teach(1, written(58, 23, "35"))) == :cured(:adds)
+    expect ann.send(Server.den.teach(1, written(52, 17, "4'5")))
+      == :sent_back(Fault { place: :tens, kind: :wrong_digit })
+    expect dragon_of(ann).method is :flips
+    expect ann.send(Server.den.teach(1, written(52, 17, "3'5"))) == :cured(:flips)
+
+    pip = dragon_of(ann)
+    expect pip.method is :stops_early and pip.cured == [:adds, :flips]
+    expect pip.lesson_count == 2 and pip.slip_count == 1
+  })
+}
+
+test "nobody else can teach a child's dragon" {
+  play(() => {
+    (ann, teaching) = (with_dragon("ann", "Pip"), Server.den.teach(1, solved(7, 3)))
+    expect joined("bo").send(teaching) fails e and e.message == "Hatch your egg first."
+    expect signed_in("admin").send(teaching) fails e and e.kind is :forbidden
+    expect anonymous().send(teaching) fails e and e.kind is :signed_out
+    expect with_dragon("cy", "Zog").send(teaching) == :cured(:adds)
+    expect dragon_of(ann).lesson_count == 0
+  })
+}
+
+test "examples that are sent from several devices at once are all remembered" {
+  play(() => {
+    ann = with_dragon("ann", "Pip")
+    examples = [solved(52, 17), solved(58, 23), solved(345, 21), solved(52, 17)]
+    simulate(only: [], () => {
+      _ = tasks.map_index(examples.size, i => ann.post_call(Server.den.teach(1, examples[i])))
+      expect dragon_of(ann).lesson_count == 3 and dragon_of(ann).method is :borrows_once
+    })
+  })
+}
+
+test "an example counts once, even if it's sent again after the server is killed" {
+  play(() => {
+    ann = with_dragon("ann", "Pip", [(7, 3)])
+    (same_call, wrong) = (ann.with_header("idempotency-key", "k1"), written(52, 17, "45"))
+    first = same_call.send(Server.den.teach(1, wrong))
+    kill()
+    start([])
+    expect same_call.send(Server.den.teach(1, wrong)) == first
+    expect dragon_of(ann).slip_count == 1 and dragon_of(ann).method is :flips
   })
 }

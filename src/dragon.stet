@@ -43,6 +43,25 @@ pub fn Dragon.method(self) -> Method { simplest_method(@lessons) }
 
 pub fn Dragon.is_grown(self) -> Bool { @method() is :correct }
 
+// The method that it hatched with, and then the one that it had after each lesson.
+pub fn Dragon.history(self) -> List<Method> {
+  var method = simplest_method([]), history: List<Method> = [method]
+  for index, lesson in @lessons {
+    if not method.reproduces(lesson.example) { method = simplest_method(@lessons[..index + 1]) }
+    history.push(method)
+  }
+
+  history
+}
+
+pub fn Dragon.remembers_all_of(self, earlier: Dragon) -> Bool {
+  earlier.lessons.size <= @lessons.size and @lessons[..earlier.lessons.size] == earlier.lessons[..]
+}
+
+pub fn Dragon.last_active(self) -> Moment {
+  max(@lessons.last()?.at else @hatched_at, @slips.last()?.at else @hatched_at)
+}
+
 // What came of an example. One that's `accepted` is right, but the dragon's method already fits it.
 pub type Outcome = sent_back(Fault) | repeated | no_room | accepted | cured(Method)
 

@@ -60,3 +60,14 @@ test "a dragon whose notebook is full can still be cured" {
   expect pip.show(solved(200, 0)) is :no_room
   expect pip.show(solved(7, 3)) == :cured(:adds)
 }
+
+test "the history has the method that each run of lessons leads to" (
+  pairs: List<(Number, Number)>,
+) {
+  var pip = hatchling(), seen: List<Method> = [:adds]
+  for (a, b) in pairs {
+    if pip.show(solved(max(a, b), min(a, b))) is :accepted | :cured(_) { seen.push(pip.method()) }
+  }
+
+  expect pip.history() == seen
+}

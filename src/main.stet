@@ -17,8 +17,9 @@ import ./people
 import ./routes
 import ./state { database }
 
-// Only access.open can look inside a child's saved work. This doesn't cover a copy of it.
-claim never uses private_rows.read_as except [access.open]
+// Only access.open and the store's rules can look inside a child's saved work. This doesn't cover a
+// copy of it.
+claim never uses private_rows.read_as except [access.open, state.State.rules]
 
 fn main() {
   system.private_file_modes()  // so that this machine's other users can't read what it saves

@@ -54,5 +54,15 @@ pub State is saved_state.Stored {
 
     kept_own_dragons = tx.keeps_rule("only its own child can change a dragon", only_own_dragons)
     proved require kept_own_dragons
+
+    remembers = dragons.all_changes(before.dragons, (_, old_row, new_row) => {
+      earlier = old_row else return true
+      later = new_row else return false
+      earlier.read(private_rows.read_as(earlier.owner)) is some(old_dragon)
+        and later.read(private_rows.read_as(later.owner)) is some(new_dragon)
+        and new_dragon.remembers_all_of(old_dragon)
+    })
+
+    tx.guard_rule("a dragon never forgets an example", remembers)
   }
 }

@@ -1,16 +1,18 @@
 // These tests break each rule in `State.rules` on purpose. The mutations never do, so nothing else
 // would notice if a rule were weakened or removed.
-import ./dragon { DragonName }
+import ./dragon { hatchling, solved }
 
-fn hatchling(name: DragonName) -> Dragon {
-  Dragon { name, color: :moss, hatched_at: Moment.epoch() }
+fn taught(top: Int, bottom: Int) -> Dragon {
+  var pip = hatchling()
+  _ = pip.teach(solved(top, bottom), Moment.epoch())
+  pip
 }
 
 // Returns whether the rules let `user_id` make this edit, starting from a State in which Ann has
-// a dragon.
+// a dragon that knows 7 − 3.
 fn is_allowed(user_id: Str, role: Role, make_edit: fn(edit State)) -> Bool {
   var before = State {}
-  before.dragons.insert(("ann", 1), Private("ann", hatchling("Pip")))
+  before.dragons.insert(("ann", 1), Private("ann", taught(7, 3)))
   var after = copy before, tx = saved_state.fake_tx(user_id, Moment.epoch(), role.rank())
   make_edit(edit after)
   saved_state.run_rules(before, after, edit tx)
@@ -24,7 +26,9 @@ test "only a tutor can set someone else's name" {
 }
 
 test "only its own child can change a dragon" {
-  (anns, bos) = (Private("ann", hatchling("Zog")), Private("bo", hatchling("Zog")))
+  var wiser = taught(7, 3)
+  _ = wiser.teach(solved(52, 17), Moment.epoch())
+  (anns, bos) = (Private("ann", wiser), Private("bo", wiser))
   expect is_allowed("ann", :child, db => db.dragons.put(("ann", 1), anns))
   expect is_allowed("bo", :child, db => db.dragons.put(("bo", 1), bos))
   expect not is_allowed("ann", :child, db => db.dragons.put(("ann", 1), bos))
@@ -33,4 +37,10 @@ test "only its own child can change a dragon" {
   expect not is_allowed("bo", role, db => db.dragons.put(("ann", 1), anns))
   expect not is_allowed("bo", role, db => db.dragons.put(("ann", 1), bos))
   expect not is_allowed("bo", role, db => db.dragons.remove(("ann", 1)))
+}
+
+test "a dragon never forgets an example" {
+  forgetful = Private("ann", if each(true, false) { hatchling() } else { taught(9, 4) })
+  expect not is_allowed("ann", :child, db => db.dragons.put(("ann", 1), forgetful))
+  expect not is_allowed("ann", :child, db => db.dragons.remove(("ann", 1)))
 }

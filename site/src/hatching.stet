@@ -6,6 +6,7 @@ import ./layout { Field }
 pub view HatchForm() {
   var chosen = Color.moss
 
+  // allow(unchecked-edit): this adds a dragon, and shows nothing that it replaces.
   <form class="card" on.submit={await Server.den.hatch(@chosen, form)}>
     <h1>"Choose your egg"</h1>
     <fieldset aria-label="Egg">
