@@ -1,7 +1,28 @@
 @import "stet/look";
 
 /* The build works out the page's colors from this one. `stet doc PAGE-PARTS.look` has the other settings, and the classes. */
-@palette { color: #0f766e }
+@palette { color: #6d44c0; gray: warm }
+
+:root {
+  --radius: 14px;
+  --font-size: 16px;
+  --font-sans: ui-rounded, "Nunito", "Quicksand", "Trebuchet MS", system-ui, sans-serif;
+  --font-heading: var(--font-sans);
+
+  /* The paper that sums are written on, and the pens that write and mark them. */
+  --paper: light-dark(#fffaf0, #26212e);
+  --paper-line: light-dark(#eadfc8, #433a52);
+  --borrow: light-dark(#b4500b, #ffb267);
+  --wrong: light-dark(#bd2438, #ff97a3);
+  --wrong-wash: light-dark(#ffe3e4, #52242d);
+  --right: light-dark(#1b7440, #7fdba0);
+  --right-wash: light-dark(#e0f6e5, #1d3d2a);
+  --highlight: light-dark(#ffefb3, #4d4120);
+  --meadow: linear-gradient(light-dark(#e3edff, #23264a), light-dark(#f7e9ff, #35264a) 78%, light-dark(#d8efcf, #25402f) 78%);
+}
+
+h1, h2, h3 { font-weight: 700 }
+button.big { min-height: 3rem; padding-inline: 1.5rem; font-size: 1.1rem }
 
 .sign-in { width: 100%; max-width: 24rem; margin-inline: auto }
 .signed-out { visibility: hidden }
