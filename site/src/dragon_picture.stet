@@ -70,10 +70,7 @@ view Head(horn_size: F64, mood: Mood, is_crowned: Bool) {
       transform="translate(150 54) scale({horn_size})"
       d="M10 6Q22-14 16-34 4-16-11-6Z"
     />
-    <path
-      class="dark"
-      d="M74 70 50 62l7 15-9 10 24 10Zm92 0 24-8-7 15 9 10-24 10Z"
-    />
+    <path class="dark" d="M74 70 50 62l7 15-9 10 24 10Zm92 0 24-8-7 15 9 10-24 10Z"/>
     if not is_crowned { <path class="dark" d="m108 46 12-19 12 19Z"/> }
     <ellipse class="skin" cx="120" cy="86" rx="52" ry="44"/>
     <ellipse class="snout" cx="120" cy="107" rx="33" ry="21"/>
@@ -81,7 +78,9 @@ view Head(horn_size: F64, mood: Mood, is_crowned: Bool) {
     <circle class="cheek" cx="158" cy="98" r="7"/>
     <path class="line" d="M111 97v2m18-2v2"/>
     <Face mood={mood}/>
-    if is_crowned { <path class="crown" d="M99 48 95 20l14 12 11-19 11 19 14-12-4 28q-21-7-42 0Z"/> }
+    if is_crowned {
+      <path class="crown" d="M99 48 95 20l14 12 11-19 11 19 14-12-4 28q-21-7-42 0Z"/>
+    }
   </g>
 }
 

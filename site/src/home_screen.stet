@@ -1,16 +1,29 @@
-// The first screen, which is a child's dragon, or their egg.
-import ../../src/den
-import ./dragon_picture { DragonPicture }
+// The first screen, where a child teaches their dragon, or hatches it.
+import ../../src/den { Outcome }
+import ../../src/summary { Summary }
 import ./hatching { HatchForm }
 import ./layout { Shell }
+import ./meadow { Meadow }
+import ./slate { Slate }
 
 view HomeScreen() at "/" in Shell {
   live mine = await Server.den.mine()
 
-  if @mine is some(dragon) {
-    <h1>{dragon.name}</h1>
-    <DragonPicture color={dragon.color} method={dragon.method}/>
-  } else {
-    <HatchForm/>
-  }
+  if @mine is some(dragon) { <Den key={dragon.number} dragon={dragon}/> } else { <HatchForm/> }
+}
+
+view Den(dragon: Summary) {
+  var outcome: Outcome? = none
+
+  <title>"Teach {dragon.name}"</title>
+  <div class="den">
+    <Meadow dragon={dragon} outcome={@outcome}/>
+    <Slate
+      dragon={dragon}
+      on.outcome={
+        @outcome = value
+        Window.scroll_into_view("speech")
+      }
+    />
+  </div>
 }

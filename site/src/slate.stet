@@ -1,0 +1,114 @@
+// Where a child makes up a problem, works it out, and shows it to their dragon.
+import calls
+import icons { Icon }
+import ../../share/subtraction { Example, Place, Problem }
+import ../../src/den { Outcome }
+import ../../src/summary { Summary }
+import ./scribble { Scribble, read_problem }
+import ./sum { Columns }
+
+pub view Slate(dragon: Summary, on.outcome: Outcome) {
+  var top = ""
+  var bottom = ""
+  var written = Scribble {}
+  var marked: Place? = none
+  live reading = read_problem(@top, @bottom)
+
+  // Working is for one problem, so it's rubbed out when that changes.
+  fn rub_out() {
+    @written = Scribble {}
+    @marked = none
+  }
+
+  fn teach() {
+    :problem(problem) = @reading else fail calls.invalid("Make up a problem first.")
+    if @written.gap() is some(place) {
+      fail calls.invalid("Write a digit in the {place.name} column.")
+    }
+
+    example = Example { problem, working: @written.working() }
+    outcome = await Server.den.teach(dragon.number, example)
+    await on.outcome(outcome)
+
+    // They may have begun another problem while this one was on its way.
+    if @reading != :problem(problem) { return }
+    if outcome is :sent_back(fault) {
+      @marked = fault.place
+    } else {
+      (@top, @bottom) = ("", "")
+      rub_out()
+    }
+  }
+
+  // What's typed isn't stored, since the borrows wouldn't come back with it.
+  <form class="slate" data-never-store="" on.submit={await teach()}>
+    <h2>"Show {dragon.name} an example"</h2>
+    <div class="problem">
+      <span class="instruction"><b>"1"</b>"Make up a problem"</span>
+      <div class="numbers" on.input={rub_out()}>
+        <input aria-label="Top number" inputmode="numeric" autocomplete="off" value={edit @top}/>
+        "−"
+        <input
+          aria-label="Bottom number"
+          inputmode="numeric"
+          autocomplete="off"
+          value={edit @bottom}
+        />
+      </div>
+    </div>
+    <span class="instruction"><b>"2"</b>"Work it out, starting with the ones"</span>
+    <div class="paper">
+      match @reading {
+        :unfinished => <p class="muted">"Type two numbers, and they'll line up here."</p>
+        :unusable(advice) => <p role="alert">{advice}</p>
+        :problem(problem) => <Workings problem={problem} written={edit @written} marked={@marked}/>
+      }
+    </div>
+    <footer>
+      <button class="primary big"><Icon name={icons.sparkles}/>"Teach {dragon.name}"</button>
+    </footer>
+  </form>
+}
+
+view Workings(problem: Problem, edit written: Scribble, marked: Place?) {
+  fn write(place: Place, typed: Str) {
+    @written.write(place, typed)
+    if @written.digits[Int(place)] is none { return }
+    if place.left() is some(next)
+        and next.is_in(problem.top)
+        and @written.digits[Int(next)] is none {
+      Window.focus("answer-{next.name}")
+    }
+  }
+
+  <Columns example={Example { problem, working: @written.working() }} marked={marked}>
+    view above(place) {
+      <small class="place-name">{place.name}</small>
+      if problem.has_lender(place) {
+        <button
+          type="button"
+          class="borrow"
+          aria-label="Borrow for the {place.name}"
+          aria-pressed={@written.borrows[Int(place)]}
+          on.click={@written.borrows[Int(place)] = not @written.borrows[Int(place)]}
+        >
+          "Borrow"
+        </button>
+      } else {
+        <span class="borrow"></span>
+      }
+    }
+    view answer(place) {
+      <input
+        id="answer-{place.name}"
+        class="digit"
+        aria-label="Answer in the {place.name}"
+        aria-invalid={marked == place}
+        inputmode="numeric"
+        autocomplete="off"
+        value={@written.digits[Int(place)].map(digit => "{digit}") else ""}
+        on.input={write(place, value)}
+      />
+    }
+  </Columns>
+}

@@ -1,0 +1,53 @@
+// A subtraction, drawn in columns as it would be on paper.
+import ../../share/subtraction { Example, Place }
+
+// The columns, with their borrows. `answer` draws what's under the line, and `above` what's over
+// each column. `conjures_nine` is for a dragon that thinks that a 0 can lend by itself.
+pub view Columns(
+  example: Example,
+  marked: Place? = none,
+  active: Place? = none,
+  conjures_nine: Bool = false,
+  above: view(Place),
+  answer: view(Place),
+  ...div,
+) {
+  live problem = example.problem
+
+  // The ones come first, so that the Tab key goes the way that the sum is worked.
+  <div class="sum" ...>
+    for place in @problem.places() {
+      rewritten = rewritten_top(example, place, conjures_nine)
+      <div class="place {place.name}" class.marked={marked == place} class.active={active == place}>
+        above(place)
+        <span class="rewritten">{rewritten else ""}</span>
+        <span class="top" class.struck={rewritten is not none}>
+          "{place.digit_of(@problem.top)}"
+        </span>
+        <span class="bottom">
+          if place.is_in(@problem.bottom) { "{place.digit_of(@problem.bottom)}" }
+        </span>
+        <span class="answer">answer(place)</span>
+      </div>
+    }
+    <span class="minus" aria-hidden="true">"−"</span>
+  </div>
+}
+
+// What's written over a top digit that has lent or borrowed.
+fn rewritten_top(example: Example, place: Place, conjures_nine: Bool) -> Text? {
+  lends = place.right() is some(neighbor) and example.working.at(neighbor).borrows
+  borrows = example.working.at(place).borrows
+  if not lends and not borrows { return none }
+
+  top = place.digit_of(example.problem.top) - (if lends { 1 } else { 0 })
+  if borrows {
+    "{top + 10}"
+  } else if top >= 0 {
+    "{top}"
+  } else if conjures_nine {
+    "9"
+  } else {
+    "?"
+  }
+}

@@ -1,0 +1,105 @@
+// A child teaches their dragon through the page.
+import test_tabs { BrowserTab, css }
+import server/scenarios { wait }
+import ../share/subtraction { Number, written }
+import ./den { dragon_of, with_dragon }
+import ./main { play }
+
+with scenarios, test_tabs
+
+// Fills in the slate. `answer` is as for `written`.
+pub fn fill_slate(tab: BrowserTab, top: Number, bottom: Number, answer: Str) {
+  example = written(top, bottom, answer)
+  tab.type("Top number", "{top}")
+  tab.type("Bottom number", "{bottom}")
+  for place in example.problem.places() {
+    column = example.working.at(place)
+    if column.borrows { tab.click("Borrow for the {place.name}") }
+    tab.type("Answer in the {place.name}", "{column.digit}")
+  }
+}
+
+pub fn teach_pip(tab: BrowserTab, top: Number, bottom: Number, answer: Str) {
+  fill_slate(tab, top, bottom, answer)
+  tab.click("Teach Pip")
+}
+
+pub fn says(tab: BrowserTab, words: Str) -> Bool { tab.has_text(css("#speech"), words) }
+
+test "the dragon says whether an example cured it, fitted its muddle, or was a repeat" {
+  play(() => {
+    tab = with_dragon("ann", "Pip").open_tab("/")
+    expect says(tab, "I've never seen a subtraction")
+    teach_pip(tab, 58, 23, "35")
+    expect says(tab, "take away, not add") and tab.value("Top number") == ""
+    teach_pip(tab, 69, 14, "55")
+    expect says(tab, "I'll keep my way")
+    teach_pip(tab, 69, 14, "55")
+    expect says(tab, "You've shown me that one before")
+    teach_pip(tab, 5_403, 107, "52'9'6")
+    expect says(tab, "I have to borrow! Now I can do them all!")
+  })
+}
+
+test "a wrong example comes back with its faulty column marked, and can be mended" {
+  play(() => {
+    ann = with_dragon("ann", "Pip")
+    tab = ann.open_tab("/")
+    teach_pip(tab, 352, 117, "24'5")
+    expect says(tab, "The digit in the tens column doesn't work out")
+    expect tab.texts(css(".slate .marked .place-name")) == ["tens"]
+    expect tab.value("Answer in the tens") == "4" and dragon_of(ann).lesson_count == 0
+
+    tab.type("Answer in the tens", "3")
+    tab.click("Teach Pip")
+    expect dragon_of(ann).lesson_count == 1 and tab.count(css(".slate .marked")) == 0
+  })
+}
+
+test "the slate rewrites the top digits as the child borrows, even across a zero" {
+  play(() => {
+    tab = with_dragon("ann", "Pip").open_tab("/")
+    fill_slate(tab, 503, 27, "48'6")
+    expect tab.texts(css(".slate .bottom")).join("") == "72"
+    expect tab.texts(css(".slate .rewritten")).join(" ").trim() == "13 ?"
+    tab.click("Borrow for the tens")
+    expect tab.texts(css(".slate .rewritten")) == ["13", "9", "4"]
+
+    tab.type("Top number", "504")
+    expect tab.count(css(".slate .struck")) == 0 and tab.value("Answer in the ones") == ""
+  })
+}
+
+test "an unfinished example isn't sent, but the front of an answer may be blank" {
+  play(() => {
+    ann = with_dragon("ann", "Pip")
+    tab = ann.open_tab("/")
+    tab.click("Teach Pip")
+    expect tab.is_visible("Make up a problem first.")
+    tab.type("Top number", "47")
+    tab.type("Bottom number", "52")
+    expect tab.is_visible("Put the bigger number first.")
+    tab.type("Bottom number", "42")
+    tab.click("Teach Pip")
+    expect tab.is_visible("Write a digit in the ones column.")
+
+    tab.type("Answer in the ones", "x")
+    expect tab.value("Answer in the ones") == ""
+    tab.type("Answer in the ones", "5")
+    expect tab.is_focused("Answer in the tens")
+    tab.click("Teach Pip")
+    expect dragon_of(ann).lesson_count == 1 and dragon_of(ann).slip_count == 0
+  })
+}
+
+test "a cure is told as a cure, whatever the network does" {
+  play(() => {
+    ann = with_dragon("ann", "Pip")
+    tab = ann.open_tab("/")
+    fill_slate(tab, 7, 3, "4")
+    tab.set_network(each(:lost_request(1), :lost_reply(1), :repeat(5s)))
+    tab.click("Teach Pip")
+    wait(45s)
+    expect says(tab, "take away, not add") and dragon_of(ann).lesson_count == 1
+  })
+}
