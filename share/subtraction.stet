@@ -62,6 +62,15 @@ pub data Working {
   thousands: Column = Column {},
 }
 
+pub fn Working.by_place(column: fn(Place) -> Column) -> Working {
+  Working {
+    ones: column(:ones),
+    tens: column(:tens),
+    hundreds: column(:hundreds),
+    thousands: column(:thousands),
+  }
+}
+
 pub fn Working.at(self, place: Place) -> Column {
   match place {
     :ones => @ones
@@ -71,7 +80,12 @@ pub fn Working.at(self, place: Place) -> Column {
   }
 }
 
-pub fn Working.answer(self) -> Int {
+// The working as it stood when that column had just been done.
+pub fn Working.through(self, last: Place) -> Working {
+  Working.by_place(place => if Int(place) <= Int(last) { @at(place) } else { Column {} })
+}
+
+pub fn Working.answer(self) -> Number {
   @thousands.digit * 1_000 + @hundreds.digit * 100 + @tens.digit * 10 + @ones.digit
 }
 

@@ -103,3 +103,35 @@ test "a cure is told as a cure, whatever the network does" {
     expect says(tab, "take away, not add") and dragon_of(ann).lesson_count == 1
   })
 }
+
+test "the dragon tries the child's problem a column at a time, and learns nothing by it" {
+  play(() => {
+    ann = with_dragon("ann", "Pip", [(58, 23)])
+    tab = ann.open_tab("/")
+    tab.type("Top number", "748")
+    tab.type("Bottom number", "263")
+    tab.click("Let Pip try it")
+    expect tab.texts(css(".thought")) == ["ones: 8 − 3 is 5."] and answer_so_far(tab) == "5"
+    tab.click("Next column")
+    expect tab.has_text(css(".thought.current"), "I'll flip it! 6 − 4 is 2.")
+    expect answer_so_far(tab) == "25" and tab.count(css("dialog .marked")) == 0
+    tab.click("Next column")
+    tab.click("Is it right?")
+    expect tab.is_visible("525 isn't right. It goes wrong in the tens column.")
+    expect answer_so_far(tab) == "525" and tab.count(css("dialog .marked.tens")) == 1
+    tab.click("Done")
+    expect tab.value("Top number") == "748" and dragon_of(ann).lesson_count == 1
+  })
+}
+
+test "a right answer with muddled working is called lucky" {
+  play(() => {
+    tab = with_dragon("ann", "Pip", [(52, 17)]).open_tab("/")
+    tab.type("Top number", "15")
+    tab.type("Bottom number", "12")
+    for button in ["Let Pip try it", "Next column", "Is it right?"] { tab.click(button) }
+    expect tab.is_visible("3 is right, but only by luck. The ones column is muddled.")
+  })
+}
+
+fn answer_so_far(tab: BrowserTab) -> Text { tab.texts(css("dialog .answer")).reversed().join("") }

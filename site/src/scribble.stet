@@ -8,16 +8,9 @@ pub data Scribble {
 
 // A column that's blank counts as 0.
 pub fn Scribble.working(self) -> Working {
-  Working {
-    ones: @column(:ones),
-    tens: @column(:tens),
-    hundreds: @column(:hundreds),
-    thousands: @column(:thousands),
-  }
-}
-
-fn Scribble.column(self, place: Place) -> Column {
-  Column { borrows: @borrows[Int(place)], digit: @digits[Int(place)] else 0 }
+  Working.by_place(place => {
+    Column { borrows: @borrows[Int(place)], digit: @digits[Int(place)] else 0 }
+  })
 }
 
 // The first column that needs a digit and has none. Those at the front may be left blank.

@@ -7,7 +7,7 @@ import ../../src/summary { Summary }
 import ./scribble { Scribble, read_problem }
 import ./sum { Columns }
 
-pub view Slate(dragon: Summary, on.outcome: Outcome) {
+pub view Slate(dragon: Summary, on.outcome: Outcome, on.ask: Problem) {
   var top = ""
   var bottom = ""
   var written = Scribble {}
@@ -65,6 +65,14 @@ pub view Slate(dragon: Summary, on.outcome: Outcome) {
       }
     </div>
     <footer>
+      <button
+        type="button"
+        class="big"
+        disabled={@reading is not :problem(_)}
+        on.click={if @reading is :problem(problem) { on.ask(problem) }}
+      >
+        <Icon name={icons.eye}/>"Let {dragon.name} try it"
+      </button>
       <button class="primary big"><Icon name={icons.sparkles}/>"Teach {dragon.name}"</button>
     </footer>
   </form>

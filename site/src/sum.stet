@@ -1,5 +1,6 @@
 // A subtraction, drawn in columns as it would be on paper.
-import ../../share/subtraction { Example, Place }
+import ../../share/methods { Method }
+import ../../share/subtraction { Example, Place, Problem }
 
 // The columns, with their borrows. `answer` draws what's under the line, and `above` what's over
 // each column. `conjures_nine` is for a dragon that thinks that a 0 can lend by itself.
@@ -50,4 +51,36 @@ fn rewritten_top(example: Example, place: Place, conjures_nine: Bool) -> Text? {
   } else {
     "?"
   }
+}
+
+// A finished example, or with `through`, one that's been worked as far as that column. Its faulty
+// column is marked once it's finished.
+pub view Sum(example: Example, through: Place? = none, conjures_nine: Bool = false) {
+  live shown = Example { ..example, working: example.working.through(through else :thousands) }
+  live marked = if through is none { example.fault()?.place } else { none }
+
+  <Columns
+    example={@shown}
+    marked={@marked}
+    active={through}
+    conjures_nine={conjures_nine}
+    role="img"
+    aria-label={describe(@shown, @marked)}
+  >
+    view answer(place) {
+      // A 0 at the front of an answer isn't written.
+      is_reached = Int(place) <= Int(through else :thousands)
+      if is_reached and place.is_in(example.working.answer()) { "{@shown.working.at(place).digit}" }
+    }
+  </Columns>
+}
+
+// A problem as a dragon with this method works it.
+pub view DragonSum(method: Method, problem: Problem, through: Place? = none) {
+  <Sum example={method.work(problem)} through={through} conjures_nine={method is :zero_lends}/>
+}
+
+fn describe(example: Example, marked: Place?) -> Text {
+  equation = "{example.problem.text()} = {example.working.answer()}"
+  if marked is some(place) { "{equation}, wrong in the {place.name}" } else { equation }
 }

@@ -1,0 +1,26 @@
+import ../../share/methods { Method }
+import ../../share/subtraction { Number, Problem }
+
+fn said(method: Method, top: Number, bottom: Number, column: Int) -> Text {
+  steps = method.steps(Problem { top, bottom })
+  thought(steps[column], has_lent: column > 0 and steps[column - 1].column.borrows)
+}
+
+test "a dragon's words give its muddle away, with the digits that it really uses" {
+  expect said(:adds, 58, 23, 0) == "8 and 3 make 11. I only have room for the 1."
+  expect said(:adds, 58, 23, 1) == "5 and 2 make 7."
+  expect said(:flips, 52, 17, 0) == "I can't do 2 − 7, so I'll flip it! 7 − 2 is 5."
+  expect said(:always_borrows, 58, 23, 0).contains("18 − 3 is 15. I only have room for the 5.")
+  expect said(:always_borrows, 15, 12, 1).contains("nobody to borrow from")
+  expect said(:stops_early, 345, 21, 2).contains("I must be finished")
+  expect said(:borrows_once, 432, 156, 1).contains("I've borrowed once already")
+  expect said(:zero_gobbles, 57, 20, 0) == "The 0 underneath gobbles up the 7, so I get 0."
+  expect said(:zero_lends, 503, 127, 1).contains("all by itself. 9 − 2 is 7.")
+}
+
+test "a grown dragon explains a borrow across a zero" {
+  expect said(:correct, 503, 127, 0) == "I can't take 7 from 3, so I borrow. 13 − 7 is 6."
+  expect said(:correct, 503, 127, 1)
+    == "This 0 has to lend one. It borrows first, lends, and has 9 left. 9 − 2 is 7."
+  expect said(:correct, 503, 127, 2) == "I lent one, so 5 is now 4. 4 − 1 is 3."
+}
