@@ -18,7 +18,9 @@
   --right: light-dark(#1b7440, #7fdba0);
   --right-wash: light-dark(#e0f6e5, #1d3d2a);
   --highlight: light-dark(#ffefb3, #4d4120);
-  --meadow: linear-gradient(light-dark(#e3edff, #23264a), light-dark(#f7e9ff, #35264a) 78%, light-dark(#d8efcf, #25402f) 78%);
+
+  --sky: linear-gradient(light-dark(#dbe8ff, #23264a), light-dark(#f9e9ff, #3a2a52));
+  --grass: light-dark(#d5eecb, #25402f);
 }
 
 h1, h2, h3 { font-weight: 700 }

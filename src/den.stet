@@ -13,20 +13,30 @@ pub type DragonName = dragon.DragonName
 
 pub type Outcome = dragon.Outcome
 
+// This keeps one child from filling the server.
+const max_dragons = 25
+
 // This is none until the child has hatched an egg.
 export query mine(user: User, db: State) -> Summary? {
   (number, saved) = try access.newest_dragon(db, user, user.id)
   Summary(number, saved)
 }
 
+// A child has one dragon to teach at a time. Once it's grown, they may start again with another.
 export mutation hatch(user: User, edit db: State, edit tx: Tx, color: Color, name: DragonName) {
   access.check_is_child(user)
-  if access.newest_dragon(db, user, user.id) is some((_, newest)) {
-    fail calls.invalid("You already have {newest.name} to look after.")
+  newest = access.newest_dragon(db, user, user.id)
+  if newest is some((_, pupil)) and not pupil.is_grown() {
+    fail calls.invalid("You already have {pupil.name} to look after.")
+  }
+
+  number = db.dragons.count_under(user.id) + 1
+  if number > max_dragons {
+    fail calls.invalid("You've raised {max_dragons} dragons, and there are no eggs left!")
   }
 
   hatchling = Dragon { name, color, hatched_at: tx.now }
-  db.dragons.insert((tx.user_id, 1), Private(tx.user_id, hatchling))
+  db.dragons.insert((tx.user_id, number), Private(tx.user_id, hatchling))
 }
 
 // A wrong example isn't a refusal, since it's saved for the notebook.

@@ -101,3 +101,24 @@ test "an example counts once, even if it's sent again after the server is killed
     expect dragon_of(ann).slip_count == 1 and dragon_of(ann).method is :flips
   })
 }
+
+test "an example from a screen that's out of date goes to the dragon that it showed" {
+  play(() => {
+    ann = with_dragon("ann", "Pip", [(5_403, 107)])
+    ann.send(Server.den.hatch(:sky, "Zog"))
+    expect ann.send(Server.den.teach(1, solved(7, 3))) is :accepted
+    expect dragon_of(ann).name == "Zog" and dragon_of(ann).lesson_count == 0
+  })
+}
+
+test "the eggs run out after 25 dragons" {
+  play(() => {
+    ann = joined("ann")
+    for number in 1..=25 {
+      ann.send(Server.den.hatch(:sky, "Zog"))
+      _ = ann.send(Server.den.teach(number, solved(5_403, 107)))
+    }
+
+    expect ann.send(Server.den.hatch(:sky, "Zog")) fails e and e.message.contains("no eggs left")
+  })
+}

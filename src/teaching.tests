@@ -135,3 +135,44 @@ test "a right answer with muddled working is called lucky" {
 }
 
 fn answer_so_far(tab: BrowserTab) -> Text { tab.texts(css("dialog .answer")).reversed().join("") }
+
+test "each clue gives away more, and they start again for the next muddle" {
+  play(() => {
+    tab = with_dragon("ann", "Pip", [(58, 23)]).open_tab("/")
+    tab.click("Clue")
+    expect says(tab, "I always take the smaller digit from the bigger one.")
+    tab.click("Bigger clue")
+    expect says(tab, "a top digit is smaller than the one under it")
+    tab.click("Bigger clue")
+    expect says(tab, "How would you do 52 − 17?") and tab.is_disabled("Bigger clue")
+    teach_pip(tab, 52, 17, "3'5")
+    tab.click("Clue")
+    expect says(tab, "I stop as soon as the bottom number runs out.")
+  })
+}
+
+test "the trail tells the muddles that were cured from the one that was skipped" {
+  play(() => {
+    tab = with_dragon("ann", "Pip", [(58, 23), (52, 17)]).open_tab("/")
+    expect tab.has_text(css(".meadow"), "3 of 7 muddles beaten")
+    for i, standing in ["cured", "cured", "skipped", "current", "ahead", "ahead", "ahead"] {
+      expect tab.count(css(".meadow .stone:nth-child({i + 1}).{standing}")) == 1
+    }
+  })
+}
+
+test "a child whose dragon is grown can start again with a new egg" {
+  play(() => {
+    ann = with_dragon("ann", "Pip")
+    tab = ann.open_tab("/")
+    expect not tab.is_visible("New egg")
+    teach_pip(tab, 5_403, 107, "52'9'6")
+    tab.click("New egg")
+    tab.type("Your dragon's name", "Zog")
+    tab.click("Hatch my egg")
+    expect tab.texts(css("h1")) == ["Zog"] and says(tab, "I've never seen a subtraction")
+    fill_slate(tab, 7, 3, "4")
+    tab.click("Teach Zog")
+    expect dragon_of(ann).number == 2 and dragon_of(ann).method is :flips
+  })
+}

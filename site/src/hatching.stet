@@ -1,4 +1,5 @@
 // Choosing an egg, and naming the dragon in it.
+import router
 import ../../share/colors { Color }
 import ../../src/den
 import ./dragon_picture { EggPicture }
@@ -8,7 +9,13 @@ pub view HatchForm() {
   var chosen = Color.moss
 
   // allow(unchecked-edit): this adds a dragon, and shows nothing that it replaces.
-  <form class="card nest" on.submit={await Server.den.hatch(@chosen, form)}>
+  <form
+    class="card nest"
+    on.submit={
+      await Server.den.hatch(@chosen, form)
+      router.replace("/")
+    }
+  >
     <hgroup>
       <h1>"Choose your egg"</h1>
       <p>"The dragon inside wants to learn subtraction, and you're going to be its teacher."</p>

@@ -1,10 +1,10 @@
 // The first screen, where a child teaches their dragon, or hatches it.
 import ../../share/subtraction { Problem }
-import ../../src/den { Outcome }
+import ../../src/den
 import ../../src/summary { Summary }
 import ./hatching { HatchForm }
 import ./layout { Shell }
-import ./meadow { Meadow }
+import ./meadow { Cue, Meadow }
 import ./slate { Slate }
 import ./watch { Watch }
 
@@ -14,18 +14,23 @@ view HomeScreen() at "/" in Shell {
   if @mine is some(dragon) { <Den key={dragon.number} dragon={dragon}/> } else { <HatchForm/> }
 }
 
+view EggScreen() at "/egg" in Shell {
+  <title>"Choose your egg"</title>
+  <HatchForm/>
+}
+
 view Den(dragon: Summary) {
-  var outcome: Outcome? = none
+  var cue: Cue = :arrival
   var asked: Problem? = none
 
   <title>"Teach {dragon.name}"</title>
   <div class="den">
-    <Meadow dragon={dragon} outcome={@outcome}/>
+    <Meadow dragon={dragon} cue={edit @cue}/>
     <Slate
       dragon={dragon}
       on.ask={@asked = value}
       on.outcome={
-        @outcome = value
+        @cue = :example(value)
         Window.scroll_into_view("speech")
       }
     />

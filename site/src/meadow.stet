@@ -1,20 +1,55 @@
 // The dragon at home, and what it has to say.
+import icons { Icon }
 import ../../src/den { Outcome }
 import ../../src/summary { Summary }
 import ./dragon_picture { DragonPicture, Mood }
+import ./trail { Trail, progress_text }
 import ./wording
 
-// `outcome` is what came of the last example that was shown on this screen.
-pub view Meadow(dragon: Summary, outcome: Outcome?) {
+// What the dragon is responding to. Each clue gives away more than the one before.
+pub type Cue = arrival | example(Outcome) | first_clue | second_clue | last_clue
+
+pub view Meadow(dragon: Summary, edit cue: Cue) {
   <div class="meadow">
-    <p id="speech" class="speech" role="status">
-      if outcome is some(latest) { {reply(dragon, latest)} } else { {greeting(dragon)} }
-    </p>
+    <p id="speech" class="speech" role="status">{speech(dragon, @cue)}</p>
     <div class="portrait">
-      <DragonPicture color={dragon.color} method={dragon.method} mood={mood_after(outcome)}/>
+      <DragonPicture color={dragon.color} method={dragon.method} mood={mood(@cue)}/>
     </div>
-    <div class="caption"><h1>{dragon.name}</h1></div>
+    <div class="caption">
+      <hgroup>
+        <h1>{dragon.name}</h1>
+        <p>{progress_text(dragon.method)}</p>
+      </hgroup>
+      if dragon.method is :correct {
+        <a class="button" href="/egg"><Icon name={icons.egg}/>"New egg"</a>
+      } else {
+        <button disabled={@cue is :last_clue} on.click={@cue = next_clue(@cue)}>
+          <Icon name={icons.lightbulb}/>
+          if next_clue(@cue) is :first_clue { "Clue" } else { "Bigger clue" }
+        </button>
+      }
+      <Trail dragon={dragon}/>
+    </div>
   </div>
+}
+
+fn next_clue(cue: Cue) -> Cue {
+  match cue {
+    :arrival | :example(_) => :first_clue
+    :first_clue => :second_clue
+    :second_clue | :last_clue => :last_clue
+  }
+}
+
+fn speech(dragon: Summary, cue: Cue) -> Text {
+  match cue {
+    :example(outcome) => reply(dragon, outcome)
+    :arrival => greeting(dragon)
+    _ if dragon.method is :correct => greeting(dragon)
+    :first_clue => "Here's my way. {wording.belief(dragon.method)}"
+    :second_clue => "Try showing me {wording.remedy(dragon.method)}."
+    :last_clue => "How would you do {dragon.method.telltale().text()}?"
+  }
 }
 
 fn greeting(dragon: Summary) -> Text {
@@ -41,10 +76,10 @@ fn reply(dragon: Summary, outcome: Outcome) -> Text {
   }
 }
 
-fn mood_after(outcome: Outcome?) -> Mood {
-  match outcome {
-    some(:sent_back(_)) => :puzzled
-    some(:cured(_)) => :delighted
+fn mood(cue: Cue) -> Mood {
+  match cue {
+    :example(:sent_back(_)) => :puzzled
+    :example(:cured(_)) => :delighted
     else => :curious
   }
 }

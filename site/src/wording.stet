@@ -34,3 +34,27 @@ pub fn advice(fault: Fault) -> Text {
     :wrong_digit => "The digit in the {fault.place.name} column doesn't work out. Can you check it?"
   }
 }
+
+// The first clue, which is the rule that the dragon goes by.
+pub table belief(method: Method) -> Str {
+  :adds           => "When I see two digits in a column, I add them up."
+  :flips          => "I always take the smaller digit from the bigger one."
+  :always_borrows => "I borrow in every column that I can, just to be safe."
+  :stops_early    => "I stop as soon as the bottom number runs out."
+  :borrows_once   => "I'm only allowed to borrow once in each problem."
+  :zero_gobbles   => "When I take away 0, there's nothing left."
+  :zero_lends     => "When a 0 has to lend, it just turns into a 9."
+  :correct        => "I borrow when the top digit is too small, and only then."
+}
+
+// The second clue, which is the kind of example that cures it.
+pub table remedy(method: Method) -> Str {
+  :adds           => "almost any subtraction"
+  :flips          => "a problem where a top digit is smaller than the one under it"
+  :always_borrows => "a problem with two digits on top that needs no borrowing"
+  :stops_early    => "a problem whose bottom number is shorter than its answer"
+  :borrows_once   => "a problem that needs two borrows"
+  :zero_gobbles   => "a problem with a 0 in the bottom number, under a 2 or more"
+  :zero_lends     => "a problem that has to borrow from a 0"
+  :correct        => "anything"
+}

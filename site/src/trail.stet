@@ -1,0 +1,32 @@
+// How far a dragon has come along the list of muddles.
+import icons { Icon }
+import ../../share/methods { Method, muddles }
+import ../../src/summary { Summary }
+
+// A dragon skips a muddle if an earlier example has already ruled it out.
+pub type Standing = cured | skipped | current | ahead
+
+pub fn standing(dragon: Summary, muddle: Method) -> Standing {
+  if dragon.cured.has(muddle) { return :cured }
+  if muddle == dragon.method { return :current }
+  if Int(muddle) < Int(dragon.method) { :skipped } else { :ahead }
+}
+
+pub fn progress_text(method: Method) -> Text { "{Int(method)} of {muddles.size} muddles beaten" }
+
+pub view Trail(dragon: Summary) {
+  <div class="trail" role="img" aria-label={progress_text(dragon.method)}>
+    for muddle in muddles { <Stone standing={standing(dragon, muddle)}/> }
+  </div>
+}
+
+pub view Stone(standing: Standing) {
+  <span class="stone {standing.name}">
+    match standing {
+      :cured => <Icon name={icons.star}/>
+      :skipped => <Icon name={icons.chevrons_right}/>
+      :current => "?"
+      :ahead => {}
+    }
+  </span>
+}
