@@ -20,6 +20,10 @@ pub fn open<T>(user: User, stored: Private<T>) -> read T? {
   stored.read(private_rows.read_as(stored.owner))
 }
 
+pub fn check_is_tutor(user: User) {
+  if not is_tutor(user) { fail calls.forbidden("This page is only for tutors.") }
+}
+
 pub fn check_is_child(user: User) {
   if is_tutor(user) {
     fail calls.forbidden("Only children hatch and teach dragons.")

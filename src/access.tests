@@ -5,6 +5,7 @@ import ../share/subtraction { written }
 import ./account { joined, signed_in }
 import ./den { with_dragon }
 import ./dragon { solved }
+import ./homework { set_homework }
 import ./main { play }
 import ./people { invited }
 
@@ -15,6 +16,7 @@ test "each route keeps users apart" with scenarios {
   access_test.run(play, set_up_users, [
     :shared("/_calls/account/join"),
     :shared("/_calls/reset/*"),
+    :shared("/_calls/homework/list"),
   ])
 }
 
@@ -69,10 +71,14 @@ fn set_up_users(name: Str) -> Customer {
   expect signed_out.post("/_calls/sign_out", "").status() == 204
   ((clerk, _), (leaver, leaver_id)) =
     (invited("clerk-{name}", :tutor), invited("left-{name}", :tutor))
+  _ = set_homework("Sheet-{name}", [(52, 17)])
   Customer {
     people: [user],
     staff: [copy admin, copy clerk],  // They may see every user's data.
-    staff_only: ["/_calls/people/*"],
+    staff_only: [
+      "/_calls/people/* /_calls/account/check_is_tutor",
+      "/_calls/homework/* except /_calls/homework/list",
+    ],
     refused: [(signed_out, "/_calls/account/my_name"), (clerk, only_for_admins)],
     leavers: [(leaver, admin.new_call(Server.people.set_disabled(leaver_id, true)))],
   }

@@ -4,6 +4,7 @@ import server/members
 import server/private_rows { Private }
 import server/saved_state
 import server/store
+import ../share/sheets { Sheet }
 import ./dragon { Dragon }
 import ./roles { Role }
 
@@ -11,12 +12,15 @@ import ./roles { Role }
 pub type UserName = Text
   where not it.is_blank() and it.char_count() <= 100, "Enter a name of up to 100 characters."
 
+pub data Assignment { sheet: Sheet, set_at: Moment }
+
 pub type State {
   // By user id. Show these to others, and not email addresses.
   pub names: store.Table<Text, UserName> = store.Table(),
 
   // By the child's id and the dragon's number. A child's first dragon is number 1.
   pub dragons: store.Table<(Text, Int), Private<Dragon>> = store.Table(),
+  pub homework: store.Table<Text, Assignment> = store.Table(),  // by id, so the oldest is first
 }
 
 pub State is store.Tables
@@ -42,7 +46,7 @@ pub State is saved_state.Stored {
   // This runs after every change, whichever mutation, job or sign-up made it. If a rule is broken,
   // nothing is saved. state.tests breaks each one on purpose.
   fn rules(before: State, after: State, edit tx: saved_state.Tx) {
-    State { names, dragons } = after
+    State { names, dragons, homework } = after
     is_tutor = tx.role >= Role.tutor.rank()
 
     only_own_name = names.all_changes(before.names, (member_id, _, _) => member_id == tx.user_id)
@@ -64,5 +68,9 @@ pub State is saved_state.Stored {
     })
 
     tx.guard_rule("a dragon never forgets an example", remembers)
+
+    is_tutors_homework = homework.all_changes(before.homework, (_, _, _) => is_tutor)
+    kept_homework = tx.keeps_rule("only a tutor can change the homework", is_tutors_homework)
+    proved require kept_homework
   }
 }

@@ -1,6 +1,7 @@
 // These tests break each rule in `State.rules` on purpose. The mutations never do, so nothing else
 // would notice if a rule were weakened or removed.
 import ./dragon { hatchling, solved }
+import ./homework { sheet_of }
 
 fn taught(top: Int, bottom: Int) -> Dragon {
   var pip = hatchling()
@@ -8,11 +9,16 @@ fn taught(top: Int, bottom: Int) -> Dragon {
   pip
 }
 
+fn assignment(top: Int, bottom: Int) -> Assignment {
+  Assignment { sheet: sheet_of("Week 1", [(top, bottom)]), set_at: Moment.epoch() }
+}
+
 // Returns whether the rules let `user_id` make this edit, starting from a State in which Ann has
-// a dragon that knows 7 − 3.
+// a dragon that knows 7 − 3, and there is one sheet of homework.
 fn is_allowed(user_id: Str, role: Role, make_edit: fn(edit State)) -> Bool {
   var before = State {}
   before.dragons.insert(("ann", 1), Private("ann", taught(7, 3)))
+  before.homework.insert("1", assignment(52, 17))
   var after = copy before, tx = saved_state.fake_tx(user_id, Moment.epoch(), role.rank())
   make_edit(edit after)
   saved_state.run_rules(before, after, edit tx)
@@ -43,4 +49,10 @@ test "a dragon never forgets an example" {
   forgetful = Private("ann", if each(true, false) { hatchling() } else { taught(9, 4) })
   expect not is_allowed("ann", :child, db => db.dragons.put(("ann", 1), forgetful))
   expect not is_allowed("ann", :child, db => db.dragons.remove(("ann", 1)))
+}
+
+test "only a tutor can change the homework" {
+  (role, easy) = (each(Role.child, Role.tutor), assignment(1, 0))
+  expect is_allowed("bo", role, db => db.homework.put(each("1", "2"), easy)) == (role is :tutor)
+  expect is_allowed("bo", role, db => db.homework.remove("1")) == (role is :tutor)
 }

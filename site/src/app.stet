@@ -5,8 +5,10 @@ import site
 import ./layout { Porch }
 import ./account_screen
 import ./home_screen
+import ./homework_screen
 import ./people_screen
 import ./reset_screens
+import ./sheet_editor
 import ./sign_in { SignInForm }
 
 // The page's settings, which an ordinary app leaves as they are.

@@ -2,6 +2,7 @@
 import avatar { Avatar }
 import icons { Icon }
 import router
+import widgets/dialog
 import ../../src/account
 import ./sign_in { SignInAgain }
 
@@ -26,7 +27,6 @@ pub view Porch(children: view()) in Layout {
 pub view Shell(children: view()) in Layout {
   live name = await Server.account.my_name()
   live is_tutor = await Server.account.is_tutor()
-  live section = router.segments().first() else ""
 
   // A child sees new homework, and a tutor sees each lesson, as it happens.
   task live { await Server.follow_changes() }
@@ -36,13 +36,10 @@ pub view Shell(children: view()) in Layout {
       <a class="brand" href="/"><Icon name={icons.flame}/>"Little Dragon"</a>
       <nav>
         if @is_tutor {
-          <a href="/people" aria-current={if @section == "people" { "page" }}>
-            <Icon name={icons.users}/>"People"
-          </a>
+          <NavLink section="homework"><Icon name={icons.notebook_pen}/>"Homework"</NavLink>
+          <NavLink section="people"><Icon name={icons.users}/>"People"</NavLink>
         } else {
-          <a href="/" aria-current={if @section == "" { "page" }}>
-            <Icon name={icons.pencil}/>"Teach"
-          </a>
+          <NavLink section=""><Icon name={icons.pencil}/>"Teach"</NavLink>
         }
       </nav>
       <div class="row">
@@ -55,6 +52,22 @@ pub view Shell(children: view()) in Layout {
     </header>
     <main class="flow">children()</main>
   </div>
+  <dialog.ConfirmDialog/>
+}
+
+view NavLink(section: Str, children: view()) {
+  live is_current = (router.segments().first() else "") == section
+
+  <a href="/{section}" aria-current={if @is_current { "page" }}>
+    children()
+  </a>
+}
+
+// Goes around the tutor's screens, so that a child is told why they can't see one.
+pub view TutorShell(children: view()) in Shell {
+  live _checked = await Server.account.check_is_tutor()
+
+  children()
 }
 
 // An input and its label. If what's typed is refused, Stet puts the reason after the label, inside

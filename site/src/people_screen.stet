@@ -2,9 +2,9 @@
 import ../../src/account
 import ../../src/people { Person }
 import ../../src/roles { Role }
-import ./layout { Field, Shell }
+import ./layout { Field, TutorShell }
 
-view PeopleScreen() at "/people" in Shell {
+view PeopleScreen() at "/people" in TutorShell {
   live everyone = await Server.people.list()
   live is_admin = await Server.account.is_admin()
 

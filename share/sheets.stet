@@ -1,0 +1,34 @@
+// A sheet of homework, as the tutor writes it.
+import ./methods { Method, muddles }
+import ./subtraction { Problem }
+
+pub const max_problems = 20
+
+pub type Title = Text
+  where not it.is_blank() and it.char_count() <= 60, "Enter a title of up to 60 characters."
+
+pub type Problems = List<Problem> where 1 <= it.size <= max_problems, "Set from 1 to 20 problems."
+
+pub data Sheet { title: Title, problems: Problems }
+
+// How many of the problems a dragon with this method gets right, with their working.
+pub fn score(method: Method, problems: [Problem]) -> Int {
+  problems.count(problem => method.solves(problem))
+}
+
+// The muddles that would get at least one of the problems wrong.
+pub fn muddles_shown(problems: [Problem]) -> List<Method> {
+  muddles.filter(muddle => score(muddle, problems) < problems.size)
+}
+
+// Between them, these show every muddle.
+pub const suggested_problems: List<Problem> = [
+  Problem { top: 86, bottom: 32 },
+  Problem { top: 73, bottom: 28 },
+  Problem { top: 468, bottom: 35 },
+  Problem { top: 621, bottom: 347 },
+  Problem { top: 784, bottom: 250 },
+  Problem { top: 602, bottom: 238 },
+]
+
+expect muddles_shown(suggested_problems) == muddles

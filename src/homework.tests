@@ -1,0 +1,120 @@
+import test_tabs { BrowserTab, css }
+import server/scenarios { TestClient, anonymous }
+import ../share/sheets { Title }
+import ../share/subtraction { Number, Problem }
+import ./account { joined, signed_in }
+import ./main { play }
+import ./people { invited }
+
+with scenarios
+
+pub fn sheet_of(title: Title, pairs: [(Number, Number)]) -> Sheet {
+  Sheet { title, problems: pairs.map(((top, bottom)) => Problem { top, bottom }) }
+}
+
+pub fn set_homework(title: Title, pairs: [(Number, Number)]) -> ListedSheet {
+  tutor = signed_in("admin")
+  tutor.send(Server.homework.add(sheet_of(title, pairs)))
+  newest_sheet(tutor)
+}
+
+fn newest_sheet(reader: TestClient) -> ListedSheet { copy reader.send(Server.homework.list())[0] }
+
+fn type_problem(tab: BrowserTab, row: Int, top: Str, bottom: Str) {
+  tab.type("Top number {row}", top)
+  tab.type("Bottom number {row}", bottom)
+}
+
+test "a tutor sets homework, and is told which muddles it would miss" with test_tabs {
+  play(() => {
+    tab = signed_in("admin").open_tab("/homework")
+    expect tab.has_text(css(".empty"), "There's no homework yet.")
+    tab.click("Set homework")
+    tab.type("Title", "Week 1")
+    type_problem(tab, 1, "52", "17")
+    tab.click("Add a problem")
+    type_problem(tab, 2, "345", "21")
+    expect tab.texts(css(".catches .badge"))
+      == ["Plus Muddle", "Flip-Flop", "Plus Muddle", "Greedy Borrower", "Early Nap"]
+    tab.click("Save")
+    expect tab.texts(css(".problems li")) == ["52 − 17", "345 − 21"]
+    expect tab.is_visible(
+      "These muddles would still get full marks: One and Done, Hungry Zero, Magic Nine."
+    )
+  })
+}
+
+test "suggestions fill out a sheet, and aren't added twice" with test_tabs {
+  play(() => {
+    _ = set_homework("Week 1", [(9, 4), (73, 28)])
+    tab = signed_in("admin").open_tab("/homework")
+    tab.click("Edit Week 1")
+    tab.click("Remove problem 1")
+    tab.click("Add a problem")
+    tab.click("Suggest problems")
+    tab.click("Save")
+    expect tab.texts(css(".problems li"))
+      == ["73 − 28", "86 − 32", "468 − 35", "621 − 347", "784 − 250", "602 − 238"]
+    expect tab.is_visible("Only a fully grown dragon can get full marks.")
+  })
+}
+
+test "a sheet that can't be done is refused, with the reason" with test_tabs {
+  play(() => {
+    tab = signed_in("admin").open_tab("/homework/new")
+    tab.type("Title", "Week 1")
+    type_problem(tab, 1, "17", "52")
+    tab.click("Save")
+    expect tab.is_visible("Put the bigger number on top.")
+    type_problem(tab, 1, "10000", "52")
+    tab.click("Save")
+    expect tab.is_visible("Use a whole number from 0 to 9999.")
+    tab.click("Remove problem 1")
+    tab.click("Save")
+    expect tab.is_visible("Problems: Set from 1 to 20 problems.")
+  })
+}
+
+test "a tutor is asked before a sheet is removed" with test_tabs {
+  play(() => {
+    _ = (set_homework("Week 1", [(9, 4)]), set_homework("Week 2", [(52, 17)]))
+    tab = signed_in("admin").open_tab("/homework")
+    tab.click("Remove Week 1")
+    tab.click("Cancel")
+    expect tab.texts(css("article h2")) == ["Week 2", "Week 1"]
+    tab.click("Remove Week 1")
+    tab.click(css("dialog .danger"))
+    expect tab.texts(css("article h2")) == ["Week 2"]
+  })
+}
+
+test "a tutor can't overwrite or remove a change of another's that they haven't seen" {
+  play(() => {
+    (seen, (mo, _), admin) =
+      (set_homework("Week 1", [(9, 4)]), invited("mo", :tutor), signed_in("admin"))
+    (mos, admins) = (sheet_of("Week 1", [(52, 17)]), sheet_of("Week 1", [(8, 1)]))
+    _ = mo.send(Server.homework.update(seen.id, Edit.of(seen.sheet, mos)))
+    late_edit = Server.homework.update(seen.id, Edit.of(seen.sheet, admins))
+    expect admin.send(late_edit) fails e and e.code == "changed_elsewhere"
+    expect admin.send(Server.homework.remove(Seen.of(seen))) fails e
+      and e.code == "changed_elsewhere"
+    expect newest_sheet(admin).sheet == mos
+
+    mo.send(Server.homework.remove(Seen.of(newest_sheet(mo))))
+    expect admin.send(late_edit) fails e and e.message == "That homework has been removed."
+  })
+}
+
+test "a child can read homework but not change it, and a visitor can't read it" with test_tabs {
+  play(() => {
+    (seen, ann, easy) =
+      (set_homework("Week 1", [(52, 17)]), joined("ann"), sheet_of("Easy", [(1, 0)]))
+    expect ann.send(Server.homework.add(easy)) fails e and e.kind is :forbidden
+    expect ann.send(Server.homework.update(seen.id, Edit.of(seen.sheet, easy))) fails e
+      and e.kind is :forbidden
+    expect ann.send(Server.homework.remove(Seen.of(seen))) fails e and e.kind is :forbidden
+    expect ann.send(Server.homework.list()) == [seen]
+    expect anonymous().send(Server.homework.list()) fails e and e.kind is :signed_out
+    expect ann.open_tab("/homework/new").is_visible("This page is only for tutors.")
+  })
+}
