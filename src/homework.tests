@@ -1,10 +1,12 @@
 import test_tabs { BrowserTab, css }
-import server/scenarios { TestClient, anonymous }
+import server/scenarios { TestClient, anonymous, becomes_true }
 import ../share/sheets { Title }
 import ../share/subtraction { Number, Problem }
 import ./account { joined, signed_in }
+import ./den { with_dragon }
 import ./main { play }
 import ./people { invited }
+import ./teaching { teach_pip }
 
 with scenarios
 
@@ -116,5 +118,54 @@ test "a child can read homework but not change it, and a visitor can't read it" 
     expect ann.send(Server.homework.list()) == [seen]
     expect anonymous().send(Server.homework.list()) fails e and e.kind is :signed_out
     expect ann.open_tab("/homework/new").is_visible("This page is only for tutors.")
+  })
+}
+
+// ## What the child sees
+
+// Reads back the drawings that are inside `within`, as in "52 − 17 = 45, wrong in the ones".
+pub fn sums(tab: BrowserTab, within: Str) -> List<Text> {
+  List.filled_by(tab.count(css("{within} .sum")), i => {
+    tab.name_of(css("{within}:nth-child({i + 1}) .sum"))
+  })
+}
+
+test "the dragon does new homework at once, and again when it's cured" with test_tabs {
+  play(() => {
+    tab = with_dragon("ann", "Pip", [(7, 3)]).open_tab("/")
+    expect tab.is_visible("The tutor hasn't set any homework yet.")
+    _ = set_homework("Week 1", [(73, 28), (86, 32), (468, 35)])
+    expect becomes_true(15s, () => tab.is_visible("2 of 3 right"))
+    expect sums(tab, ".tile")
+      == ["73 − 28 = 55, wrong in the ones", "86 − 32 = 54", "468 − 35 = 433"]
+
+    teach_pip(tab, 52, 17, "3'5")
+    expect sums(tab, ".tile")
+      == ["73 − 28 = 45", "86 − 32 = 44, wrong in the ones", "468 − 35 = 323, wrong in the ones"]
+    expect tab.is_visible("1 of 3 right") and tab.count(css(".tile.right")) == 1
+  })
+}
+
+test "the child watches the homework from the problem that they chose" with test_tabs {
+  play(() => {
+    _ = set_homework("Week 1", [(9, 4), (12, 5), (8, 1)])
+    tab = with_dragon("ann", "Pip", [(7, 3)]).open_tab("/")
+    tab.click("Watch 12 − 5, marked wrong")
+    for button in ["Next column", "Is it right?"] { tab.click(button) }
+    expect tab.is_visible("13 isn't right. It goes wrong in the ones column.")
+    for button in ["Next problem", "Is it right?"] { tab.click(button) }
+    expect tab.is_visible("7 is right!")
+    tab.click("Done")
+    expect tab.count(css("dialog")) == 0
+  })
+}
+
+test "each sheet has its own score, and full marks don't mean fully grown" with test_tabs {
+  play(() => {
+    _ = (set_homework("Week 1", [(52, 17), (9, 4)]), set_homework("Week 2", [(58, 23)]))
+    tab = with_dragon("ann", "Pip", [(7, 3)]).open_tab("/")
+    expect tab.texts(css(".sheet .title")) == ["Week 2", "Week 1"]
+    expect tab.texts(css(".sheet .score")) == ["1 of 1 right", "1 of 2 right"]
+    expect tab.is_visible("Full marks! But Pip has a muddle that these problems don't show.")
   })
 }

@@ -1,7 +1,9 @@
 // The first screen, where a child teaches their dragon, or hatches it.
 import ../../share/subtraction { Problem }
 import ../../src/den
+import ../../src/homework
 import ../../src/summary { Summary }
+import ./answers { Answers }
 import ./hatching { HatchForm }
 import ./layout { Shell }
 import ./meadow { Cue, Meadow }
@@ -10,8 +12,17 @@ import ./watch { Watch }
 
 view HomeScreen() at "/" in Shell {
   live mine = await Server.den.mine()
+  live sheets = await Server.homework.list()
 
-  if @mine is some(dragon) { <Den key={dragon.number} dragon={dragon}/> } else { <HatchForm/> }
+  if @mine is some(dragon) {
+    <Den key={dragon.number} dragon={dragon}/>
+    <div class="homework stack">
+      <h2>"{dragon.name}'s homework"</h2>
+      <Answers dragon={dragon} sheets={@sheets}/>
+    </div>
+  } else {
+    <HatchForm/>
+  }
 }
 
 view EggScreen() at "/egg" in Shell {

@@ -6,6 +6,7 @@
 .numbers input { width: 4em; height: 2.9rem; padding-inline: 0.25rem; font: inherit; text-align: center }
 
 .paper { --sum-size: 2.3rem; --place-width: 2.1em; --answer-height: 1.75em; display: grid; flex: 1; place-items: center; min-height: 17.5rem; padding: 0.5rem; border: 1px solid var(--paper-line); border-radius: var(--radius); background: var(--paper); text-align: center }
+.paper p { max-width: 24rem; padding-inline: 0.75rem }
 .place-name { font-size: 0.75rem; font-weight: 400; color: var(--muted-foreground) }
 .borrow { height: 2rem; min-height: 0; margin-block: 0.2rem; padding: 0 0.45rem; font-size: 0.8rem }
 .borrow[aria-pressed=true] { border-color: var(--borrow); background: var(--borrow); color: var(--paper) }
@@ -14,7 +15,7 @@ footer { display: flex; flex-wrap: wrap; justify-content: end; gap: 0.5rem; marg
 
 @media (max-width: 40rem) {
   .slate { padding: 0.9rem }
-  .paper { --sum-size: 1.9rem; min-height: 15.5rem; padding-inline: 0 }
+  .paper { --sum-size: 1.9rem; min-height: 7rem; padding-inline: 0 }
   .place-name { font-size: 0.65rem }
   .borrow { padding-inline: 0.3rem; font-size: 0.75rem }
   footer > * { flex: 1 }
