@@ -43,3 +43,20 @@ pub fn dragon_to_teach(db: State, user: User, number: Int) -> Dragon {
   stored = db.dragons.get((user.id, number)) else fail calls.not_found("Hatch your egg first.")
   open(user, stored) else fail calls.not_found()
 }
+
+// Each of a child's dragons that `user` may see, with its number.
+pub fn dragons_of(db: State, user: User, child_id: Str) -> List<(Int, Dragon)> {
+  rows = db.dragons.all().under(child_id).to_list()
+  rows.filter_map(((key, stored)) => some((key.1, copy try open(user, stored))))
+}
+
+// Without a `number`, this gives the child's newest. Another child gets the same refusal whether or
+// not there is one.
+pub fn dragon_to_read(db: State, user: User, child_id: Str, number: Int?) -> (Int, Dragon) {
+  wanted = number else db.dragons.count_under(child_id)
+  stored = db.dragons.get((child_id, wanted))
+  if stored is some(row) and open(user, row) is some(found) { return (wanted, found) }
+
+  is_own = child_id == user.id and not is_tutor(user) and number is none
+  fail calls.not_found(if is_own { "Hatch your egg first." } else { "There's no notebook here." })
+}

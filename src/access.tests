@@ -7,7 +7,8 @@ import ./den { with_dragon }
 import ./dragon { solved }
 import ./homework { set_homework }
 import ./main { play }
-import ./people { invited }
+import ./people { id_of, invited }
+import ./notebook
 
 // This fails if a user can see or change what's another's, or use what's only for staff. It finds
 // each export by itself. What the app is meant to share is listed here.
@@ -72,6 +73,7 @@ fn set_up_users(name: Str) -> Customer {
   ((clerk, _), (leaver, leaver_id)) =
     (invited("clerk-{name}", :tutor), invited("left-{name}", :tutor))
   _ = set_homework("Sheet-{name}", [(52, 17)])
+  _ = user.send(Server.notebook.read(id_of(admin, name), 1))
   Customer {
     people: [user],
     staff: [copy admin, copy clerk],  // They may see every user's data.

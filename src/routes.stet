@@ -5,6 +5,7 @@ import ./account
 import ./account_mail
 import ./den
 import ./homework
+import ./notebook
 import ./people
 import ./reset
 import ./state { database }
@@ -21,6 +22,7 @@ pub fn add(edit router: backend.Router) {
   account.add_routes(edit router)
   den.add_routes(edit router)
   homework.add_routes(edit router)
+  notebook.add_routes(edit router)
   people.add_routes(edit router)
   reset.add_routes(edit router)
   backend.add_sign_out(edit router, database)

@@ -6,6 +6,7 @@ import ./layout { Porch }
 import ./account_screen
 import ./home_screen
 import ./homework_screen
+import ./notebook_screen
 import ./people_screen
 import ./reset_screens
 import ./sheet_editor

@@ -40,6 +40,7 @@ pub view Shell(children: view()) in Layout {
           <NavLink section="people"><Icon name={icons.users}/>"People"</NavLink>
         } else {
           <NavLink section=""><Icon name={icons.pencil}/>"Teach"</NavLink>
+          <NavLink section="notebook"><Icon name={icons.book_open}/>"Notebook"</NavLink>
         }
       </nav>
       <div class="row">

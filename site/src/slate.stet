@@ -59,7 +59,9 @@ pub view Slate(dragon: Summary, on.outcome: Outcome, on.ask: Problem) {
     <span class="instruction"><b>"2"</b>"Work it out, starting with the ones"</span>
     <div class="paper">
       match @reading {
-        :unfinished => <p class="muted">"Type two numbers, and they'll line up here. If a column needs more on top, press its Borrow button."</p>
+        :unfinished => <p class="muted">
+          "Type two numbers, and they'll line up here. If a column needs more on top, press its Borrow button."
+        </p>
         :unusable(advice) => <p role="alert">{advice}</p>
         :problem(problem) => <Workings problem={problem} written={edit @written} marked={@marked}/>
       }

@@ -58,3 +58,11 @@ pub table remedy(method: Method) -> Str {
   :zero_lends     => "a problem that has to borrow from a 0"
   :correct        => "anything"
 }
+
+pub fn fault_label(fault: Fault) -> Text {
+  match fault.kind {
+    :missing_borrow => "The {fault.place.name} had to borrow"
+    :needless_borrow => "The {fault.place.name} didn't have to borrow"
+    :wrong_digit => "Wrong digit in the {fault.place.name}"
+  }
+}

@@ -1,0 +1,45 @@
+// A card for each muddle, with a problem that it gets wrong.
+import ../../share/methods { Method, muddles }
+import ../../src/summary { Summary }
+import ./sum { DragonSum }
+import ./trail { Standing, Stone, standing }
+import ./wording
+
+// A child only sees the muddles that their dragon has beaten, so as not to spoil the hunt.
+pub view MuddleBook(dragon: Summary, shows_all: Bool) {
+  <div class="cards">
+    for muddle in muddles {
+      where_it_stands = standing(dragon, muddle)
+      if shows_all or where_it_stands is :cured | :skipped {
+        <MuddleCard muddle={muddle}><Status standing={where_it_stands}/></MuddleCard>
+      } else {
+        <article class="muddle secret">
+          <h3>"A secret muddle"</h3>
+          <Status standing={where_it_stands}/>
+        </article>
+      }
+    }
+  </div>
+}
+
+view MuddleCard(muddle: Method, children: view()) {
+  <article class="muddle">
+    <div>
+      <h3>{wording.title(muddle)}</h3>
+      <p>"“{wording.belief(muddle)}”"</p>
+      children()
+    </div>
+    <div class="example"><DragonSum method={muddle} problem={muddle.telltale()}/></div>
+  </article>
+}
+
+view Status(standing: Standing) {
+  <p class="standing"><Stone standing={standing}/><span>{status_text(standing)}</span></p>
+}
+
+table status_text(where_it_stands: Standing) -> Str {
+  :cured   => "Cured"
+  :skipped => "Skipped, thanks to an earlier example"
+  :current => "Has it now"
+  :ahead   => "Not met yet"
+}

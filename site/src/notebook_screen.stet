@@ -1,0 +1,110 @@
+// A dragon's notebook, as its child or a tutor reads it.
+import widgets/tabs
+import ../../share/methods { muddles }
+import ../../share/sheets { score }
+import ../../src/homework { ListedSheet }
+import ../../src/notebook { Notebook }
+import ./answers { Answers }
+import ./dragon_picture { DragonPicture }
+import ./entries { AcceptedEntries, SentBackEntries }
+import ./layout { Shell, TutorShell }
+import ./muddle_cards { MuddleBook }
+import ./trail { Trail }
+import ./wording
+
+view MyNotebook(dragon: Int? = none) at "/notebook" in Shell {
+  live book = await Server.notebook.read(none, dragon)
+  live sheets = await Server.homework.list()
+
+  <Cover book={@book} sheets={@sheets} address="/notebook"/>
+  <Chapters book={@book} sheets={@sheets} is_for_tutor={false}/>
+}
+
+view ChildsNotebook(id: Text, dragon: Int? = none) at "/class/{id}" in TutorShell {
+  live book = await Server.notebook.read(id, dragon)
+  live sheets = await Server.homework.list()
+  live method = @book.dragon.method
+
+  <Cover book={@book} sheets={@sheets} address="/class/{id}"/>
+  if @method is not :correct {
+    <div class="card diagnosis">
+      <h2>"Its muddle now: {wording.title(@method)}"</h2>
+      <p>"“{wording.belief(@method)}”"</p>
+      <p class="muted">
+        "The cure is {wording.remedy(@method)}, such as {@method.telltale().text()}."
+      </p>
+    </div>
+  }
+  <Chapters book={@book} sheets={@sheets} is_for_tutor={true}/>
+}
+
+view Cover(book: Notebook, sheets: List<ListedSheet>, address: Href) {
+  live dragon = book.dragon
+  live problems = sheets.flat_map(listed => listed.sheet.problems)
+
+  <title>"{@dragon.name}'s notebook"</title>
+  <div class="cover">
+    <DragonPicture color={@dragon.color} method={@dragon.method}/>
+    <div class="stack">
+      <hgroup>
+        <h1>"{@dragon.name}'s notebook"</h1>
+        <p>"Taught by {book.child_name}. Only they and the tutor can read this."</p>
+      </hgroup>
+      <Trail dragon={@dragon}/>
+    </div>
+  </div>
+  if book.family.size > 1 {
+    <nav class="row" aria-label="Dragons">
+      for relative in book.family key relative.number {
+        <a
+          class="button small"
+          href="{address}?dragon={relative.number}"
+          aria-current={if relative.number == @dragon.number { "page" }}
+        >
+          "{relative.number}. {relative.name}"
+        </a>
+      }
+    </nav>
+  }
+  <dl class="stats">
+    <div><dt>"Muddles beaten"</dt><dd>"{Int(@dragon.method)} of {muddles.size}"</dd></div>
+    <div>
+      <dt>"Homework right"</dt><dd>"{score(@dragon.method, @problems)} of {@problems.size}"</dd>
+    </div>
+    <div><dt>"Examples accepted"</dt><dd>"{@dragon.lesson_count}"</dd></div>
+    <div><dt>"Examples sent back"</dt><dd>"{@dragon.slip_count}"</dd></div>
+  </dl>
+}
+
+table Chapter | title: Str {
+  accepted    | "Accepted"
+  sent_back   | "Sent back"
+  homework    | "Homework"
+  muddles     | "Muddles"
+}
+
+view Chapters(book: Notebook, sheets: List<ListedSheet>, is_for_tutor: Bool) {
+  var chapter = Chapter.accepted
+
+  <tabs.Tabs
+    id="chapters"
+    aria-label="Chapters"
+    items={Chapter.all}
+    selected={@chapter}
+    on.select={@chapter = value}
+  >
+    view label(one) { {one.title} }
+  </tabs.Tabs>
+  <tabs.Panel id="chapters" class="stack">
+    match @chapter {
+      :accepted => <AcceptedEntries entries={book.accepted}/>
+      :sent_back => <SentBackEntries
+        entries={book.sent_back}
+        total={book.dragon.slip_count}
+        is_for_tutor={is_for_tutor}
+      />
+      :homework => <Answers dragon={book.dragon} sheets={sheets}/>
+      :muddles => <MuddleBook dragon={book.dragon} shows_all={is_for_tutor}/>
+    }
+  </tabs.Panel>
+}

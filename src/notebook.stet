@@ -1,0 +1,42 @@
+// A dragon's notebook, which has the examples that it was given. Its child and the tutors read it.
+import server/backend { User }
+import ../share/methods { Method }
+import ../share/subtraction { Example }
+import ./access
+import ./account
+import ./dragon { Dragon }
+import ./state { State }
+import ./summary { Summary }
+
+// `cured` is the muddle that the example cured, if it did.
+pub data Entry { example: Example, at: Moment, cured: Method? = none }
+
+pub data Notebook {
+  child_name: Text,
+  dragon: Summary,
+  family: List<Summary>,   // all of the child's dragons, oldest first
+  accepted: List<Entry>,   // newest first
+  sent_back: List<Entry>,  // newest first
+}
+
+// Without a `child_id`, this reads the user's own, and without a `number`, their newest dragon's.
+export query read(user: User, db: State, child_id: Text?, number: Int?) -> Notebook {
+  owner_id = child_id else user.id
+  (shown_number, shown) = access.dragon_to_read(db, user, owner_id, number)
+  Notebook {
+    child_name: account.name_of(db, owner_id),
+    dragon: Summary(shown_number, shown),
+    family: access.dragons_of(db, user, owner_id).map(((n, relative)) => Summary(n, relative)),
+    accepted: accepted_entries(shown).reversed(),
+    sent_back: shown.slips.reversed().map(slip => Entry { example: slip.example, at: slip.at }),
+  }
+}
+
+fn accepted_entries(pupil: Dragon) -> List<Entry> {
+  history = pupil.history()
+  List.filled_by(pupil.lessons.size, i => Entry {
+    example: pupil.lessons[i].example,
+    at: pupil.lessons[i].at,
+    cured: if history[i + 1] != history[i] { history[i] } else { none },
+  })
+}

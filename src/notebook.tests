@@ -1,0 +1,83 @@
+import test_tabs { css }
+import server/scenarios { TestClient, anonymous }
+import ../share/subtraction { written }
+import ./account { joined, signed_in }
+import ./den { with_dragon }
+import ./homework { set_homework, sums }
+import ./main { play }
+import ./people { id_of }
+
+with scenarios
+
+// Pip is cured of two muddles, skips a third, and has Early Nap now.
+fn ann_after_a_session() -> TestClient {
+  ann = with_dragon("ann", "Pip", [(58, 23), (69, 14), (52, 17)])
+  _ = ann.send(Server.den.teach(1, written(61, 28, "47")))
+  _ = ann.send(Server.den.teach(1, written(90, 30, "50")))
+  ann
+}
+
+test "a child's notebook has their figures, and what came of each example" with test_tabs {
+  play(() => {
+    _ = (set_homework("Week 1", [(468, 35), (9, 4)]), set_homework("Week 2", [(73, 28)]))
+    tab = ann_after_a_session().open_tab("/")
+    tab.click("Notebook")
+    expect tab.texts(css(".stats dd")) == ["3 of 7", "2 of 3", "3", "2"]
+    expect sums(tab, ".entry") == ["52 − 17 = 35", "69 − 14 = 55", "58 − 23 = 35"]
+    expect tab.texts(css(".entry p")) == ["Cured Flip-Flop", "Nothing new", "Cured Plus Muddle"]
+
+    tab.click("Sent back")
+    expect sums(tab, ".entry")
+      == ["90 − 30 = 50, wrong in the tens", "61 − 28 = 47, wrong in the ones"]
+    expect tab.texts(css(".entry p")) == ["Wrong digit in the tens", "The ones had to borrow"]
+  })
+}
+
+test "a child's notebook only names the muddles that are beaten" with test_tabs {
+  play(() => {
+    tab = ann_after_a_session().open_tab("/notebook")
+    tab.click("Muddles")
+    expect tab.texts(css(".muddle:not(.secret) h3"))
+      == ["Plus Muddle", "Flip-Flop", "Greedy Borrower"]
+    expect tab.texts(css(".standing span:last-child"))[1..5]
+      == ["Cured", "Skipped, thanks to an earlier example", "Has it now", "Not met yet"]
+  })
+}
+
+test "the tutor sees the dragon's muddle and homework, and the child's own muddle" with test_tabs {
+  play(() => {
+    (_, _, tutor) = (ann_after_a_session(), set_homework("Week 1", [(468, 35)]), signed_in("admin"))
+    tab = tutor.open_tab("/class/{id_of(tutor, "ann")}")
+    expect tab.is_visible("Its muddle now: Early Nap")
+    tab.click("Sent back")
+    expect tab.texts(css(".entry .warning")) == ["Looks like Flip-Flop"]
+    tab.click(test_tabs.role(:tab, "Homework"))
+    expect sums(tab, ".tile") == ["468 − 35 = 33, wrong in the hundreds"]
+  })
+}
+
+test "a grown dragon's notebook is kept when a new egg hatches" with test_tabs {
+  play(() => {
+    ann = with_dragon("ann", "Pip", [(5_403, 107)])
+    ann.send(Server.den.hatch(:sky, "Zog"))
+    tab = ann.open_tab("/notebook")
+    expect tab.is_visible("Zog's notebook")
+      and tab.is_visible("No examples have been accepted yet.")
+    tab.click("1. Pip")
+    expect tab.is_visible("Pip's notebook") and sums(tab, ".entry") == ["5403 − 107 = 5296"]
+  })
+}
+
+test "another child or a visitor can't read a notebook, or tell that there is one" {
+  play(() => {
+    (_, bo, _, tutor) = (ann_after_a_session(), joined("bo"), joined("cy"), signed_in("admin"))
+    for child in ["ann", "cy"] {
+      reading = Server.notebook.read(id_of(tutor, child), each(none, some(1)))
+      expect bo.send(reading) fails e and e.message == "There's no notebook here."
+      expect anonymous().send(reading) fails e and e.kind is :signed_out
+    }
+
+    expect bo.send(Server.notebook.read(none, none)) fails e
+      and e.message == "Hatch your egg first."
+  })
+}
