@@ -101,7 +101,7 @@ pub fn Method.solves(self, problem: Problem) -> Bool { @work(problem).is_right()
 // A problem that shows a muddle, so that its right working cures it. Taught in order, these take a
 // dragon through every muddle.
 pub table Method.telltale(self) -> Problem {
-  :adds                   => Problem { top: 7, bottom: 3 }
+  :adds                   => Problem { top: 6, bottom: 2 }
   :flips                  => Problem { top: 52, bottom: 17 }
   :always_borrows         => Problem { top: 58, bottom: 23 }
   :stops_early            => Problem { top: 345, bottom: 21 }

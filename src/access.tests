@@ -78,7 +78,7 @@ fn set_up_users(name: Str) -> Customer {
     people: [user],
     staff: [copy admin, copy clerk],  // They may see every user's data.
     staff_only: [
-      "/_calls/people/* /_calls/account/check_is_tutor",
+      "/_calls/people/* /_calls/classroom/* /_calls/account/check_is_tutor",
       "/_calls/homework/* except /_calls/homework/list",
     ],
     refused: [(signed_out, "/_calls/account/my_name"), (clerk, only_for_admins)],

@@ -38,7 +38,7 @@ test "a child's notebook only names the muddles that are beaten" with test_tabs 
     tab = ann_after_a_session().open_tab("/notebook")
     tab.click("Muddles")
     expect tab.texts(css(".muddle:not(.secret) h3"))
-      == ["Plus Muddle", "Flip-Flop", "Greedy Borrower"]
+      == ["1. Plus Muddle", "2. Flip-Flop", "3. Greedy Borrower"]
     expect tab.texts(css(".standing span:last-child"))[1..5]
       == ["Cured", "Skipped, thanks to an earlier example", "Has it now", "Not met yet"]
   })

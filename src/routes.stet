@@ -3,6 +3,7 @@ import server/backend
 import server/http
 import ./account
 import ./account_mail
+import ./classroom
 import ./den
 import ./homework
 import ./notebook
@@ -20,6 +21,7 @@ pub fn config() -> http.Config {
 // A file's add_routes serves its queries and mutations.
 pub fn add(edit router: backend.Router) {
   account.add_routes(edit router)
+  classroom.add_routes(edit router)
   den.add_routes(edit router)
   homework.add_routes(edit router)
   notebook.add_routes(edit router)

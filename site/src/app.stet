@@ -4,6 +4,8 @@ import calls { CallError }
 import site
 import ./layout { Porch }
 import ./account_screen
+import ./class_screen
+import ./guide_screen
 import ./home_screen
 import ./homework_screen
 import ./notebook_screen

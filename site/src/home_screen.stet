@@ -1,5 +1,7 @@
 // The first screen, where a child teaches their dragon, or hatches it.
+import router
 import ../../share/subtraction { Problem }
+import ../../src/account
 import ../../src/den
 import ../../src/homework
 import ../../src/summary { Summary }
@@ -11,9 +13,17 @@ import ./slate { Slate }
 import ./watch { Watch }
 
 view HomeScreen() at "/" in Shell {
+  live is_tutor = await Server.account.is_tutor()
   live mine = await Server.den.mine()
   live sheets = await Server.homework.list()
 
+  task send_tutor_to_class {
+    run while @is_tutor
+
+    router.replace("/class")
+  }
+
+  if @is_tutor { return }
   if @mine is some(dragon) {
     <Den key={dragon.number} dragon={dragon}/>
     <div class="homework stack">

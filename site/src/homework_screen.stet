@@ -44,7 +44,7 @@ view SheetCard(listed: ListedSheet) {
   <article class="card stack">
     <div class="row">
       <h2>{@sheet.title}</h2>
-      <small class="muted">"Set " <RelativeTime at={listed.set_at} is_past={true}/></small>
+      <small class="muted"><RelativeTime at={listed.set_at} is_past={true}/></small>
       <a class="button ghost end" href="/homework/{listed.id}" aria-label="Edit {@sheet.title}">
         "Edit"
       </a>

@@ -36,7 +36,9 @@ pub view Shell(children: view()) in Layout {
       <a class="brand" href="/"><Icon name={icons.flame}/>"Little Dragon"</a>
       <nav>
         if @is_tutor {
+          <NavLink section="class"><Icon name={icons.school}/>"Class"</NavLink>
           <NavLink section="homework"><Icon name={icons.notebook_pen}/>"Homework"</NavLink>
+          <NavLink section="muddles"><Icon name={icons.puzzle}/>"Muddles"</NavLink>
           <NavLink section="people"><Icon name={icons.users}/>"People"</NavLink>
         } else {
           <NavLink section=""><Icon name={icons.pencil}/>"Teach"</NavLink>

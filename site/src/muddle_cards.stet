@@ -7,7 +7,7 @@ import ./wording
 
 // A child only sees the muddles that their dragon has beaten, so as not to spoil the hunt.
 pub view MuddleBook(dragon: Summary, shows_all: Bool) {
-  <div class="cards">
+  <div class="muddle-cards">
     for muddle in muddles {
       where_it_stands = standing(dragon, muddle)
       if shows_all or where_it_stands is :cured | :skipped {
@@ -22,10 +22,10 @@ pub view MuddleBook(dragon: Summary, shows_all: Bool) {
   </div>
 }
 
-view MuddleCard(muddle: Method, children: view()) {
-  <article class="muddle">
+pub view MuddleCard(muddle: Method, children: view()) {
+  <article class="muddle" id="about-{muddle.name}">
     <div>
-      <h3>{wording.title(muddle)}</h3>
+      <h3>"{Int(muddle) + 1}. {wording.title(muddle)}"</h3>
       <p>"“{wording.belief(muddle)}”"</p>
       children()
     </div>

@@ -2,6 +2,8 @@
 .cover h1 { overflow-wrap: anywhere }
 .cover p { color: inherit }
 .diagnosis { display: grid; align-content: start; gap: 0.5rem }
+.diagnosis > * { margin: 0 }
+.diagnosis b { white-space: nowrap }
 nav [aria-current] { background: var(--primary); color: var(--primary-foreground) }
 
 @media (max-width: 40rem) {

@@ -31,7 +31,7 @@ view ChildsNotebook(id: Text, dragon: Int? = none) at "/class/{id}" in TutorShel
       <h2>"Its muddle now: {wording.title(@method)}"</h2>
       <p>"“{wording.belief(@method)}”"</p>
       <p class="muted">
-        "The cure is {wording.remedy(@method)}, such as {@method.telltale().text()}."
+        "The cure is {wording.remedy(@method)}, such as " <b>{@method.telltale().text()}</b> "."
       </p>
     </div>
   }

@@ -1,0 +1,80 @@
+// The class as a table that the tutor can sort and search.
+import fields
+import extra/data_table
+import widgets/relative_time { RelativeTime }
+import ../../share/methods { Method }
+import ../../share/sheets { score }
+import ../../share/subtraction { Problem }
+import ../../src/classroom { Pupil }
+import ../../src/summary { Summary }
+import ./wording
+
+const tries_before_help = 3
+
+pub fn is_stuck(dragon: Summary) -> Bool {
+  dragon.method is not :correct and dragon.tries_since_cure >= tries_before_help
+}
+
+// The optional figures are none for an egg.
+pub data Row {
+  id: Text,
+  child: Text,
+  dragon: Text = "",
+  method: Method? = none,
+  method_title: Text = "Not hatched",
+  homework: Int? = none,
+  accepted: Int? = none,
+  sent_back: Int? = none,
+  stuck_for: Int? = none,
+  last_active: Moment? = none,
+}
+
+pub Row is fields.Fields
+
+fn Row.new(pupil: Pupil, problems: [Problem]) -> Row {
+  dragon = pupil.dragon else return Row { id: pupil.id, child: pupil.name }
+  Row {
+    id: pupil.id,
+    child: pupil.name,
+    dragon: dragon.name,
+    method: dragon.method,
+    method_title: wording.title(dragon.method),
+    homework: if problems.is_empty() { none } else { score(dragon.method, problems) },
+    accepted: dragon.lesson_count,
+    sent_back: dragon.slip_count,
+    stuck_for: if is_stuck(dragon) { dragon.tries_since_cure } else { none },
+    last_active: dragon.last_active,
+  }
+}
+
+pub view ClassTable(pupils: List<Pupil>, problems: List<Problem>) {
+  live rows = pupils.map(pupil => Row(pupil, problems))
+  live columns = [
+    data_table.column("child", "Child"),
+    data_table.column("dragon", "Dragon"),
+    data_table.column("method", "Method", also_shows: ["method_title"]),
+    data_table.column("homework", "Homework"),
+    data_table.column("accepted", "Accepted"),
+    data_table.column("sent_back", "Sent back"),
+    data_table.column("stuck_for", "Stuck for"),
+    data_table.column("last_active", "Last active"),
+  ]
+  live table = data_table.table(@rows, row => row.id, @columns, default_sort: "child")
+
+  <data_table.DataTable table={@table} label="Children">
+    view cell(row, field) {
+      match field {
+        "child" if row.method is not none => <a class="row-link" href="/class/{row.id}">
+          {row.child}
+        </a>
+        "method" => "{row.method_title}"
+        "homework" => if row.homework is some(right) { "{right} of {problems.size}" }
+        "stuck_for" => if row.stuck_for is some(tries) {
+          <span class="badge warning">"{tries} tries"</span>
+        }
+        "last_active" => if row.last_active is some(at) { <RelativeTime at={at} is_past={true}/> }
+        else => "{@table.cell_text(row, field)}"
+      }
+    }
+  </data_table.DataTable>
+}

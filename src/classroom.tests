@@ -1,0 +1,86 @@
+import test_tabs { css }
+import server/scenarios { anonymous, becomes_true, wait }
+import ../share/subtraction { written }
+import ./account { joined, signed_in }
+import ./den { with_dragon }
+import ./dragon { solved }
+import ./homework { set_homework }
+import ./main { play }
+import ./people { id_of, invited }
+import ./notebook
+
+with scenarios, test_tabs
+
+test "the tutor sees where every dragon is, and which child is stuck" {
+  play(() => {
+    _ = (set_homework("Week 1", [(73, 28), (86, 32)]), set_homework("Week 2", [(602, 238)]))
+    _ = with_dragon("di", "Ash", [(5_403, 107), (1, 0), (2, 0), (3, 0)])
+    bo = with_dragon("bo", "Zog", [(7, 3), (58, 23), (9, 1)])
+    _ = bo.send(Server.den.teach(1, written(52, 17, "45")))
+    _ = (with_dragon("ann", "Pip", [(7, 3), (8, 3), (9, 3)]), joined("cy"), invited("mo", :tutor))
+    wait(2h)
+
+    tab = signed_in("admin").open_tab("/")
+    expect tab.texts(css(".stats dd")) == ["3 of 4", "1", "1", "10"]
+    expect tab.texts(css(".rung.flips .pupil")) == ["bo", "ann"]
+    expect tab.texts(css(".rung.correct .pupil")) == ["di"] and tab.count(css(".pupil")) == 3
+    expect tab.texts(css("tbody tr")) == [
+      "ann Pip Flip-Flop 1 of 3 3 0 2 hours ago",
+      "bo Zog Flip-Flop 1 of 3 3 1 3 tries 2 hours ago",
+      "cy Not hatched",
+      "di Ash Fully grown 3 of 3 4 0 2 hours ago",
+    ]
+
+    // Methods sort in the order that they're met, and not by their titles.
+    _ = with_dragon("ed", "Rex")
+    expect becomes_true(15s, () => tab.count(css("tbody tr")) == 5)
+    tab.click(css("th button", showing: "Method"))
+    expect tab.texts(css("tbody .row-link")) == ["ed", "bo", "ann", "di"]
+
+    tab.click("bo and Zog")
+    expect tab.is_visible("Zog's notebook")
+  })
+}
+
+test "a dragon moves along the tutor's screen as it's cured" {
+  play(() => {
+    tab = signed_in("admin").open_tab("/class")
+    expect tab.has_text(css(".empty"), "No children have joined yet.")
+    ann = with_dragon("ann", "Pip")
+    expect becomes_true(15s, () => tab.count(css(".rung.adds .pupil")) == 1)
+    _ = ann.send(Server.den.teach(1, solved(52, 17)))
+    expect becomes_true(15s, () => tab.count(css(".rung.always_borrows .pupil")) == 1)
+  })
+}
+
+test "a child who has left is off the list, and comes back with their dragon" {
+  play(() => {
+    (_, admin) = (with_dragon("ann", "Pip", [(7, 3)]), signed_in("admin"))
+    admin.send(Server.people.set_disabled(id_of(admin, "ann"), true))
+    expect admin.send(Server.classroom.pupils()).is_empty()
+    admin.send(Server.people.set_disabled(id_of(admin, "ann"), false))
+    expect admin.send(Server.classroom.pupils())[0].dragon?.lesson_count == 1
+  })
+}
+
+test "only a tutor sees the class, and only while they are one" {
+  play(() => {
+    (ann, (mo, mo_id)) = (with_dragon("ann", "Pip"), invited("mo", :tutor))
+    expect ann.send(Server.classroom.pupils()) fails e and e.kind is :forbidden
+    expect anonymous().send(Server.classroom.pupils()) fails e and e.kind is :signed_out
+
+    reading = Server.notebook.read(mo.send(Server.classroom.pupils())[0].id, none)
+    expect mo.send(reading).dragon.name == "Pip"
+    signed_in("admin").send(Server.people.set_role(mo_id, :child))
+    expect mo.send(Server.classroom.pupils()) fails e and e.kind is :forbidden
+    expect mo.send(reading) fails e and e.kind is :not_found
+  })
+}
+
+test "the guide shows each method at work" {
+  play(() => {
+    tab = signed_in("admin").open_tab("/muddles")
+    expect tab.count(css(".muddle")) == 8 and tab.count(css(".muddle .marked")) == 7
+    expect tab.name_of(css("#about-flips .sum")) == "52 − 17 = 45, wrong in the ones"
+  })
+}
