@@ -18,4 +18,5 @@ Who may do what
 - Only that child and the tutors see a dragon, its examples and its homework answers.
 - Only a tutor can set, change or remove homework. Everyone who is signed in can read the problems.
 - Only a tutor sees the class.
+- Only a tutor can leave a note for a child, and no other child sees it.
 - A visitor who isn't signed in sees nothing but the way in.

@@ -5,7 +5,7 @@ import server/backend { User }
 import server/private_rows { Private }
 import ./dragon { Dragon }
 import ./roles { Role }
-import ./state { State }
+import ./state { NoteText, State }
 
 pub fn is_tutor(user: User) -> Bool { user.role >= Role.tutor.rank() }
 
@@ -59,4 +59,9 @@ pub fn dragon_to_read(db: State, user: User, child_id: Str, number: Int?) -> (In
 
   is_own = child_id == user.id and not is_tutor(user) and number is none
   fail calls.not_found(if is_own { "Hatch your egg first." } else { "There's no notebook here." })
+}
+
+pub fn note(db: State, user: User, child_id: Str) -> NoteText {
+  stored = db.notes.get(child_id) else return ""
+  open(user, stored)?.text else ""
 }

@@ -1,3 +1,4 @@
+import calls { Edit }
 import server/access_test { Customer }
 import server/scenarios { TestClient, anonymous }
 import server/two_worlds
@@ -9,6 +10,7 @@ import ./homework { set_homework }
 import ./main { play }
 import ./people { id_of, invited }
 import ./notebook
+import ./notes
 
 // This fails if a user can see or change what's another's, or use what's only for staff. It finds
 // each export by itself. What the app is meant to share is listed here.
@@ -51,7 +53,17 @@ test "another child can't tell what a dragon was taught, or whether that was rig
   })
 }
 
-// The test can't make up a valid example by itself.
+test "another child can't tell what the tutor wrote in a note" with scenarios {
+  set_time_limit(5m)
+  two_worlds.run(play, worlds => {
+    (ann, bo, tutor) = (with_dragon("ann", "Pip"), joined("bo"), signed_in("admin"))
+    writing = Server.notes.write(id_of(tutor, "ann"), Edit.of("", "Try a borrow."))
+    _ = worlds.secretly(owner: ann, outsiders: [bo, anonymous()], () => tutor.post_call(writing))
+    play_a_little(bo)
+  })
+}
+
+// The tests can't make up a valid example by themselves.
 fn play_a_little(outsider: TestClient) {
   outsider.send(Server.den.hatch(:sky, "Zog"))
   _ = outsider.send(Server.den.teach(1, solved(52, 17)))
@@ -74,12 +86,14 @@ fn set_up_users(name: Str) -> Customer {
     (invited("clerk-{name}", :tutor), invited("left-{name}", :tutor))
   _ = set_homework("Sheet-{name}", [(52, 17)])
   _ = user.send(Server.notebook.read(id_of(admin, name), 1))
+  _ = admin.send(Server.notes.write(id_of(admin, name), Edit.of("", "Note-{name}")))
   Customer {
     people: [user],
     staff: [copy admin, copy clerk],  // They may see every user's data.
     staff_only: [
       "/_calls/people/* /_calls/classroom/* /_calls/account/check_is_tutor",
       "/_calls/homework/* except /_calls/homework/list",
+      "/_calls/notes/* except /_calls/notes/mine",
     ],
     refused: [(signed_out, "/_calls/account/my_name"), (clerk, only_for_admins)],
     leavers: [(leaver, admin.new_call(Server.people.set_disabled(leaver_id, true)))],

@@ -7,6 +7,7 @@ import ./classroom
 import ./den
 import ./homework
 import ./notebook
+import ./notes
 import ./people
 import ./reset
 import ./state { database }
@@ -25,6 +26,7 @@ pub fn add(edit router: backend.Router) {
   den.add_routes(edit router)
   homework.add_routes(edit router)
   notebook.add_routes(edit router)
+  notes.add_routes(edit router)
   people.add_routes(edit router)
   reset.add_routes(edit router)
   backend.add_sign_out(edit router, database)

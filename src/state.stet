@@ -12,6 +12,9 @@ import ./roles { Role }
 pub type UserName = Text
   where not it.is_blank() and it.char_count() <= 100, "Enter a name of up to 100 characters."
 
+pub type NoteText = Text where it.char_count() <= 300, "Keep the note to 300 characters."
+
+pub data Note { text: NoteText }
 pub data Assignment { sheet: Sheet, set_at: Moment }
 
 pub type State {
@@ -21,6 +24,7 @@ pub type State {
   // By the child's id and the dragon's number. A child's first dragon is number 1.
   pub dragons: store.Table<(Text, Int), Private<Dragon>> = store.Table(),
   pub homework: store.Table<Text, Assignment> = store.Table(),  // by id, so the oldest is first
+  pub notes: store.Table<Text, Private<Note>> = store.Table(),  // by the child's id
 }
 
 pub State is store.Tables
@@ -46,7 +50,7 @@ pub State is saved_state.Stored {
   // This runs after every change, whichever mutation, job or sign-up made it. If a rule is broken,
   // nothing is saved. state.tests breaks each one on purpose.
   fn rules(before: State, after: State, edit tx: saved_state.Tx) {
-    State { names, dragons, homework } = after
+    State { names, dragons, homework, notes } = after
     is_tutor = tx.role >= Role.tutor.rank()
 
     only_own_name = names.all_changes(before.names, (member_id, _, _) => member_id == tx.user_id)
@@ -72,5 +76,12 @@ pub State is saved_state.Stored {
     is_tutors_homework = homework.all_changes(before.homework, (_, _, _) => is_tutor)
     kept_homework = tx.keeps_rule("only a tutor can change the homework", is_tutors_homework)
     proved require kept_homework
+
+    is_tutors_note = notes.all_changes(before.notes, (child_id, _, stored) => {
+      is_tutor and (stored is none or stored?.owner == child_id)
+    })
+
+    kept_notes = tx.keeps_rule("only a tutor can leave a child a note", is_tutors_note)
+    proved require kept_notes
   }
 }

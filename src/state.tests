@@ -56,3 +56,10 @@ test "only a tutor can change the homework" {
   expect is_allowed("bo", role, db => db.homework.put(each("1", "2"), easy)) == (role is :tutor)
   expect is_allowed("bo", role, db => db.homework.remove("1")) == (role is :tutor)
 }
+
+test "only a tutor can leave a note, and it belongs to the child that it's for" {
+  (for_ann, for_bo) = (Private("ann", Note { text: "Hi" }), Private("bo", Note { text: "Hi" }))
+  expect is_allowed("mo", :tutor, db => db.notes.put("ann", for_ann))
+  expect not is_allowed("mo", :tutor, db => db.notes.put("ann", for_bo))
+  expect not is_allowed(each("ann", "bo"), :child, db => db.notes.put("ann", for_ann))
+}

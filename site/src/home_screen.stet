@@ -4,18 +4,21 @@ import ../../share/subtraction { Problem }
 import ../../src/account
 import ../../src/den
 import ../../src/homework
+import ../../src/notes
 import ../../src/summary { Summary }
 import ./answers { Answers }
 import ./hatching { HatchForm }
 import ./layout { Shell }
 import ./meadow { Cue, Meadow }
 import ./slate { Slate }
+import ./tutor_note { PinnedNote }
 import ./watch { Watch }
 
 view HomeScreen() at "/" in Shell {
   live is_tutor = await Server.account.is_tutor()
   live mine = await Server.den.mine()
   live sheets = await Server.homework.list()
+  live note = await Server.notes.mine()
 
   task send_tutor_to_class {
     run while @is_tutor
@@ -25,6 +28,7 @@ view HomeScreen() at "/" in Shell {
 
   if @is_tutor { return }
   if @mine is some(dragon) {
+    <PinnedNote text={@note}/>
     <Den key={dragon.number} dragon={dragon}/>
     <div class="homework stack">
       <h2>"{dragon.name}'s homework"</h2>

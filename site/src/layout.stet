@@ -3,6 +3,7 @@ import avatar { Avatar }
 import icons { Icon }
 import router
 import widgets/dialog
+import widgets/toasts
 import ../../src/account
 import ./sign_in { SignInAgain }
 
@@ -56,6 +57,7 @@ pub view Shell(children: view()) in Layout {
     <main class="flow">children()</main>
   </div>
   <dialog.ConfirmDialog/>
+  <toasts.ToastList/>
 }
 
 view NavLink(section: Str, children: view()) {

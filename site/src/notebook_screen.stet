@@ -1,15 +1,17 @@
 // A dragon's notebook, as its child or a tutor reads it.
 import widgets/tabs
-import ../../share/methods { muddles }
+import ../../share/methods { Method, muddles }
 import ../../share/sheets { score }
 import ../../src/homework { ListedSheet }
 import ../../src/notebook { Notebook }
+import ../../src/notes
 import ./answers { Answers }
 import ./dragon_picture { DragonPicture }
 import ./entries { AcceptedEntries, SentBackEntries }
 import ./layout { Shell, TutorShell }
 import ./muddle_cards { MuddleBook }
 import ./trail { Trail }
+import ./tutor_note { NoteForm }
 import ./wording
 
 view MyNotebook(dragon: Int? = none) at "/notebook" in Shell {
@@ -23,19 +25,29 @@ view MyNotebook(dragon: Int? = none) at "/notebook" in Shell {
 view ChildsNotebook(id: Text, dragon: Int? = none) at "/class/{id}" in TutorShell {
   live book = await Server.notebook.read(id, dragon)
   live sheets = await Server.homework.list()
-  live method = @book.dragon.method
+  live note = await Server.notes.for_child(id)
 
   <Cover book={@book} sheets={@sheets} address="/class/{id}"/>
-  if @method is not :correct {
-    <div class="card diagnosis">
-      <h2>"Its muddle now: {wording.title(@method)}"</h2>
-      <p>"“{wording.belief(@method)}”"</p>
-      <p class="muted">
-        "The cure is {wording.remedy(@method)}, such as " <b>{@method.telltale().text()}</b> "."
-      </p>
-    </div>
-  }
+  <div class="advice">
+    <Diagnosis method={@book.dragon.method}/>
+    <NoteForm child_id={id} child_name={@book.child_name} saved={@note}/>
+  </div>
   <Chapters book={@book} sheets={@sheets} is_for_tutor={true}/>
+}
+
+view Diagnosis(method: Method) {
+  <div class="card diagnosis">
+    if method is :correct {
+      <h2>"Fully grown"</h2>
+      <p>"It has no muddles left, and gets every problem right."</p>
+    } else {
+      <h2>"Its muddle now: {wording.title(method)}"</h2>
+      <p>"“{wording.belief(method)}”"</p>
+      <p class="muted">
+        "The cure is {wording.remedy(method)}, such as " <b>{method.telltale().text()}</b> "."
+      </p>
+    }
+  </div>
 }
 
 view Cover(book: Notebook, sheets: List<ListedSheet>, address: Href) {
