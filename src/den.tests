@@ -5,6 +5,7 @@ import ../share/subtraction { Fault, Number, written }
 import ./account { join_by_form, joined, signed_in }
 import ./dragon { solved }
 import ./main { play }
+import ./people { id_of }
 
 with scenarios
 
@@ -120,5 +121,13 @@ test "the eggs run out after 25 dragons" {
     }
 
     expect ann.send(Server.den.hatch(:sky, "Zog")) fails e and e.message.contains("no eggs left")
+  })
+}
+
+test "a child who is made a tutor can't go on teaching" {
+  play(() => {
+    (ann, admin) = (with_dragon("ann", "Pip"), signed_in("admin"))
+    admin.send(Server.people.set_role(id_of(admin, "ann"), :tutor))
+    expect ann.send(Server.den.teach(1, solved(7, 3))) fails e and e.kind is :forbidden
   })
 }

@@ -2,7 +2,8 @@
 // import that file here.
 import calls { CallError }
 import site
-import ./layout { Porch }
+import ./dragon_picture { DragonPicture }
+import ./layout { Layout }
 import ./account_screen
 import ./class_screen
 import ./guide_screen
@@ -12,19 +13,21 @@ import ./notebook_screen
 import ./people_screen
 import ./reset_screens
 import ./sheet_editor
-import ./sign_in { SignInForm }
+import ./welcome { Welcome }
 
-// The page's settings, which an ordinary app leaves as they are.
 const config = site.Config {}
 
 // This takes a screen's place if there's no such address, or if a query that the screen awaits is
 // refused.
-view ErrorPage(error: CallError) at else in Porch {
+view ErrorPage(error: CallError) at else in Layout {
   // If a session has just ended, the layout is already offering a sign-in.
   if error.kind is :signed_out and not Server.session_ended {
-    <SignInForm/>
+    <Welcome/>
   } else {
-    <h1>{error.message}</h1>
-    <a href="/">"Go home"</a>
+    <main class="lost">
+      <DragonPicture color={:sky} method={:flips} mood={:puzzled}/>
+      <h1>{error.message}</h1>
+      <a class="button primary" href="/">"Go home"</a>
+    </main>
   }
 }
