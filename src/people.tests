@@ -58,3 +58,15 @@ test "an admin can disable another, even the first, but not themselves" with sce
     expect ann.send(Server.people.set_disabled(ann_id, true)) fails e and e.kind is :forbidden
   })
 }
+
+test "an admin is asked before a child is made a tutor" with scenarios, test_tabs {
+  play(() => {
+    ((ann, _), office) = (invited("ann"), signed_in("admin").open_tab("/people"))
+    office.click("Make ann@example.com tutor")
+    office.click("Cancel")
+    expect not ann.send(Server.account.is_tutor())
+    office.click("Make ann@example.com tutor")
+    office.click("Yes")
+    expect ann.send(Server.account.is_tutor())
+  })
+}

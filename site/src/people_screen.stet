@@ -1,4 +1,5 @@
 // The tutors' list of accounts. For anyone else the query is refused, and they get the error page.
+import widgets/dialog
 import ../../src/account
 import ../../src/people { Person }
 import ../../src/roles { Role }
@@ -10,40 +11,43 @@ view PeopleScreen() at "/people" in TutorShell {
 
   <title>"People"</title>
   <h1>"People"</h1>
-  <ul class="list">
-    for person in @everyone { <PersonRow person={person} is_admin={@is_admin}/> }
-  </ul>
-  <h2>"Invite someone"</h2>
-  <form
-    class="card short-form"
-    on.submit={
-      await Server.people.invite(form)
-      form.reset()
-    }
-  >
-    <Field label="Their name" name="name" required autocomplete="off"/>
-    <Field label="Their email" name="email" type="email" required autocomplete="off"/>
-    <label>
-      "Their role"
-      <select name="role">
-        for role in Role.all.filter(it => @is_admin or it is :child) key role {
-          <option value={role}>{role.name}</option>
-        }
-      </select>
-    </label>
-    if @is_admin {
-      <p class="muted">"An admin can demote or disable any other admin, including you."</p>
-    }
-    <button class="primary">"Invite"</button>
-  </form>
+  <div class="people">
+    <ul class="list">
+      for person in @everyone { <PersonRow person={person} is_admin={@is_admin}/> }
+    </ul>
+    <form
+      class="card"
+      on.submit={
+        await Server.people.invite(form)
+        form.reset()
+      }
+    >
+      <h2>"Invite someone"</h2>
+      <Field label="Their name" name="name" required autocomplete="off"/>
+      <Field label="Their email" name="email" type="email" required autocomplete="off"/>
+      <label>
+        "Their role"
+        <select name="role">
+          for role in Role.all.filter(it => @is_admin or it is :child) key role {
+            <option value={role}>{role.name}</option>
+          }
+        </select>
+      </label>
+      if @is_admin {
+        <p class="muted">"An admin can demote or disable any other admin, including you."</p>
+      }
+      <button class="primary">"Invite"</button>
+    </form>
+  </div>
 }
 
 view PersonRow(person: Person, is_admin: Bool) {
   <li tabindex="-1">
     <div>
-      "{person.name} ({person.email})"
+      {person.name}
       <small>
-        {person.role.name}
+        "{person.email} · {person.role.name}"
+        if person.is_disabled { ", disabled" }
         if person.is_invited { ", invited" }
       </small>
     </div>
@@ -51,7 +55,8 @@ view PersonRow(person: Person, is_admin: Bool) {
       for role in Role.all.filter(it => is_admin and it != person.role) key role {
         <button
           aria-label="Make {person.email} {role.name}"
-          on.click={await Server.people.set_role(person.id, role)}
+          class="ghost"
+          on.click={await give_role(person, role)}
         >
           "Make {role.name}"
         </button>
@@ -73,4 +78,14 @@ view PersonRow(person: Person, is_admin: Bool) {
       }
     }
   </li>
+}
+
+// A slip here would show one child all the others' work, so it asks first.
+fn give_role(person: Person, role: Role) {
+  if person.role is :child {
+    detail = "They'll see every child's work, and can't teach a dragon."
+    if not await dialog.confirm("Make {person.name} {role.name}?", detail, accept: "Yes") { return }
+  }
+
+  await Server.people.set_role(person.id, role)
 }
