@@ -5,8 +5,8 @@ import ../share/methods { Method }
 import ../share/subtraction { Example, Fault }
 
 // These keep one child from filling the server.
-pub const max_lessons = 200
-pub const max_slips = 30
+const max_lessons = 200
+const max_slips = 30
 
 pub type DragonName = Text
   where not it.is_blank() and it.char_count() <= 20, "Choose a name of up to 20 letters."
@@ -27,19 +27,21 @@ pub data Dragon {
   tries_since_cure: Int = 0,
 }
 
-fn fits(method: Method, lessons: [Lesson]) -> Bool {
-  lessons.all(lesson => method.reproduces(lesson.example))
+fn simplest_method(lessons: [Lesson]) -> Method {
+  // There always is one, since every lesson is right, and the last method reproduces those.
+  Method.all.first_where(method => lessons.all(it => method.reproduces(it.example))) else never
 }
 
-pub fn simplest_method(lessons: [Lesson]) -> Method {
-  // It reproduces every example, and no method before it on the list does.
-  claim every lesson in lessons { result.work(lesson.example.problem) == lesson.example }
-  claim every simpler: Method { Int(simpler) >= Int(result) or not fits(simpler, lessons) }
+pub fn Dragon.method(self) -> Method {
+  // It reproduces every example that was accepted, and no method before it on the list does.
+  claim every lesson in @lessons { result.work(lesson.example.problem) == lesson.example }
+  claim every simpler: Method {
+    Int(simpler) >= Int(result)
+      or any lesson in @lessons { simpler.work(lesson.example.problem) != lesson.example }
+  }
 
-  Method.all.first_where(method => fits(method, lessons)) else never
+  simplest_method(@lessons)
 }
-
-pub fn Dragon.method(self) -> Method { simplest_method(@lessons) }
 
 pub fn Dragon.is_grown(self) -> Bool { @method() is :correct }
 
@@ -63,6 +65,7 @@ pub fn Dragon.last_active(self) -> Moment {
 }
 
 // What came of an example. One that's `accepted` is right, but the dragon's method already fits it.
+// `cured` has the muddle that's gone.
 pub type Outcome = sent_back(Fault) | repeated | no_room | accepted | cured(Method)
 
 pub fn Dragon.teach(edit self, example: Example, now: Moment) -> Outcome {
@@ -76,6 +79,13 @@ pub fn Dragon.teach(edit self, example: Example, now: Moment) -> Outcome {
   } else {
     @lessons == old @lessons
   }
+
+  // A right example is only turned down if it's a repeat, or the notebook is full.
+  claim if result is :repeated {
+    any lesson in @lessons { lesson.example == example }
+  }
+
+  claim if result is :no_room { @lessons.size >= 200 }
 
   // A muddle never comes back, and a right example that shows the muddle always cures it.
   claim Int(@method()) >= Int((old self).method())

@@ -71,7 +71,8 @@ pub State is saved_state.Stored {
         and new_dragon.remembers_all_of(old_dragon)
     })
 
-    tx.guard_rule("a dragon never forgets an example", remembers)
+    kept_examples = tx.keeps_rule("a dragon never forgets an example", remembers)
+    proved require kept_examples
 
     is_tutors_homework = homework.all_changes(before.homework, (_, _, _) => is_tutor)
     kept_homework = tx.keeps_rule("only a tutor can change the homework", is_tutors_homework)
