@@ -103,6 +103,17 @@ test "an example counts once, even if it's sent again after the server is killed
   })
 }
 
+test "an example is saved whole or not at all, even if the server crashes or its disk fails" {
+  play(() => {
+    ann = with_dragon("ann", "Pip")
+    (same_call, teaching) =
+      (ann.with_header("idempotency-key", "k1"), Server.den.teach(1, solved(7, 3)))
+    _ = simulate(() => same_call.post_call(teaching))
+    expect same_call.send(teaching) == :cured(:adds)
+    expect dragon_of(ann).lesson_count == 1 and dragon_of(ann).method is :flips
+  })
+}
+
 test "an example from a screen that's out of date goes to the dragon that it showed" {
   play(() => {
     ann = with_dragon("ann", "Pip", [(5_403, 107)])

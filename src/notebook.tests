@@ -6,6 +6,7 @@ import ./den { with_dragon }
 import ./homework { set_homework, sums }
 import ./main { play }
 import ./people { id_of }
+import ./teaching { says, teach_pip }
 
 with scenarios
 
@@ -79,5 +80,20 @@ test "another child or a visitor can't read a notebook, or tell that there is on
 
     expect bo.send(Server.notebook.read(none, none)) fails e
       and e.message == "Hatch your egg first."
+  })
+}
+
+test "a full notebook shows every example, and the latest that were sent back" with test_tabs {
+  set_time_limit(120s)
+  play(() => {
+    ann = with_dragon("ann", "Pip", List.filled_by(200, i => (9_000 + i, 0)))
+    for top in 10..42 { _ = ann.send(Server.den.teach(1, written(top, 1, "0"))) }
+    tab = ann.open_tab("/")
+    teach_pip(tab, 9, 0, "9")
+    expect says(tab, "my notebook is full")
+    tab.click("Notebook")
+    expect tab.count(css(".entry")) == 200
+    tab.click("Sent back")
+    expect tab.is_visible("These are the latest 30 of 32.")
   })
 }

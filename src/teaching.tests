@@ -56,6 +56,16 @@ test "a wrong example comes back with its faulty column marked, and can be mende
   })
 }
 
+test "a right answer that doesn't show its borrow is sent back, and told how to" {
+  play(() => {
+    tab = with_dragon("ann", "Pip").open_tab("/")
+    teach_pip(tab, 52, 17, "35")
+    expect says(tab, "The ones column doesn't have enough on top. Try its Borrow button!")
+    teach_pip(tab, 58, 23, "2'5")
+    expect says(tab, "The ones column has enough on top. Does it need to borrow?")
+  })
+}
+
 test "the slate rewrites the top digits as the child borrows, even across a zero" {
   play(() => {
     tab = with_dragon("ann", "Pip").open_tab("/")

@@ -10,4 +10,5 @@ nav [aria-current] { background: var(--primary); color: var(--primary-foreground
 @media (max-width: 40rem) {
   .cover { --stone-size: 1.35rem; font-size: 0.9rem }
   .cover h1 { font-size: 1.3rem }
+  .chapter { font-size: 0.875rem }
 }

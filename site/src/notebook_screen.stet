@@ -60,7 +60,7 @@ view Cover(book: Notebook, sheets: List<ListedSheet>, address: Href) {
     <div class="stack">
       <hgroup>
         <h1>"{@dragon.name}'s notebook"</h1>
-        <p>"Taught by {book.child_name}. Only they and the tutor can read this."</p>
+        <p>"Taught by {book.child_name}. Other children can't see this."</p>
       </hgroup>
       <Trail dragon={@dragon}/>
     </div>
@@ -105,7 +105,7 @@ view Chapters(book: Notebook, sheets: List<ListedSheet>, is_for_tutor: Bool) {
     selected={@chapter}
     on.select={@chapter = value}
   >
-    view label(one) { {one.title} }
+    view label(one) { <span class="chapter">{one.title}</span> }
   </tabs.Tabs>
   <tabs.Panel id="chapters" class="stack">
     match @chapter {

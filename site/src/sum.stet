@@ -65,7 +65,7 @@ pub view Sum(example: Example, through: Place? = none, conjures_nine: Bool = fal
     active={through}
     conjures_nine={conjures_nine}
     role="img"
-    aria-label={describe(@shown, @marked)}
+    aria-label={if through is none { describe(example, @marked) } else { example.problem.text() }}
   >
     view answer(place) {
       // A 0 at the front of an answer isn't written.

@@ -29,7 +29,7 @@ pub table realization(method: Method) -> Str {
 pub fn advice(fault: Fault) -> Text {
   match fault.kind {
     :missing_borrow =>
-      "The {fault.place.name} column doesn't have enough on top. Does it need to borrow?"
+      "The {fault.place.name} column doesn't have enough on top. Try its Borrow button!"
     :needless_borrow => "The {fault.place.name} column has enough on top. Does it need to borrow?"
     :wrong_digit => "The digit in the {fault.place.name} column doesn't work out. Can you check it?"
   }
