@@ -37,13 +37,13 @@ pub view Shell(children: view()) in Layout {
       <a class="brand" href="/"><Icon name={icons.flame}/>"Little Dragon"</a>
       <nav>
         if @is_tutor {
-          <NavLink section="class"><Icon name={icons.school}/>"Class"</NavLink>
-          <NavLink section="homework"><Icon name={icons.notebook_pen}/>"Homework"</NavLink>
-          <NavLink section="muddles"><Icon name={icons.puzzle}/>"Muddles"</NavLink>
-          <NavLink section="people"><Icon name={icons.users}/>"People"</NavLink>
+          <NavLink to="/class"><Icon name={icons.school}/>"Class"</NavLink>
+          <NavLink to="/homework"><Icon name={icons.notebook_pen}/>"Homework"</NavLink>
+          <NavLink to="/muddles"><Icon name={icons.puzzle}/>"Muddles"</NavLink>
+          <NavLink to="/people"><Icon name={icons.users}/>"People"</NavLink>
         } else {
-          <NavLink section=""><Icon name={icons.pencil}/>"Teach"</NavLink>
-          <NavLink section="notebook"><Icon name={icons.book_open}/>"Notebook"</NavLink>
+          <NavLink to="/"><Icon name={icons.pencil}/>"Teach"</NavLink>
+          <NavLink to="/notebook"><Icon name={icons.book_open}/>"Notebook"</NavLink>
         }
       </nav>
       <div class="row">
@@ -60,10 +60,11 @@ pub view Shell(children: view()) in Layout {
   <toasts.ToastList/>
 }
 
-view NavLink(section: Str, children: view()) {
-  live is_current = (router.segments().first() else "") == section
+view NavLink(to: Href, children: view()) {
+  live section = router.segments().first() else ""
+  live is_current = "/{@section}" == "{to}"
 
-  <a href="/{section}" aria-current={if @is_current { "page" }}>
+  <a href={to} aria-current={if @is_current { "page" }}>
     children()
   </a>
 }
