@@ -35,7 +35,21 @@ button.big { min-height: 3rem; padding-inline: 1.5rem; font-size: 1.1rem }
 fieldset[name=code] { display: contents }
 .short-form { max-width: 28rem }
 .account { display: flex; align-items: center; gap: 0.5rem; color: inherit; text-decoration: none }
-.muddle-cards { display: grid; grid-template-columns: repeat(auto-fill, minmax(min(100%, 22rem), 1fr)); gap: 0.75rem }
+
+.muddle-cards {
+  display: grid;
+  grid-template-columns: repeat(auto-fill, minmax(min(100%, 22rem), 1fr));
+  gap: 0.75rem;
+}
+
 .muddle-cards :is(p, h3) { margin: 0 }
-.lost { display: grid; justify-items: center; gap: 1.25rem; padding: 12vh 1.5rem; text-align: center }
+
+.lost {
+  display: grid;
+  justify-items: center;
+  gap: 1.25rem;
+  padding: 12vh 1.5rem;
+  text-align: center;
+}
+
 .lost svg { width: 14rem }

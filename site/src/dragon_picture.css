@@ -1,4 +1,11 @@
-svg { display: block; width: 100%; height: auto; overflow: visible; stroke-linecap: round; stroke-linejoin: round }
+svg {
+  display: block;
+  width: 100%;
+  height: auto;
+  overflow: visible;
+  stroke-linecap: round;
+  stroke-linejoin: round;
+}
 
 .moss { --skin: #58b774; --dark: #348a55; --light: #a9e2b4 }
 .ember { --skin: #ef7458; --dark: #c04a35; --light: #fcbba6 }

@@ -1,8 +1,38 @@
-.nest { width: 100%; max-width: 42rem; margin-inline: auto; justify-items: center; text-align: center; gap: 1.5rem; padding-block: 2rem }
+.nest {
+  width: 100%;
+  max-width: 42rem;
+  margin-inline: auto;
+  justify-items: center;
+  text-align: center;
+  gap: 1.5rem;
+  padding-block: 2rem;
+}
+
 .nest > button { justify-self: center }
 .eggs { display: grid; grid-template-columns: repeat(5, 1fr); gap: 0.5rem; width: 100% }
-.eggs label { position: relative; display: grid; grid-template-columns: 1fr; justify-items: center; gap: 0.25rem; padding: 12%; border: 2px solid transparent; border-radius: var(--radius); cursor: pointer }
-.eggs input { position: absolute; inset: 0; width: 100%; height: 100%; margin: 0; opacity: 0; cursor: pointer }
+
+.eggs label {
+  position: relative;
+  display: grid;
+  grid-template-columns: 1fr;
+  justify-items: center;
+  gap: 0.25rem;
+  padding: 12%;
+  border: 2px solid transparent;
+  border-radius: var(--radius);
+  cursor: pointer;
+}
+
+.eggs input {
+  position: absolute;
+  inset: 0;
+  width: 100%;
+  height: 100%;
+  margin: 0;
+  opacity: 0;
+  cursor: pointer;
+}
+
 .eggs label:has(:checked) { border-color: var(--primary); background: var(--accent) }
 .eggs label:has(:focus-visible) { outline: 2px solid var(--ring); outline-offset: 2px }
 

@@ -1,4 +1,13 @@
 h2 { overflow-wrap: anywhere }
 .problems { display: flex; flex-wrap: wrap; gap: 0.5rem; margin: 0; padding: 0; list-style: none }
-.problems li { margin: 0; padding: 0.4rem 0.8rem; border: 1px solid var(--paper-line); border-radius: 0.6rem; background: var(--paper); font-weight: 600 }
+
+.problems li {
+  margin: 0;
+  padding: 0.4rem 0.8rem;
+  border: 1px solid var(--paper-line);
+  border-radius: 0.6rem;
+  background: var(--paper);
+  font-weight: 600;
+}
+
 .coverage { max-width: none; margin: 0; font-size: 0.9rem }

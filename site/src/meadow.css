@@ -1,17 +1,84 @@
-.meadow { display: grid; grid-template-rows: auto 1fr auto; justify-items: center; overflow: hidden; padding: 1.25rem 1.25rem 0; border-radius: calc(var(--radius) * 1.5); background: var(--sky) }
-.speech { position: relative; display: grid; align-content: center; width: 100%; min-height: 6.5rem; padding: 0.75rem 1.1rem; border-radius: 1.25rem; background: var(--card); font-size: 1.1rem; text-align: center; scroll-margin-top: 5rem }
-.speech::after { content: ""; position: absolute; top: 100%; left: calc(50% - 0.7rem); border: 0.7rem solid transparent; border-top-color: var(--card) }
-.portrait { z-index: 1; align-self: end; width: min(100%, 18rem); margin-block: 0.75rem -1.75rem; pointer-events: none }
-.caption { display: grid; grid-template-columns: 1fr auto; align-items: center; gap: 0.5rem; width: calc(100% + 2.5rem); padding: 1.75rem 1.25rem 1.1rem; border-radius: 50% 50% 0 0 / 1.5rem 1.5rem 0 0; background: var(--grass) }
-.caption p { color: inherit; font-size: 0.9rem }
-.caption :is(button, .button) { grid-area: 1 / 2 / 3; background: var(--card) }
-h1 { font-size: 1.5rem; overflow-wrap: anywhere }
+.meadow {
+  display: grid;
+  grid-template: auto 1fr auto / minmax(0, 1fr);
+  justify-items: center;
+  overflow: hidden;
+  padding: 1.25rem 1.25rem 0;
+  border-radius: calc(var(--radius) * 1.5);
+  background: var(--sky);
+}
+
+.speech {
+  position: relative;
+  display: grid;
+  align-content: center;
+  width: 100%;
+  min-height: 6.5rem;
+  padding: 0.75rem 1.1rem;
+  border-radius: 1.25rem;
+  background: var(--card);
+  font-size: 1.1rem;
+  text-align: center;
+  scroll-margin-top: 5rem;
+}
+
+.speech::after {
+  content: "";
+  position: absolute;
+  top: 100%;
+  left: calc(50% - 0.7rem);
+  border: 0.7rem solid transparent;
+  border-top-color: var(--card);
+}
+
+.portrait {
+  z-index: 1;
+  align-self: end;
+  width: min(100%, 18rem);
+  margin-block: 0.75rem -1.75rem;
+  pointer-events: none;
+}
+
+.caption {
+  display: grid;
+  grid-template-columns: minmax(0, 1fr) auto;
+  align-items: center;
+  gap: 0.2rem 0.5rem;
+  width: calc(100% + 2.5rem);
+  padding: 1.75rem 1.25rem 1.1rem;
+  border-radius: 50% 50% 0 0 / 1.5rem 1.5rem 0 0;
+  background: var(--grass);
+}
+
+.caption p { margin: 0; font-size: 0.9rem }
+.caption :is(button, .button) { background: var(--card) }
+.caption :global(.trail) { grid-column: 1 / -1 }
+h1 { grid-column: 1 / -1; margin: 0; font-size: 1.5rem; overflow-wrap: anywhere }
 
 @media (max-width: 52rem) {
-  .meadow { grid-template: auto auto / 7rem 1fr; padding: 0.9rem 0.9rem 0 }
+  .meadow {
+    grid-template: auto auto / 7rem minmax(0, 1fr);
+    column-gap: 0.5rem;
+    padding: 0.9rem 0.9rem 0;
+  }
+
   .portrait { grid-area: 1 / 1; margin-bottom: -1rem }
   .speech { font-size: 0.95rem; text-align: start; padding-inline: 0.8rem }
-  .speech::after { top: calc(50% - 0.7rem); left: -1.4rem; border-color: transparent var(--card) transparent transparent }
-  .caption { --stone-size: 1.35rem; grid-column: 1 / -1; gap: 0.25rem; width: calc(100% + 1.8rem); margin-top: 0.4rem; padding: 1rem 0.9rem 0.75rem }
+
+  .speech::after {
+    top: calc(50% - 0.7rem);
+    left: -1.4rem;
+    border-color: transparent var(--card) transparent transparent;
+  }
+
+  .caption {
+    --stone-size: 1.35rem;
+    grid-column: 1 / -1;
+    gap: 0.25rem;
+    width: calc(100% + 1.8rem);
+    margin-top: 0.4rem;
+    padding: 1rem 0.9rem 0.75rem;
+  }
+
   h1 { font-size: 1.25rem }
 }

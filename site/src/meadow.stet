@@ -16,10 +16,8 @@ pub view Meadow(dragon: Summary, edit cue: Cue) {
       <DragonPicture color={dragon.color} method={dragon.method} mood={mood(@cue)}/>
     </div>
     <div class="caption">
-      <hgroup>
-        <h1>{dragon.name}</h1>
-        <p>{progress_text(dragon.method)}</p>
-      </hgroup>
+      <h1>{dragon.name}</h1>
+      <p>{progress_text(dragon.method)}</p>
       if dragon.method is :correct {
         <a class="button" href="/egg"><Icon name={icons.egg}/>"New egg"</a>
       } else {

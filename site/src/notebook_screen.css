@@ -1,7 +1,22 @@
-.cover { display: grid; grid-template-columns: clamp(5.5rem, 22vw, 10rem) minmax(0, 1fr); align-items: center; gap: clamp(0.75rem, 3vw, 2rem); padding: 1rem clamp(0.75rem, 3vw, 2rem); border-radius: calc(var(--radius) * 1.5); background: var(--sky) }
+.cover {
+  display: grid;
+  grid-template-columns: clamp(5.5rem, 22vw, 10rem) minmax(0, 1fr);
+  align-items: center;
+  gap: clamp(0.75rem, 3vw, 2rem);
+  padding: 1rem clamp(0.75rem, 3vw, 2rem);
+  border-radius: calc(var(--radius) * 1.5);
+  background: var(--sky);
+}
+
 .cover h1 { overflow-wrap: anywhere }
 .cover p { color: inherit }
-.advice { display: grid; grid-template-columns: repeat(auto-fit, minmax(min(100%, 22rem), 1fr)); gap: 1rem }
+
+.advice {
+  display: grid;
+  grid-template-columns: repeat(auto-fit, minmax(min(100%, 22rem), 1fr));
+  gap: 1rem;
+}
+
 .diagnosis { display: grid; align-content: start; gap: 0.5rem }
 .diagnosis > * { margin: 0 }
 .diagnosis b { white-space: nowrap }

@@ -3,7 +3,18 @@
 .watch > * { margin: 0 }
 .row { flex-wrap: nowrap }
 h2 { margin: 0 }
-.desk { --sum-size: clamp(1.7rem, 7vw, 2.6rem); --place-width: 1.3em; display: grid; grid-template-columns: minmax(5rem, 11rem) 1fr; align-items: center; padding: 0.75rem 1rem; border: 1px solid var(--paper-line); border-radius: var(--radius); background: var(--paper) }
+
+.desk {
+  --sum-size: clamp(1.7rem, 7vw, 2.6rem);
+  --place-width: 1.3em;
+  display: grid;
+  grid-template-columns: minmax(5rem, 11rem) 1fr;
+  align-items: center;
+  padding: 0.75rem 1rem;
+  border: 1px solid var(--paper-line);
+  border-radius: var(--radius);
+  background: var(--paper);
+}
 
 /* This has room for a whole problem, so that the button stays under the child's finger. */
 .thoughts { display: flex; flex-direction: column; gap: 0.2rem; min-height: 15rem }
