@@ -71,3 +71,11 @@ test "the history has the method that each run of lessons leads to" (
 
   expect pip.history() == seen
 }
+
+test "a cure starts the count of tries again, and a slip counts as activity" {
+  var pip = hatchling()
+  _ = pip.teach(written(5, 3, "8"), Moment.epoch() + 1h)
+  expect pip.tries_since_cure == 1 and pip.last_active() == Moment.epoch() + 1h
+  _ = pip.teach(solved(5, 3), Moment.epoch() + 2h)
+  expect pip.tries_since_cure == 0 and pip.last_active() == Moment.epoch() + 2h
+}

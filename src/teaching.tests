@@ -1,6 +1,6 @@
 // A child teaches their dragon through the page.
 import test_tabs { BrowserTab, css }
-import server/scenarios { wait }
+import server/scenarios { becomes_true, wait }
 import ../share/subtraction { Number, written }
 import ./den { dragon_of, with_dragon }
 import ./main { play }
@@ -184,5 +184,46 @@ test "a child whose dragon is grown can start again with a new egg" {
     fill_slate(tab, 7, 3, "4")
     tab.click("Teach Zog")
     expect dragon_of(ann).number == 2 and dragon_of(ann).method is :flips
+  })
+}
+
+test "the dragon's borrows appear as it reaches them, and a 0 at the front isn't written" {
+  play(() => {
+    tab = with_dragon("ann", "Pip", [(432, 156), (345, 20)]).open_tab("/")
+    tab.type("Top number", "1503")
+    tab.type("Bottom number", "1427")
+    tab.click("Let Pip try it")
+    expect borrows_so_far(tab) == "13 9"  // Pip has Magic Nine, so the 5 isn't touched.
+    tab.click("Close")
+
+    tab.type("Top number", "1123")
+    tab.type("Bottom number", "267")
+    tab.click("Let Pip try it")
+    expect borrows_so_far(tab) == "13 1"
+    for _ in 0..3 { tab.click("Next column") }
+    expect borrows_so_far(tab) == "13 11 10 0" and answer_so_far(tab) == "856"
+  })
+}
+
+fn borrows_so_far(tab: BrowserTab) -> Text { tab.texts(css("dialog .rewritten")).join(" ").trim() }
+
+test "the mark doesn't carry over to another problem" {
+  play(() => {
+    tab = with_dragon("ann", "Pip").open_tab("/")
+    teach_pip(tab, 9, 4, "6")
+    expect tab.count(css(".slate .marked")) == 1
+    tab.type("Bottom number", "3")
+    expect tab.count(css(".slate .marked")) == 0
+  })
+}
+
+test "a screen that's left open starts afresh when an egg is hatched on another device" {
+  play(() => {
+    ann = with_dragon("ann", "Pip")
+    tab = ann.open_tab("/")
+    teach_pip(tab, 5_403, 107, "52'9'6")
+    ann.send(Server.den.hatch(:sky, "Zog"))
+    expect becomes_true(15s, () => tab.texts(css("h1")) == ["Zog"])
+    expect says(tab, "I've never seen a subtraction")
   })
 }
