@@ -3,6 +3,7 @@
 ## Open questions
 - **Is there more than one class?** The brief says "the tutor", so a server is one class. An admin may add more tutors, and each of them sees every dragon.
 - **How do children sign in?** With an email address, which may be a grown-up's, and a password. A tutor who could hand out passwords could also teach a child's dragon, so forgotten ones are reset by mail. Brothers and sisters each need an address.
+- **May a stranger join?** Yes, as a child. They get a dragon and can read the homework problems, but see nobody's work, and a tutor can disable them. share/joining.stet turns that off.
 - **May a child teach a homework problem itself?** Yes. They still have to work it out, and the brief doesn't forbid it.
 
 ## Rules that always hold
@@ -20,3 +21,17 @@ Who may do what
 - Only a tutor sees the class.
 - Only a tutor can leave a note for a child, and no other child sees it.
 - A visitor who isn't signed in sees nothing but the way in.
+
+## Other rules
+- Numbers are whole, from 0 to 9999, and the bigger goes on top.
+- Borrows are part of the working. A right answer with a missing or needless borrow is wrong, whether a child or a dragon wrote it. Borrowing is by regrouping, where the top digit to the left goes down by one.
+- Only the first faulty column is marked, counting from the ones, and the right digit isn't given away. Zeros at the front of an answer may be left blank.
+- The methods, in order: adds; takes the smaller digit from the larger; always borrows; stops when the bottom number runs out; borrows only once; gets 0 when it takes away 0; turns a 0 that lends into 9 without borrowing; and the right way.
+- A muddle that an earlier example rules out is skipped, and counts as beaten. A child's notebook only names the muddles that are beaten, but that's a game and not a secret.
+- Homework is never handed in, and has no due date. Every dragon's answers to every sheet come from the method that it has now. A sheet has 1 to 20 problems.
+- Letting a dragon try a problem teaches it nothing, and isn't saved. Nor is asking for a clue, or repeating an example that it has accepted.
+- A dragon holds 200 examples, and after that only takes one that cures it. Its notebook keeps the latest 30 that were sent back, and counts them all.
+- A child may hatch a new egg once their dragon is fully grown, up to 25 in all. The class screen shows each child's newest, and the notebook keeps the rest.
+- A child "may need help" after three examples, right or wrong, with no cure since.
+- A child has one note from the tutors at a time, which stays until a tutor changes or clears it.
+- A child who is disabled or made a tutor leaves the class screen and can't teach. Their dragons are kept.
