@@ -42,6 +42,14 @@ pub table Place.digit_of(self, number: Number) -> Digit {
   :thousands | _ => number / 1_000
 }
 
+pub proof fn digits_make_up(number: Number) {
+  claim number
+    == 1_000 * Place.thousands.digit_of(number)
+      + 100 * Place.hundreds.digit_of(number)
+      + 10 * Place.tens.digit_of(number)
+      + Place.ones.digit_of(number)
+}
+
 // Whether the number is long enough to have a digit written here.
 pub fn Place.is_in(self, number: Number) -> Bool { self is :ones or number >= @worth() }
 
@@ -112,7 +120,41 @@ pub data Example { problem: Problem, working: Working }
 
 pub fn Problem.solved(self) -> Example { Example { problem: self, working: @right_working() } }
 
-pub fn Example.is_right(self) -> Bool { @working == @problem.right_working() }
+// A column's top digit as it stands on the paper, once it has lent to its right.
+pub spec fn Example.on_top(self, place: Place) -> Int {
+  has_lent = place.right() is some(neighbor) and @working.at(neighbor).borrows
+  place.digit_of(@problem.top) - (if has_lent { 1 } else { 0 })
+}
+
+spec fn Example.has_enough(self, place: Place) -> Bool {
+  @on_top(place) >= place.digit_of(@problem.bottom)
+}
+
+// This is how a teacher checks a column, from just what's on the paper.
+spec fn Example.works_out(self, place: Place) -> Bool {
+  column = @working.at(place)
+  borrowed = if column.borrows { 10 } else { 0 }
+  @on_top(place) + borrowed - place.digit_of(@problem.bottom) == column.digit
+}
+
+pub fn Example.is_right(self) -> Bool {
+  claim result
+    == (@works_out(:ones)
+      and @works_out(:tens)
+      and @works_out(:hundreds)
+      and @works_out(:thousands))
+
+  @working == @problem.right_working()
+}
+
+// Whether it could have been written on the slate, which only has the top number's columns, and no
+// Borrow button on the leftmost.
+pub spec fn Example.fits_slate(self) -> Bool {
+  every place: Place {
+    (place.is_in(@problem.top) or @working.at(place).digit == 0)
+      and (@problem.has_lender(place) or not @working.at(place).borrows)
+  }
+}
 
 pub type FaultKind = missing_borrow | needless_borrow | wrong_digit
 pub data Fault { place: Place, kind: FaultKind }
@@ -120,6 +162,7 @@ pub data Fault { place: Place, kind: FaultKind }
 // The first column that goes wrong, counting from the ones. Those to its left depend on it, so they
 // aren't judged yet.
 pub fn Example.fault(self) -> Fault? {
+  claim never panics
   claim (result is none) == @is_right()
 
   // The marked column really is wrong, and every column before it is right.
@@ -128,6 +171,21 @@ pub fn Example.fault(self) -> Fault? {
       Int(earlier) >= Int(fault.place)
         or @working.at(earlier) == @problem.right_working().at(earlier)
     }
+  }
+
+  // The kind chooses the dragon's advice, which has to be true of what the child sees.
+  claim if result is some(Fault { place, kind }) {
+    match kind {
+      :missing_borrow => not @has_enough(place) and not @working.at(place).borrows
+      :needless_borrow => @has_enough(place) and @working.at(place).borrows
+      :wrong_digit => @has_enough(place) != @working.at(place).borrows and not @works_out(place)
+    }
+  }
+
+  // A child is never sent to a column or a Borrow button that isn't there.
+  claim if result is some(fault) and @fits_slate() { fault.place.is_in(@problem.top) }
+  claim if result is some(fault) and fault.kind is :missing_borrow {
+    @problem.has_lender(fault.place)
   }
 
   // No wrong answer is ever passed.

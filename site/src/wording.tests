@@ -1,5 +1,5 @@
 import ../../share/methods { muddles }
-import ../../share/subtraction { Number, Place, Problem }
+import ../../share/subtraction { FaultKind, Number, Place, Problem }
 
 // This is `remedy`, read as a child would read it.
 fn follows_clue(muddle: Method, problem: Problem) -> Bool {
@@ -23,4 +23,27 @@ test "a child who follows a clue cures the muddle" (a: Number, b: Number) {
   for muddle in muddles {
     expect not (follows_clue(muddle, problem) and muddle.solves(problem))
   }
+}
+
+fn words_for(place: Place, kind: FaultKind) -> (Text, Text) {
+  (fault_label(Fault { place, kind }), advice(Fault { place, kind }))
+}
+
+test "each kind of fault has its own words, which name the column" {
+  place = each(Place.ones, :tens, :hundreds, :thousands)
+  expect words_for(place, :missing_borrow)
+    == (
+      "The {place.name} had to borrow",
+      "The {place.name} column doesn't have enough on top. Try its Borrow button!",
+    )
+  expect words_for(place, :needless_borrow)
+    == (
+      "The {place.name} didn't have to borrow",
+      "The {place.name} column has enough on top. Does it need to borrow?",
+    )
+  expect words_for(place, :wrong_digit)
+    == (
+      "Wrong digit in the {place.name}",
+      "The digit in the {place.name} column doesn't work out. Can you check it?",
+    )
 }
