@@ -31,7 +31,46 @@ pub type Move =
 // A column's top digit once it has lent to its right. It's -1 if a 0 has had to lend.
 pub type Lent = Int where -1 <= it <= 9
 
-pub data Step { place: Place, move: Move, top: Lent, bottom: Digit, column: Column }
+pub data Step { place: Place, move: Move, has_lent: Bool, top: Lent, bottom: Digit, column: Column }
+
+// Whether the step shows this column of the working, with the digits that are on the paper.
+spec fn Step.shows(self, example: Example) -> Bool {
+  @column == example.working.at(@place)
+    and @top == example.on_top(@place)
+    and @bottom == @place.digit_of(example.problem.bottom)
+    and @has_lent == (@top != @place.digit_of(example.problem.top))
+}
+
+// Whether the dragon does what it says. The page chooses its words by the move, in thoughts.stet.
+spec fn Step.is_as_told(self, problem: Problem) -> Bool {
+  (top, bottom, digit, borrows) = (@top, @bottom, @column.digit, @column.borrows)
+  match @move {
+    :takes_away => not borrows and digit == top - bottom
+    :borrows => borrows and top < bottom and digit == top + 10 - bottom
+    :adds => not borrows and top >= 0 and digit == (top + bottom) % 10
+    :flips => not borrows and 0 <= top < bottom and digit == bottom - top
+    :borrows_anyway => borrows and top >= bottom and digit == top - bottom
+    :stops => not borrows and digit == 0 and not @place.is_in(problem.bottom)
+    :gives_up => not borrows and digit == 0 and top < bottom and @place is not :ones
+    :gobbles => borrows == (top < 0) and digit == 0 and bottom == 0 and @place.is_in(problem.bottom)
+    :conjures_nine => not borrows and top < 0 and digit == 9 - bottom
+    :runs_out => not borrows and digit == 0 and top < bottom and not problem.has_lender(@place)
+  }
+}
+
+// The move that gives a muddle away.
+spec fn Method.giveaway(self) -> Move? {
+  match self {
+    :adds => :adds
+    :flips => :flips
+    :always_borrows => :borrows_anyway
+    :stops_early => :stops
+    :borrows_once => :gives_up
+    :zero_gobbles => :gobbles
+    :zero_lends => :conjures_nine
+    :correct => none
+  }
+}
 
 // One step for each of the four places, starting with the ones.
 fn Method.all_steps(self, problem: Problem) -> [Step; 4] {
@@ -62,7 +101,7 @@ fn Method.step(self, problem: Problem, place: Place, lends: Bool, has_borrowed: 
     else => if top >= bottom { :takes_away } else if has_lender { :borrows } else { :runs_out }
   }
 
-  Step { place, move, top, bottom, column: move.write(top, bottom) }
+  Step { place, move, has_lent: lends, top, bottom, column: move.write(top, bottom) }
 }
 
 fn Move.write(self, top: Lent, bottom: Digit) -> Column {
@@ -79,12 +118,29 @@ fn Move.write(self, top: Lent, bottom: Digit) -> Column {
 
 // What the dragon does in each of the problem's columns, starting with the ones.
 pub fn Method.steps(self, problem: Problem) -> List<Step> {
+  claim never panics
+
+  // There's one step for each of the problem's columns, in order.
+  claim every place: Place { (Int(place) < result.size) == place.is_in(problem.top) }
+  claim result.size <= 4 and every i in 0..result.size { Int(result[i].place) == i }
+
+  // What a child watches is the working that's marked, and that examples are compared with.
+  claim every step in result { step.shows(@work(problem)) }
+  claim every step in result { step.is_as_told(problem) }
+
+  // In the column that's marked wrong, the dragon speaks of its own muddle.
+  claim if @work(problem).fault() is some(fault) { result[Int(fault.place)].move == @giveaway() }
+
   @all_steps(problem).filter(step => step.place.is_in(problem.top))
 }
 
 // What the dragon writes down for a problem.
 pub fn Method.work(self, problem: Problem) -> Example {
+  claim never panics
   claim result.problem == problem
+
+  // It writes nothing that a child wouldn't see.
+  claim result.fits_slate()
 
   // The last method gets every problem right, with each borrow.
   claim if self is :correct { result.is_right() }

@@ -51,13 +51,23 @@ pub proof fn digits_make_up(number: Number) {
 }
 
 // Whether the number is long enough to have a digit written here.
-pub fn Place.is_in(self, number: Number) -> Bool { self is :ones or number >= @worth() }
+pub fn Place.is_in(self, number: Number) -> Bool {
+  claim result
+    == (self is :ones
+      or any place: Place { Int(place) >= Int(self) and place.digit_of(number) > 0 })
+
+  self is :ones or number >= @worth()
+}
 
 // The columns that the problem has, starting with the ones.
 pub fn Problem.places(self) -> List<Place> { Place.all.filter(place => place.is_in(@top)) }
 
 // Whether the column has a neighbor to its left, which it could borrow from.
-pub fn Problem.has_lender(self, place: Place) -> Bool { @top >= place.worth() * 10 }
+pub fn Problem.has_lender(self, place: Place) -> Bool {
+  claim result == (place.left() is some(neighbor) and neighbor.is_in(@top))
+
+  @top >= place.worth() * 10
+}
 
 // What's written for one column: whether it borrows from its left, and the answer's digit.
 pub data Column { borrows: Bool = false, digit: Digit = 0 }
@@ -90,6 +100,10 @@ pub fn Working.at(self, place: Place) -> Column {
 
 // The working as it stood when that column had just been done.
 pub fn Working.through(self, last: Place) -> Working {
+  claim every place: Place {
+    result.at(place) == if Int(place) <= Int(last) { @at(place) } else { Column {} }
+  }
+
   Working.by_place(place => if Int(place) <= Int(last) { @at(place) } else { Column {} })
 }
 

@@ -1,8 +1,8 @@
 // What a dragon says to itself as it works a column. This is how a child finds out its muddle.
 import ../../share/methods { Step }
 
-pub fn thought(step: Step, has_lent: Bool) -> Text {
-  if not has_lent or step.move is :stops { return reasoning(step) }
+pub fn thought(step: Step) -> Text {
+  if not step.has_lent or step.move is :stops { return reasoning(step) }
   if step.top < 0 { return "This 0 has to lend one. {reasoning(step)}" }
   "I lent one, so {step.top + 1} is now {step.top}. {reasoning(step)}"
 }

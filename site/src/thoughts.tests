@@ -2,8 +2,7 @@ import ../../share/methods { Method }
 import ../../share/subtraction { Number, Problem }
 
 fn said(method: Method, top: Number, bottom: Number, column: Int) -> Text {
-  steps = method.steps(Problem { top, bottom })
-  thought(steps[column], has_lent: column > 0 and steps[column - 1].column.borrows)
+  thought(method.steps(Problem { top, bottom })[column])
 }
 
 test "a dragon's words give its muddle away, with the digits that it really uses" {

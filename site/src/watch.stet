@@ -48,7 +48,7 @@ pub view Watch(dragon: Summary, problems: List<Problem>, on.close) {
       for i, step in steps if i <= @presses key i {
         <p class="thought" class.current={i == @presses}>
           <b>"{step.place.name}: "</b>
-          {thought(step, has_lent: i > 0 and steps[i - 1].column.borrows)}
+          {thought(step)}
         </p>
       }
       if active is none {
