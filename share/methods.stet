@@ -150,9 +150,60 @@ pub fn Method.work(self, problem: Problem) -> Example {
   Example { problem, working: Working { ones, tens, hundreds, thousands } }
 }
 
+// What each method writes, as NOTES.md describes it. The other claims take `work` at its word.
+pub proof fn each_muddle_is_as_described(method: Method, problem: Problem, place: Place) {
+  claim {
+    attempt = method.work(problem)
+    (column, right) = (attempt.working.at(place), problem.right_working())
+    (top, bottom) = (place.digit_of(problem.top), place.digit_of(problem.bottom))
+    match method {
+      :adds => column == Column { digit: (top + bottom) % 10 }
+      :flips => column == Column { digit: (top - bottom).abs() }
+      :always_borrows => column.borrows == problem.has_lender(place)
+        and column.digit
+          == if column.borrows {
+            (attempt.on_top(place) + 10 - bottom) % 10
+          } else {
+            max(attempt.on_top(place) - bottom, 0)
+          }
+      :stops_early => column
+        == if place.is_in(problem.bottom) { right.at(place) } else { Column {} }
+      :borrows_once => {
+        has_borrowed = any earlier: Place {
+          Int(earlier) < Int(place) and right.at(earlier).borrows
+        }
+
+        column
+          == if has_borrowed {
+            Column { digit: max(attempt.on_top(place) - bottom, 0) }
+          } else {
+            right.at(place)
+          }
+      }
+      :zero_gobbles => column.borrows == right.at(place).borrows
+        and column.digit
+          == if place.is_in(problem.bottom) and bottom == 0 { 0 } else { right.at(place).digit }
+      :zero_lends => if attempt.on_top(place) < 0 {
+        column == Column { digit: 9 - bottom }
+      } else {
+        attempt.works_out(place)
+      }
+      :correct => attempt.works_out(place)
+    }
+  }
+}
+
 pub fn Method.reproduces(self, example: Example) -> Bool { @work(example.problem) == example }
 
-pub fn Method.solves(self, problem: Problem) -> Bool { @work(problem).is_right() }
+// This is how homework is marked.
+pub fn Method.solves(self, problem: Problem) -> Bool {
+  claim result == @reproduces(problem.solved())
+  claim if result {
+    @work(problem).working.answer() == problem.top - problem.bottom
+  }
+
+  @work(problem).is_right()
+}
 
 // A problem that shows a muddle, so that its right working cures it. Taught in order, these take a
 // dragon through every muddle.

@@ -145,7 +145,7 @@ spec fn Example.has_enough(self, place: Place) -> Bool {
 }
 
 // This is how a teacher checks a column, from just what's on the paper.
-spec fn Example.works_out(self, place: Place) -> Bool {
+pub spec fn Example.works_out(self, place: Place) -> Bool {
   column = @working.at(place)
   borrowed = if column.borrows { 10 } else { 0 }
   @on_top(place) + borrowed - place.digit_of(@problem.bottom) == column.digit

@@ -1,6 +1,6 @@
 // What the game says about each method, and about a faulty column.
 import ../../share/methods { Method }
-import ../../share/subtraction { Fault }
+import ../../share/subtraction { Fault, Place, Problem }
 
 pub table title(method: Method) -> Str {
   :adds           => "Plus Muddle"
@@ -57,6 +57,32 @@ pub table remedy(method: Method) -> Str {
   :zero_gobbles   => "a problem with a 0 in the bottom number, under a 2 or more"
   :zero_lends     => "a problem that has to borrow from a 0"
   :correct        => "anything"
+}
+
+// This is `remedy`, read as a child would read it. The first is only "almost" any, so it's left
+// out.
+spec fn fits_remedy(muddle: Method, problem: Problem) -> Bool {
+  (top, bottom, right) = (problem.top, problem.bottom, problem.right_working())
+  match muddle {
+    :adds | :correct => false
+    :flips => any place: Place { place.digit_of(top) < place.digit_of(bottom) }
+    :always_borrows => 10 <= top <= 99 and every place: Place { not right.at(place).borrows }
+    :stops_early => any place: Place { place.is_in(right.answer()) and not place.is_in(bottom) }
+    :borrows_once => any one: Place, other: Place {
+      one != other and right.at(one).borrows and right.at(other).borrows
+    }
+    :zero_gobbles => any place: Place {
+      place.is_in(bottom) and place.digit_of(bottom) == 0 and place.digit_of(top) >= 2
+    }
+    :zero_lends => any place: Place {
+      right.at(place).borrows and place.left() is some(lender) and lender.digit_of(top) == 0
+    }
+  }
+}
+
+// A child who follows the clue is never told that the dragon already gets that one right.
+pub proof fn each_remedy_works(muddle: Method, problem: Problem) {
+  claim if fits_remedy(muddle, problem) { not muddle.solves(problem) }
 }
 
 pub fn fault_label(fault: Fault) -> Text {
