@@ -27,7 +27,19 @@ pub data Dragon {
   tries_since_cure: Int = 0,
 }
 
+// Whether it reproduces every one of the examples, and no method before it on the list does.
+spec fn is_simplest(method: Method, lessons: [Lesson]) -> Bool {
+  every lesson in lessons { method.work(lesson.example.problem) == lesson.example }
+    and every simpler: Method {
+      Int(simpler) >= Int(method)
+        or any lesson in lessons { simpler.work(lesson.example.problem) != lesson.example }
+    }
+}
+
 fn simplest_method(lessons: [Lesson]) -> Method {
+  claim never panics
+  claim is_simplest(result, lessons)
+
   // There always is one, since every lesson is right, and the last method reproduces those.
   Method.all.first_where(method => lessons.all(it => method.reproduces(it.example))) else never
 }
@@ -45,10 +57,53 @@ pub fn Dragon.method(self) -> Method {
 
 pub fn Dragon.is_grown(self) -> Bool { @method() is :correct }
 
+// The method that it had when it had accepted this many examples.
+pub spec fn Dragon.method_after(self, count: Int) -> Method { simplest_method(@lessons[..count]) }
+
+// A lesson cured a muddle if the dragon had that at the time, and would have got the lesson wrong.
+pub spec fn Dragon.cure_by(self, index: Int) -> Method? {
+  method = @method_after(index)
+  if method.reproduces(@lessons[index].example) { none } else { method }
+}
+
+pub spec fn Dragon.was_cured_of(self, muddle: Method) -> Bool {
+  any index in 0..@lessons.size { @cure_by(index) == muddle }
+}
+
+// The method changes just when a lesson cures it, and then to one that's later on the list.
+pub proof fn Dragon.changes_at_cures(self, index: Int) {
+  require 0 <= index < @lessons.size
+
+  claim Int(@method_after(index)) <= Int(@method_after(index + 1))
+  claim (@method_after(index) == @method_after(index + 1)) == (@cure_by(index) is none)
+}
+
+// A method that it once had is either the one that it has now, or an earlier one that was cured.
+pub proof fn Dragon.keeps_or_is_cured(self, count: Int) {
+  require 0 <= count <= @lessons.size
+  decreases @lessons.size - count
+
+  claim Int(@method_after(count)) <= Int(@method())
+  claim @method_after(count) == @method() or @was_cured_of(@method_after(count))
+
+  if count < @lessons.size {
+    @changes_at_cures(count)
+    @keeps_or_is_cured(count + 1)
+  }
+}
+
 // The method that it hatched with, and then the one that it had after each lesson.
 pub fn Dragon.history(self) -> List<Method> {
+  claim result.size == @lessons.size + 1
+  claim every count in 0..result.size { result[count] == @method_after(count) }
+
   var method = simplest_method([]), history: List<Method> = [method]
   for index, lesson in @lessons {
+    invariant method == @method_after(index) and history.size == index + 1
+    invariant every count in 0..=index { history[count] == @method_after(count) }
+
+    proof @changes_at_cures(index)
+
     if not method.reproduces(lesson.example) { method = simplest_method(@lessons[..index + 1]) }
     history.push(method)
   }

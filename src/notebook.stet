@@ -33,6 +33,13 @@ export query read(user: User, db: State, child_id: Text?, number: Int?) -> Noteb
 }
 
 fn accepted_entries(pupil: Dragon) -> List<Entry> {
+  claim result.size == pupil.lessons.size
+  claim every i in 0..result.size {
+    result[i].example == pupil.lessons[i].example
+      and result[i].at == pupil.lessons[i].at
+      and result[i].cured == pupil.cure_by(i)
+  }
+
   history = pupil.history()
   List.filled_by(pupil.lessons.size, i => Entry {
     example: pupil.lessons[i].example,

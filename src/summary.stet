@@ -17,8 +17,40 @@ pub data Summary {
   last_active: Moment,
 }
 
+// Whether all that it says is true of this dragon.
+pub spec fn Summary.describes(self, dragon: Dragon) -> Bool {
+  @name == dragon.name
+    and @color == dragon.color
+    and @method == dragon.method()
+    and every muddle: Method { @cured.has(muddle) == dragon.was_cured_of(muddle) }
+    and @lesson_count == dragon.lessons.size
+    and @slip_count == dragon.slip_count
+    and @tries_since_cure == dragon.tries_since_cure
+    and @last_active == dragon.last_active()
+}
+
 pub fn Summary.new(number: Int, dragon: Dragon) -> Summary {
+  claim result.number == number and result.describes(dragon)
+
+  // A child is never shown a star for a muddle that the dragon has now, or may yet get.
+  claim every muddle in result.cured { Int(muddle) < Int(result.method) }
+
   (method, history) = (dragon.method(), dragon.history())
+  prove every count in 0..history.size {
+    history[count] == method or dragon.was_cured_of(history[count])
+  } by {
+    dragon.keeps_or_is_cured(count)
+  }
+
+  prove every index in 0..dragon.lessons.size {
+    if dragon.cure_by(index) is some(muddle) {
+      Int(muddle) < Int(method) and history[index] == muddle
+    }
+  } by {
+    dragon.changes_at_cures(index)
+    dragon.keeps_or_is_cured(index + 1)
+  }
+
   Summary {
     number,
     name: dragon.name,

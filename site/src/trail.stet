@@ -7,6 +7,14 @@ import ../../src/summary { Summary }
 pub type Standing = cured | skipped | current | ahead
 
 pub fn standing(dragon: Summary, muddle: Method) -> Standing {
+  claim (result is :cured) == dragon.cured.has(muddle)
+
+  // The server's Summary.new proves this condition.
+  claim if every cured in dragon.cured { Int(cured) < Int(dragon.method) } {
+    (result is :cured | :skipped) == (Int(muddle) < Int(dragon.method))
+      and (result is :current) == (muddle == dragon.method)
+  }
+
   if dragon.cured.has(muddle) { return :cured }
   if muddle == dragon.method { return :current }
   if Int(muddle) < Int(dragon.method) { :skipped } else { :ahead }
