@@ -142,11 +142,42 @@ pub fn Dragon.teach(edit self, example: Example, now: Moment) -> Outcome {
 
   claim if result is :no_room { @lessons.size >= 200 }
 
+  // Those two are always turned down, unless they cure it.
+  claim if result is :accepted | :no_room {
+    every lesson in old @lessons { lesson.example != example }
+  }
+
+  claim if result is :accepted { @lessons.size <= 200 }
+
   // A muddle never comes back, and a right example that shows the muddle always cures it.
   claim Int(@method()) >= Int((old self).method())
   claim (result is :cured(_))
     == (example.is_right() and not (old self).method().reproduces(example))
   claim (result is :cured(_)) == (@method() != (old self).method())
+
+  // The child is told which muddle it was, and the notebook will say the same.
+  claim if result is :cured(muddle) {
+    muddle == (old self).method() and @cure_by(@lessons.size - 1) == muddle
+  }
+
+  claim if result is :accepted { @cure_by(@lessons.size - 1) is none }
+
+  // Every example that's sent back is counted, and the latest 30 are kept.
+  claim if result is :sent_back(_) {
+    kept = if (old @slips).size >= 30 { (old @slips)[1..] } else { (old @slips)[..] }
+    @slips == kept + [Slip { example, at: now }] and @slip_count == old @slip_count + 1
+  } else {
+    @slips == old @slips and @slip_count == old @slip_count
+  }
+
+  // The tutor goes by this count to see who may need help.
+  claim @tries_since_cure == match result {
+    :cured(_) => 0
+    :accepted | :sent_back(_) => old @tries_since_cure + 1
+    :repeated | :no_room => old @tries_since_cure
+  }
+
+  claim (@name, @color, @hatched_at) == old (@name, @color, @hatched_at)
 
   if example.fault() is some(fault) {
     @remember_slip(Slip { example, at: now })
