@@ -6,6 +6,7 @@ import ../share/colors { Color }
 import ../share/subtraction { Example }
 import ./access
 import ./dragon { Dragon }
+import ./roles { Role }
 import ./state { State }
 import ./summary { Summary }
 
@@ -24,6 +25,20 @@ export query mine(user: User, db: State) -> Summary? {
 
 // A child has one dragon to teach at a time. Once it's grown, they may start again with another.
 export mutation hatch(user: User, edit db: State, edit tx: Tx, color: Color, name: DragonName) {
+  spec count = (old db).dragons.count_in(:under(user.id))
+  claim succeeds
+    == (user.role < Role.tutor.rank()
+      and count < 25
+      and if (old db).dragon(user.id, count) is some(newest) { newest.method() is :correct })
+
+  claim if succeeds {
+    db.dragon(tx.user_id, count + 1) == Dragon { name, color, hatched_at: tx.now }
+  }
+
+  claim if succeeds {
+    db.dragons.differs_only_at((old db).dragons, (tx.user_id, count + 1))
+  }
+
   access.check_is_child(user)
   newest = access.newest_dragon(db, user, user.id)
   if newest is some((_, pupil)) and not pupil.is_grown() {
@@ -47,8 +62,30 @@ export mutation teach(
   number: Int,
   example: Example,
 ) -> Outcome {
+  // A child can always teach their own dragon, and nobody can teach any other.
+  claim succeeds == (user.role < Role.tutor.rank() and (old db).dragon(user.id, number) is not none)
+
+  // The reply and the saved dragon come from one lesson, on the example that was sent.
+  claim if succeeds {
+    (old db).dragon(user.id, number) is some(before)
+      and db.dragon(tx.user_id, number) is some(after)
+      and (after, result) == before.taught(example, tx.now)
+  }
+
+  // So a child is never told of a cure that isn't saved.
+  claim if succeeds and result is :cured(muddle) {
+    db.dragon(tx.user_id, number) is some(after)
+      and after.was_cured_of(muddle)
+      and Int(after.method()) > Int(muddle)
+  }
+
+  claim db.dragons.differs_only_at((old db).dragons, (tx.user_id, number))
+
   var pupil = access.dragon_to_teach(db, user, number)
+  spec untaught = pupil
+  prove (old db).dragon(user.id, number) is some(b) and identical(b, untaught)
   outcome = pupil.teach(example, tx.now)
+  prove identical((pupil, outcome), untaught.taught(example, tx.now))
   db.dragons.put((tx.user_id, number), Private(tx.user_id, pupil))
   outcome
 }

@@ -198,6 +198,14 @@ pub fn Dragon.teach(edit self, example: Example, now: Moment) -> Outcome {
   :accepted
 }
 
+// The dragon as `teach` leaves it, and what its child is told. This is for claims, which can't
+// edit.
+pub fn Dragon.taught(self, example: Example, now: Moment) -> (Dragon, Outcome) {
+  var pupil = copy self
+  outcome = pupil.teach(example, now)
+  (pupil, outcome)
+}
+
 fn Dragon.remember_slip(edit self, slip: Slip) {
   if @slips.size >= max_slips { _ = @slips.remove(0) }
   @slips.push(slip)

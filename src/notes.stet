@@ -21,6 +21,10 @@ export mutation write(
   child_id: Text,
   text: Edit<NoteText>,
 ) -> NoteText {
+  // What the form goes on from is what the child will read.
+  claim if succeeds { db.note(child_id) == result }
+  claim db.notes.differs_only_at((old db).notes, child_id)
+
   tutor = User.of_staff(staff)
   if access.newest_dragon(db, tutor, child_id) is none {
     fail calls.not_found("That child has no dragon to leave a note with.")

@@ -29,6 +29,17 @@ pub type State {
 
 pub State is store.Tables
 
+// A child's dragon as it's saved. Only claims can call this.
+pub spec fn State.dragon(self, child_id: Str, number: Int) -> Dragon? {
+  stored = try @dragons.row((child_id, number))
+  stored.read(private_rows.read_as(child_id))
+}
+
+pub spec fn State.note(self, child_id: Str) -> Text {
+  stored = @notes.row(child_id) else return ""
+  stored.read(private_rows.read_as(child_id))?.text else ""
+}
+
 pub const database = saved_state.Database<State>.new()
 
 // Users sign in with an email address that they've shown is theirs. Their session is in a cookie.
