@@ -74,6 +74,11 @@ pub State is saved_state.Stored {
     kept_own_dragons = tx.keeps_rule("only its own child can change a dragon", only_own_dragons)
     proved require kept_own_dragons
 
+    // A child who has been made a tutor still owns their dragons.
+    is_childs_change = dragons.all_changes(before.dragons, (_, _, _) => not is_tutor)
+    kept_childs_change = tx.keeps_rule("a tutor can't change a dragon", is_childs_change)
+    proved require kept_childs_change
+
     remembers = dragons.all_changes(before.dragons, (_, old_row, new_row) => {
       earlier = old_row else return true
       later = new_row else return false
@@ -95,5 +100,17 @@ pub State is saved_state.Stored {
 
     kept_notes = tx.keeps_rule("only a tutor can leave a child a note", is_tutors_note)
     proved require kept_notes
+  }
+
+  // This is tested on all the rows too, when the server starts on data that another build saved.
+  fn invariants(before: State, after: State, edit checks: saved_state.Checks) {
+    // A child's newest dragon is found by counting them.
+    has_no_gaps = after.dragons.all_changes(before.dragons, (key, old_row, new_row) => {
+      new_row is not none
+        and (old_row is not none or 1 <= key.1 <= after.dragons.count_under(key.0))
+    })
+
+    kept_numbers = checks.keeps_rule("a child's dragons are numbered from 1", has_no_gaps)
+    proved require kept_numbers
   }
 }

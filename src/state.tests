@@ -45,6 +45,19 @@ test "only its own child can change a dragon" {
   expect not is_allowed("bo", role, db => db.dragons.remove(("ann", 1)))
 }
 
+test "a child who has been made a tutor can't change their own dragon" {
+  var wiser = taught(7, 3)
+  _ = wiser.teach(solved(52, 17), Moment.epoch())
+  (role, number) = (each(Role.child, Role.tutor, Role.admin), each(1, 2))
+  expect is_allowed("ann", role, db => db.dragons.put(("ann", number), Private("ann", wiser)))
+    == (role is :child)
+}
+
+test "a child's dragons are numbered from 1, with no gaps" {
+  (number, egg) = (each(-1, 0, 2, 3), Private("ann", hatchling()))
+  expect is_allowed("ann", :child, db => db.dragons.put(("ann", number), egg)) == (number == 2)
+}
+
 test "a dragon never forgets an example" {
   forgetful = Private("ann", if each(true, false) { hatchling() } else { taught(9, 4) })
   expect not is_allowed("ann", :child, db => db.dragons.put(("ann", 1), forgetful))
