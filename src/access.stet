@@ -9,6 +9,9 @@ import ./state { NoteText, State }
 
 pub fn is_tutor(user: User) -> Bool { user.role >= Role.tutor.rank() }
 
+// A row's key isn't private, and nor is a count of rows. So ask this before finding a child's.
+fn may_see(user: User, child_id: Str) -> Bool { child_id == user.id or is_tutor(user) }
+
 // Looks inside a child's saved work. Nothing else that answers a call can, as main.stet claims.
 pub fn open<T>(user: User, stored: Private<T>) -> read T? {
   from stored
@@ -16,7 +19,7 @@ pub fn open<T>(user: User, stored: Private<T>) -> read T? {
   // Its own child and the tutors can see it, and nobody else.
   claim (result is not none) == (stored.owner == user.id or user.role >= Role.tutor.rank())
 
-  if stored.owner != user.id and not is_tutor(user) { return none }
+  if not may_see(user, stored.owner) { return none }
   stored.read(private_rows.read_as(stored.owner))
 }
 
@@ -30,11 +33,20 @@ pub fn check_is_child(user: User) {
   }
 }
 
-// The dragon that a child hatched last, with its number. It's none if `user` may not see it.
-pub fn newest_dragon(db: State, user: User, child_id: Str) -> (Int, Dragon)? {
-  number = db.dragons.count_under(child_id)
+// A child's dragons are numbered from 1 up to this. It's 0 if `user` may not see them.
+pub fn dragon_count(db: State, user: User, child_id: Str) -> Int {
+  if may_see(user, child_id) { db.dragons.count_under(child_id) } else { 0 }
+}
+
+// A child's dragon, with its number. It's none if `user` may not see it.
+fn numbered_dragon(db: State, user: User, child_id: Str, number: Int) -> (Int, Dragon)? {
+  if not may_see(user, child_id) { return none }
   stored = try db.dragons.get((child_id, number))
   (number, try open(user, stored))
+}
+
+pub fn newest_dragon(db: State, user: User, child_id: Str) -> (Int, Dragon)? {
+  numbered_dragon(db, user, child_id, dragon_count(db, user, child_id))
 }
 
 // A child can only name a dragon by its number among their own, so there's no asking for another's.
@@ -44,24 +56,25 @@ pub fn dragon_to_teach(db: State, user: User, number: Int) -> Dragon {
   open(user, stored) else fail calls.not_found()
 }
 
-// Each of a child's dragons that `user` may see, with its number.
+// Each of a child's dragons that `user` may see, with its number. This doesn't walk the table,
+// since privacy.stet's proof couldn't follow that.
 pub fn dragons_of(db: State, user: User, child_id: Str) -> List<(Int, Dragon)> {
-  rows = db.dragons.all().under(child_id).to_list()
-  rows.filter_map(((key, stored)) => some((key.1, copy try open(user, stored))))
+  numbers = List.filled_by(dragon_count(db, user, child_id), index => index + 1)
+  numbers.map(number => numbered_dragon(db, user, child_id, number)).filter_map(found => found)
 }
 
 // Without a `number`, this gives the child's newest. Another child gets the same refusal whether or
 // not there is one.
 pub fn dragon_to_read(db: State, user: User, child_id: Str, number: Int?) -> (Int, Dragon) {
-  wanted = number else db.dragons.count_under(child_id)
-  stored = db.dragons.get((child_id, wanted))
-  if stored is some(row) and open(user, row) is some(found) { return (wanted, found) }
+  wanted = number else dragon_count(db, user, child_id)
+  if numbered_dragon(db, user, child_id, wanted) is some(found) { return found }
 
   is_own = child_id == user.id and not is_tutor(user) and number is none
   fail calls.not_found(if is_own { "Hatch your egg first." } else { "There's no notebook here." })
 }
 
 pub fn note(db: State, user: User, child_id: Str) -> NoteText {
+  if not may_see(user, child_id) { return "" }
   stored = db.notes.get(child_id) else return ""
   open(user, stored)?.text else ""
 }

@@ -45,7 +45,7 @@ export mutation hatch(user: User, edit db: State, edit tx: Tx, color: Color, nam
     fail calls.invalid("You already have {pupil.name} to look after.")
   }
 
-  number = db.dragons.count_under(user.id) + 1
+  number = access.dragon_count(db, user, user.id) + 1
   if number > max_dragons {
     fail calls.invalid("You've raised {max_dragons} dragons, and there are no eggs left!")
   }
