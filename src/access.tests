@@ -53,6 +53,37 @@ test "another child can't tell what a dragon was taught, or whether that was rig
   })
 }
 
+// A row's key and a count of rows can be read without opening any.
+test "another child can't tell whether a child has hatched an egg, or how many" with scenarios {
+  set_time_limit(5m)
+  grown = each(0, 1)
+  two_worlds.run(play, worlds => {
+    (ann, bo) = (joined("ann"), joined("bo"))
+    for number in 1..=grown {
+      ann.send(Server.den.hatch(:moss, "Pip"))
+      _ = ann.send(Server.den.teach(number, solved(5_403, 107)))
+    }
+
+    hatching = Server.den.hatch(:gold, "Rex")
+    _ = worlds.secretly(owner: ann, outsiders: [bo, anonymous()], () => ann.post_call(hatching))
+    pry(bo, id_of(signed_in("admin"), "ann"))
+  })
+}
+
+test "another child can't tell what a child is called" with scenarios {
+  set_time_limit(5m)
+  two_worlds.run(play, worlds => {
+    (admin, bo) = (signed_in("admin"), joined("bo"))
+    _ = worlds.secretly_either(
+      owner: admin,
+      outsiders: [bo, anonymous()],
+      () => admin.post_call(Server.people.invite("Ann", "child@example.com", :child)),
+      () => admin.post_call(Server.people.invite("Amy", "child@example.com", :child)),
+    )
+    pry(bo, id_of(admin, "child"))
+  })
+}
+
 test "another child can't tell what the tutor wrote in a note" with scenarios {
   set_time_limit(5m)
   two_worlds.run(play, worlds => {
@@ -63,11 +94,20 @@ test "another child can't tell what the tutor wrote in a note" with scenarios {
   })
 }
 
-// The tests can't make up a valid example by themselves.
+// Asks for a child's notebook in each way, both before and after the outsider has a dragon.
+fn pry(outsider: TestClient, child_id: Text) {
+  readings = [none, some(0), some(1), some(2), some(3)].map(n => Server.notebook.read(child_id, n))
+  for reading in readings { _ = outsider.post_call(reading) }
+  play_a_little(outsider)
+  for reading in readings { _ = outsider.post_call(reading) }
+}
+
+// The tests can't make up a valid example, or the code that sets a password, by themselves.
 fn play_a_little(outsider: TestClient) {
   outsider.send(Server.den.hatch(:sky, "Zog"))
   _ = outsider.send(Server.den.teach(1, solved(52, 17)))
   _ = anonymous().post_call(Server.den.teach(1, solved(52, 17)))
+  _ = invited("cy")
 }
 
 // List what a lower role may use after `except`, so that a route that's added later is refused too.
