@@ -13,14 +13,15 @@ pub fn is_tutor(user: User) -> Bool { user.role >= Role.tutor.rank() }
 fn may_see(user: User, child_id: Str) -> Bool { child_id == user.id or is_tutor(user) }
 
 // Looks inside a child's saved work. Nothing else that answers a call can, as main.stet claims.
-pub fn open<T>(user: User, stored: Private<T>) -> read T? {
+pub fn open<T>(user: User, child_id: Str, stored: Private<T>) -> read T? {
   from stored
 
-  // Its own child and the tutors can see it, and nobody else.
-  claim (result is not none) == (stored.owner == user.id or user.role >= Role.tutor.rank())
+  // Its own child and the tutors can see it, and nobody else. It's never shown as another child's.
+  spec is_allowed = stored.owner == user.id or user.role >= Role.tutor.rank()
+  claim (result is not none) == (is_allowed and stored.owner == child_id)
 
-  if not may_see(user, stored.owner) { return none }
-  stored.read(private_rows.read_as(stored.owner))
+  if not may_see(user, child_id) { return none }
+  stored.read(private_rows.read_as(child_id))
 }
 
 pub fn check_is_tutor(user: User) {
@@ -42,7 +43,7 @@ pub fn dragon_count(db: State, user: User, child_id: Str) -> Int {
 fn numbered_dragon(db: State, user: User, child_id: Str, number: Int) -> (Int, Dragon)? {
   if not may_see(user, child_id) { return none }
   stored = try db.dragons.get((child_id, number))
-  (number, try open(user, stored))
+  (number, try open(user, child_id, stored))
 }
 
 pub fn newest_dragon(db: State, user: User, child_id: Str) -> (Int, Dragon)? {
@@ -53,7 +54,7 @@ pub fn newest_dragon(db: State, user: User, child_id: Str) -> (Int, Dragon)? {
 pub fn dragon_to_teach(db: State, user: User, number: Int) -> Dragon {
   check_is_child(user)
   stored = db.dragons.get((user.id, number)) else fail calls.not_found("Hatch your egg first.")
-  open(user, stored) else fail calls.not_found()
+  open(user, user.id, stored) else fail calls.not_found()
 }
 
 // Each of a child's dragons that `user` may see, with its number. This doesn't walk the table,
@@ -76,5 +77,5 @@ pub fn dragon_to_read(db: State, user: User, child_id: Str, number: Int?) -> (In
 pub fn note(db: State, user: User, child_id: Str) -> NoteText {
   if not may_see(user, child_id) { return "" }
   stored = db.notes.get(child_id) else return ""
-  open(user, stored)?.text else ""
+  open(user, child_id, stored)?.text else ""
 }

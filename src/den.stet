@@ -19,13 +19,21 @@ const max_dragons = 25
 
 // This is none until the child has hatched an egg.
 export query mine(user: User, db: State) -> Summary? {
+  spec newest = db.newest_number(user.id)
+  claim succeeds
+    and if db.dragon(user.id, newest) is some(saved) {
+      result is some(shown) and shown.number == newest and shown.describes(saved)
+    } else {
+      result is none
+    }
+
   (number, saved) = try access.newest_dragon(db, user, user.id)
   Summary(number, saved)
 }
 
 // A child has one dragon to teach at a time. Once it's grown, they may start again with another.
 export mutation hatch(user: User, edit db: State, edit tx: Tx, color: Color, name: DragonName) {
-  spec count = (old db).dragons.count_in(:under(user.id))
+  spec count = (old db).newest_number(user.id)
   claim succeeds
     == (user.role < Role.tutor.rank()
       and count < 25

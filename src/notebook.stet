@@ -5,6 +5,7 @@ import ../share/subtraction { Example }
 import ./access
 import ./account
 import ./dragon { Dragon }
+import ./roles { Role }
 import ./state { State }
 import ./summary { Summary }
 
@@ -19,8 +20,32 @@ pub data Notebook {
   sent_back: List<Entry>,  // newest first
 }
 
+// Whether it has just this dragon's examples, each with what came of it.
+spec fn Notebook.is_about(self, saved: Dragon) -> Bool {
+  @dragon.describes(saved)
+    and @accepted.size == saved.lessons.size
+    and every i, lesson in saved.lessons {
+      @accepted[@accepted.size - 1 - i]
+        == Entry { example: lesson.example, at: lesson.at, cured: saved.cure_by(i) }
+    }
+    and @sent_back.size == saved.slips.size
+    and every i, slip in saved.slips {
+      @sent_back[@sent_back.size - 1 - i] == Entry { example: slip.example, at: slip.at }
+    }
+}
+
 // Without a `child_id`, this reads the user's own, and without a `number`, their newest dragon's.
 export query read(user: User, db: State, child_id: Text?, number: Int?) -> Notebook {
+  spec child = child_id else user.id
+  spec wanted = number else db.newest_number(child)
+
+  // Its own child and the tutors can always read it, and nobody else ever can.
+  spec is_allowed = user.id == child or user.role >= Role.tutor.rank()
+  claim succeeds == (is_allowed and db.dragon(child, wanted) is not none)
+  claim if succeeds and db.dragon(child, wanted) is some(saved) {
+    result.dragon.number == wanted and result.is_about(saved)
+  }
+
   owner_id = child_id else user.id
   (shown_number, shown) = access.dragon_to_read(db, user, owner_id, number)
   Notebook {

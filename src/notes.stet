@@ -8,7 +8,11 @@ import ./state { Note, State }
 pub type NoteText = state.NoteText
 
 // These are blank if there's no note.
-export query mine(user: User, db: State) -> NoteText { access.note(db, user, user.id) }
+export query mine(user: User, db: State) -> NoteText {
+  claim succeeds and result == db.note(user.id)
+
+  access.note(db, user, user.id)
+}
 
 export query for_child(staff: Staff, db: State, child_id: Text) -> NoteText {
   access.note(db, User.of_staff(staff), child_id)

@@ -35,6 +35,8 @@ pub spec fn State.dragon(self, child_id: Str, number: Int) -> Dragon? {
   stored.read(private_rows.read_as(child_id))
 }
 
+pub spec fn State.newest_number(self, child_id: Str) -> Int { @dragons.count_in(:under(child_id)) }
+
 pub spec fn State.note(self, child_id: Str) -> Text {
   stored = @notes.row(child_id) else return ""
   stored.read(private_rows.read_as(child_id))?.text else ""
