@@ -13,11 +13,18 @@ pub data Sheet { title: Title, problems: Problems }
 
 // How many of the problems a dragon with this method gets right, with their working.
 pub fn score(method: Method, problems: [Problem]) -> Int {
+  claim result == problems.count(problem => method.work(problem) == problem.solved())
+  claim (result < problems.size) == any problem in problems { not method.solves(problem) }
+
   problems.count(problem => method.solves(problem))
 }
 
 // The muddles that would get at least one of the problems wrong.
 pub fn muddles_shown(problems: [Problem]) -> List<Method> {
+  claim every muddle in muddles {
+    result.has(muddle) == any problem in problems { not muddle.solves(problem) }
+  }
+
   muddles.filter(muddle => score(muddle, problems) < problems.size)
 }
 

@@ -8,6 +8,11 @@ pub data Scribble {
 
 // A column that's blank counts as 0.
 pub fn Scribble.working(self) -> Working {
+  claim every place: Place {
+    result.at(place).borrows == @borrows[Int(place)]
+      and result.at(place).digit == (@digits[Int(place)] else 0)
+  }
+
   Working.by_place(place => {
     Column { borrows: @borrows[Int(place)], digit: @digits[Int(place)] else 0 }
   })

@@ -37,6 +37,11 @@ pub view Columns(
 
 // What's written over a top digit that has lent or borrowed.
 fn rewritten_top(example: Example, place: Place, conjures_nine: Bool) -> Text? {
+  // It's the digit that the column is marked by, and that the dragon speaks of.
+  spec on_top = example.on_top(place) + (if example.working.at(place).borrows { 10 } else { 0 })
+  claim (result is none) == (on_top == place.digit_of(example.problem.top))
+  claim if result is some(text) and on_top >= 0 { text == "{on_top}" }
+
   lends = place.right() is some(neighbor) and example.working.at(neighbor).borrows
   borrows = example.working.at(place).borrows
   if not lends and not borrows { return none }
