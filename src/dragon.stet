@@ -124,6 +124,9 @@ pub fn Dragon.last_active(self) -> Moment {
 pub type Outcome = sent_back(Fault) | repeated | no_room | accepted | cured(Method)
 
 pub fn Dragon.teach(edit self, example: Example, now: Moment) -> Outcome {
+  // The other claims say nothing of a call that panics.
+  claim never panics except [count_up]
+
   // Just the wrong examples are sent back, each with its faulty column.
   claim (result is :sent_back(_)) == not example.is_right()
   claim if result is :sent_back(fault) { example.fault() == fault }
@@ -194,7 +197,7 @@ pub fn Dragon.teach(edit self, example: Example, now: Moment) -> Outcome {
   if @lessons.any(lesson => lesson.example == example) { return :repeated }
   if @lessons.size >= max_lessons { return :no_room }
   @lessons.push(Lesson { example, at: now })
-  @tries_since_cure += 1
+  count_up(edit @tries_since_cure)
   :accepted
 }
 
@@ -209,6 +212,9 @@ pub fn Dragon.taught(self, example: Example, now: Moment) -> (Dragon, Outcome) {
 fn Dragon.remember_slip(edit self, slip: Slip) {
   if @slips.size >= max_slips { _ = @slips.remove(0) }
   @slips.push(slip)
-  @slip_count += 1
-  @tries_since_cure += 1
+  count_up(edit @slip_count)
+  count_up(edit @tries_since_cure)
 }
+
+// This would only overflow after 2^63 examples.
+fn count_up(edit count: Int) { count += 1 }

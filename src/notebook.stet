@@ -58,6 +58,7 @@ export query read(user: User, db: State, child_id: Text?, number: Int?) -> Noteb
 }
 
 fn accepted_entries(pupil: Dragon) -> List<Entry> {
+  claim never panics
   claim result.size == pupil.lessons.size
   claim every i in 0..result.size {
     result[i].example == pupil.lessons[i].example

@@ -30,6 +30,8 @@ pub spec fn Summary.describes(self, dragon: Dragon) -> Bool {
 }
 
 pub fn Summary.new(number: Int, dragon: Dragon) -> Summary {
+  // One dragon that couldn't be summed up would take the whole class screen with it.
+  claim never panics
   claim result.number == number and result.describes(dragon)
 
   // A child is never shown a star for a muddle that the dragon has now, or may yet get.
