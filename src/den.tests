@@ -6,6 +6,7 @@ import ./account { join_by_form, joined, signed_in }
 import ./dragon { solved }
 import ./main { play }
 import ./people { id_of }
+import ./notebook
 
 with scenarios
 
@@ -87,6 +88,35 @@ test "examples that are sent from several devices at once are all remembered" {
     simulate(only: [], () => {
       _ = tasks.map_index(examples.size, i => ann.post_call(Server.den.teach(1, examples[i])))
       expect dragon_of(ann).lesson_count == 3 and dragon_of(ann).method is :borrows_once
+    })
+  })
+}
+
+test "when two devices cure the same muddle at once, just one is told that it did" {
+  play(() => {
+    (ann, examples) = (with_dragon("ann", "Pip"), [solved(7, 3), solved(9, 4)])
+    simulate(only: [], () => {
+      outcomes = tasks.map_index(2, i => ann.send(Server.den.teach(1, examples[i])))
+      curer = outcomes.find(:cured(:adds)) else panic("neither was told of a cure")
+      expect outcomes[1 - curer] is :accepted
+
+      saved = ann.send(Server.notebook.read(none, none)).accepted
+      expect saved.map(entry => (entry.example, entry.cured))
+        == [(examples[1 - curer], none), (examples[curer], some(:adds))]
+    })
+  })
+}
+
+test "when two devices hatch an egg at once, just one does" {
+  play(() => {
+    (ann, names) = (joined("ann"), ["Pip", "Zog"])
+    simulate(only: [], () => {
+      replies = tasks.map_index(2, i => ann.post_call(Server.den.hatch(:moss, names[i])))
+      pet = dragon_of(ann)
+      expect pet.number == 1
+      for i, reply in replies {
+        expect reply.contains("You already have {pet.name}") == (names[i] != pet.name)
+      }
     })
   })
 }
