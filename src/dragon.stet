@@ -112,6 +112,9 @@ pub fn Dragon.history(self) -> List<Method> {
 }
 
 pub fn Dragon.remembers_all_of(self, earlier: Dragon) -> Bool {
+  // The store's rule that a dragon never forgets is only as strong as this.
+  claim result == every index, lesson in earlier.lessons { @lessons.get(index) == lesson }
+
   earlier.lessons.size <= @lessons.size and @lessons[..earlier.lessons.size] == earlier.lessons[..]
 }
 
@@ -180,6 +183,7 @@ pub fn Dragon.teach(edit self, example: Example, now: Moment) -> Outcome {
     :repeated | :no_room => old @tries_since_cure
   }
 
+  claim if result is not (:repeated | :no_room) { @last_active() >= now }
   claim (@name, @color, @hatched_at) == old (@name, @color, @hatched_at)
 
   if example.fault() is some(fault) {

@@ -19,10 +19,19 @@ export query list(_: User, db: State) -> List<ListedSheet> {
 export query one(_: Staff, db: State, id: Text) -> Sheet { assignment(db, id).sheet }
 
 export mutation add(_: Staff, edit db: State, edit tx: Tx, sheet: Sheet) {
+  claim if succeeds {
+    any id: Text {
+      (old db).homework.row(id) is none and db.homework.row(id)?.sheet == sheet
+    }
+  }
+
   db.homework.insert(tx.new_id(), Assignment { sheet, set_at: tx.now })
 }
 
 export mutation update(_: Staff, edit db: State, id: Text, change: Edit<Sheet>) -> Sheet {
+  claim if succeeds { db.homework.row(id)?.sheet == result }
+  claim db.homework.differs_only_at((old db).homework, id)
+
   var saved = assignment(db, id)
   saved.sheet = change.over(saved.sheet)
   db.homework.put(id, saved)
@@ -30,6 +39,9 @@ export mutation update(_: Staff, edit db: State, id: Text, change: Edit<Sheet>) 
 }
 
 export mutation remove(_: Staff, edit db: State, seen: Seen<ListedSheet>) {
+  claim if succeeds { db.homework.row(seen.value.id) is none }
+  claim db.homework.differs_only_at((old db).homework, seen.value.id)
+
   id = seen.value.id
   saved = db.homework.get(id) else return
   seen.check_unchanged(ListedSheet(id, saved))

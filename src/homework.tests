@@ -1,6 +1,6 @@
 import test_tabs { BrowserTab, css }
 import server/scenarios { TestClient, anonymous, becomes_true }
-import ../share/sheets { Title }
+import ../share/sheets { Problems, Title }
 import ../share/subtraction { Number, Problem }
 import ./account { joined, signed_in }
 import ./den { with_dragon }
@@ -75,6 +75,12 @@ test "a sheet that can't be done is refused, with the reason" with test_tabs {
     tab.click("Save")
     expect tab.is_visible("Problems: Set from 1 to 20 problems.")
   })
+}
+
+test "a sheet has from 1 to 20 problems" {
+  count = each(0, 1, 20, 21)
+  problems = List.filled(count, Problem { top: 9, bottom: 4 })
+  expect (Problems.of(problems) is not none) == (count is 1 | 20)
 }
 
 test "a tutor is asked before a sheet is removed" with test_tabs {

@@ -3,6 +3,7 @@ import calls { Edit }
 import server/backend { Staff, User }
 import server/private_rows { Private }
 import ./access
+import ./roles { Role }
 import ./state { Note, State }
 
 pub type NoteText = state.NoteText
@@ -15,6 +16,8 @@ export query mine(user: User, db: State) -> NoteText {
 }
 
 export query for_child(staff: Staff, db: State, child_id: Text) -> NoteText {
+  claim if staff.role >= Role.tutor.rank() { succeeds and result == db.note(child_id) }
+
   access.note(db, User.of_staff(staff), child_id)
 }
 

@@ -34,5 +34,10 @@ test "a note can't be written by a child, over another tutor's, or for nobody" {
     expect admin.send(Server.notes.write("nobody", note)) fails e and e.kind is :not_found
     expect joined("bo").send(Server.notes.for_child(ann_id)) fails e and e.kind is :forbidden
     expect ann.send(Server.notes.mine()) == "Try a borrow."
+    expect admin.send(Server.notes.for_child(ann_id)) == "Try a borrow."
   })
+}
+
+test "a note holds 300 characters, however many bytes they take" {
+  expect NoteText.of("é".repeat(300)) is not none and NoteText.of("e".repeat(301)) is none
 }
