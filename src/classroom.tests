@@ -42,6 +42,16 @@ test "the tutor sees where every dragon is, and which child is stuck" {
   })
 }
 
+test "the class table counts every example that was sent back" {
+  play(() => {
+    ann = with_dragon("ann", "Pip", [(7, 3)])
+    for _ in 0..2 { _ = ann.send(Server.den.teach(1, written(52, 17, "45"))) }
+    wait(2h)
+    tab = signed_in("admin").open_tab("/class")
+    expect tab.texts(css("tbody tr")) == ["ann Pip Flip-Flop 1 2 2 hours ago"]
+  })
+}
+
 test "a dragon moves along the tutor's screen as it's cured" {
   play(() => {
     tab = signed_in("admin").open_tab("/class")

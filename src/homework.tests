@@ -166,6 +166,19 @@ test "the child watches the homework from the problem that they chose" with test
   })
 }
 
+test "a right answer gets a tick, and a wrong one a cross" with test_tabs {
+  play(() => {
+    _ = set_homework("Week 1", [(9, 4), (12, 5)])
+    tab = with_dragon("ann", "Pip", [(7, 3)]).open_tab("/")
+    expect tab.name_of(css(".tile.right")) == "Watch 9 − 4, marked right"
+
+    // An icon has no name on the page, so this goes by how Lucide draws each.
+    expect tab.attribute(css(".tile.right .mark path"), "d") == "M20 6 9 17l-5-5"
+    cross = tab.attribute(css(".tile:not(.right) .mark path"), "d") else ""
+    expect cross.starts_with("M18 6 6 18")
+  })
+}
+
 test "each sheet has its own score, and full marks don't mean fully grown" with test_tabs {
   play(() => {
     _ = (set_homework("Week 1", [(52, 17), (9, 4)]), set_homework("Week 2", [(58, 23)]))

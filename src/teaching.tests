@@ -38,6 +38,8 @@ test "the dragon says whether an example cured it, fitted its muddle, or was a r
     expect says(tab, "You've shown me that one before")
     teach_pip(tab, 5_403, 107, "52'9'6")
     expect says(tab, "I have to borrow! Now I can do them all!")
+    teach_pip(tab, 9, 4, "5")
+    expect says(tab, "That's right, and it's just how I'd do it!")
   })
 }
 
@@ -202,6 +204,35 @@ test "the dragon's borrows appear as it reaches them, and a 0 at the front isn't
     expect borrows_so_far(tab) == "13 1"
     for _ in 0..3 { tab.click("Next column") }
     expect borrows_so_far(tab) == "13 11 10 0" and answer_so_far(tab) == "856"
+  })
+}
+
+test "every digit of a long answer is drawn, with the zeros inside it" {
+  play(() => {
+    tab = with_dragon("ann", "Pip", [(5_403, 107)]).open_tab("/")
+    tab.type("Top number", "5403")
+    tab.type("Bottom number", "397")
+    tab.click("Let Pip try it")
+    for (digits, button) in [
+      ("6", "Next column"), ("06", "Next column"), ("006", "Next column"), ("5006", "Is it right?"),
+    ] {
+      expect answer_so_far(tab) == digits
+      tab.click(button)
+    }
+
+    expect answer_so_far(tab) == "5006" and tab.is_visible("5006 is right!")
+    expect borrows_so_far(tab) == "13 9 3"
+  })
+}
+
+test "only Magic Nine draws a 9 over a 0 that lends without borrowing" {
+  play(() => {
+    tab = with_dragon("ann", "Pip", [(52, 17), (345, 21)]).open_tab("/")
+    tab.type("Top number", "503")
+    tab.type("Bottom number", "127")
+    for button in ["Let Pip try it", "Next column"] { tab.click(button) }
+    expect tab.has_text(css(".thought.current"), "I've borrowed once already")
+    expect borrows_so_far(tab) == "13 ?"
   })
 }
 
