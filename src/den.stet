@@ -91,7 +91,7 @@ export mutation teach(
 
   var pupil = access.dragon_to_teach(db, user, number)
   spec untaught = pupil
-  prove (old db).dragon(user.id, number) is some(b) and identical(b, untaught)
+  prove (old db).dragon(user.id, number) is some(saved) and identical(saved, untaught)
   outcome = pupil.teach(example, tx.now)
   prove identical((pupil, outcome), untaught.taught(example, tx.now))
   db.dragons.put((tx.user_id, number), Private(tx.user_id, pupil))

@@ -86,10 +86,8 @@ pub proof fn Dragon.keeps_or_is_cured(self, count: Int) {
   claim Int(@method_after(count)) <= Int(@method())
   claim @method_after(count) == @method() or @was_cured_of(@method_after(count))
 
-  if count < @lessons.size {
-    @changes_at_cures(count)
-    @keeps_or_is_cured(count + 1)
-  }
+  // Induction, from the latest lesson back.
+  if count < @lessons.size { @keeps_or_is_cured(count + 1) }
 }
 
 // The method that it hatched with, and then the one that it had after each lesson.
@@ -100,8 +98,8 @@ pub fn Dragon.history(self) -> List<Method> {
   var method = simplest_method([]), history: List<Method> = [method]
   for index, lesson in @lessons {
     invariant method == @method_after(index) and history.size == index + 1
-    invariant every count in 0..=index { history[count] == @method_after(count) }
 
+    // The method is only looked for again after a cure, since no other lesson changes it.
     proof @changes_at_cures(index)
 
     if not method.reproduces(lesson.example) { method = simplest_method(@lessons[..index + 1]) }

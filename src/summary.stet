@@ -38,6 +38,8 @@ pub fn Summary.new(number: Int, dragon: Dragon) -> Summary {
   claim every muddle in result.cured { Int(muddle) < Int(result.method) }
 
   (method, history) = (dragon.method(), dragon.history())
+
+  // Each past method was cured, and each cure was of a past method.
   prove every count in 0..history.size {
     history[count] == method or dragon.was_cured_of(history[count])
   } by {
