@@ -9,14 +9,16 @@
 ## Rules that always hold
 Learning
 - A dragon uses the first method on the list that reproduces every example that it has accepted, with each digit and each borrow.
-- A dragon never accepts a wrong example. That comes back with the faulty column marked, and the dragon's method stays as it was.
+- A dragon never accepts a wrong example. That comes back with the faulty column marked, and the dragon's method stays as it was. The advice is true of that column, and can be followed on the slate.
 - A dragon never forgets an example, so a muddle that's been cured never comes back.
 - Every muddle can be cured, and a right example that the dragon would have got wrong always cures it.
 - The last method on the list gets every problem right.
+- The steps that a child watches are the working that's marked.
+- A child is only told of a cure that has been saved, and the trail and the notebook name just those muddles as cured.
 
 Who may do what
 - Only a dragon's own child can teach it. Not even a tutor can.
-- Only that child and the tutors see a dragon, its examples and its homework answers.
+- Only that child and the tutors see a dragon, its examples and its homework answers. One child can't tell what another is called, or whether they've hatched an egg, or how many.
 - Only a tutor can set, change or remove homework. Everyone who is signed in can read the problems.
 - Only a tutor sees the class.
 - Only a tutor can leave a note for a child, and no other child sees it.

@@ -15,24 +15,55 @@ Open http://127.0.0.1:8081, sign in as the tutor, and set some homework. To play
 Anyone can join as a child, unless share/joining.stet says otherwise. Tutors can invite children and disable them. Admins are tutors who also give roles, and can demote or disable each other.
 
 ## What's proved
-`stet prove` shows these, for every problem up to 9999 and any run of examples:
-- A dragon's method reproduces every example that it has accepted, with each digit and borrow, and no earlier method on the list does.
+`stet prove` shows these, for every problem up to 9999 and any run of examples.
+
+**Marking**
 - Exactly the wrong examples are sent back, and they teach nothing. The marked column is the first that's wrong.
+- The kind of fault is true of the digits on the paper: the column needed a borrow, didn't need one, or has the right borrow and the wrong digit. A child is never sent to a column or a Borrow button that the slate doesn't have.
+
+**Learning**
+- A dragon's method reproduces every example that it has accepted, with each digit and borrow, and no earlier method on the list does.
 - A right example is accepted, unless it's a repeat or the dragon already holds 200. One that the dragon would have got wrong is always accepted, and always cures it.
-- Every muddle has a cure, and a cured muddle never comes back. The last method gets every problem right.
-- No call to the server changes someone else's dragon, or makes a dragon forget an example. Only a tutor's call changes homework or a note.
-- The one function that opens a saved dragon or note for a caller does so just for its own child and for tutors. The compiler checks that nothing else opens one, apart from the store's rules.
+- Each muddle makes the mistake that NOTES.md describes, and has a cure. A cured muddle never comes back, and the last method gets every problem right.
+- Any problem that fits a muddle's second clue cures it. That leaves out Plus Muddle's, which is "almost any subtraction".
+
+**What people are shown**
+- The steps that a child watches have the digits and borrows of the working that's marked. In the column that's marked wrong, the step is the dragon's own muddle.
+- A muddle is listed as cured just when the dragon had it and an example ruled it out. The other beaten ones are skipped. The notebook has every accepted example, with the muddle that it cured.
+- A child and a tutor can always read that child's notebook. What they're sent has the saved dragon's method, examples and counts.
+- A sheet's score counts just the problems that the dragon works rightly, and the tutor is told just which muddles a sheet catches.
+
+**What's saved**
+- A child can always teach their own dragon. The reply and the row that's saved come from one lesson on the example that was sent, so "cured" means that the cure is in that row. Hatching, and a tutor's changes to homework and notes, also leave the row that they report.
+- No call to the server changes someone else's dragon, or makes a dragon forget an example. A tutor's call changes no dragon, and only a tutor's changes homework or a note.
+
+**Privacy**
+- Another child's name, note and dragons, and whether they have any or how many, make no difference to the reply or the refusal that a child gets. That covers reading a name, a dragon, a notebook, a note and the homework, and hatching and teaching. src/privacy.stet has the proof.
+- The one function that opens a saved dragon or note for a caller does so just for its own child and for tutors. The compiler checks that no other code that runs opens one, apart from the store's rules.
+
+### Where the proofs stop
+- They trust Stet's libraries to say who is calling, to refuse a child an export that takes `Staff`, to send a reply as it was returned, and to write a change to disk before replying. package.stet forbids the calls that would discard a change, or skip its proof.
+- The privacy proof covers only the exports that it names, and not the ones for accounts. It says nothing of timing.
+- They're about calls that return. Marking, working a problem, a dragon's lesson and its summary are also proved not to panic, unless a count overflows 64 bits.
+- They stop at the values that the page is given or works out, and don't cover its markup or its words. The claims on moves and clues say what those words mean, and only a reader can tell that they agree.
+- The store's rules are about this build's changes, and not rows that another build saved.
+
+## What's checked as it runs
+- Only a tutor can set someone else's name. The store checks that at each change.
+- A child's dragons are numbered from 1 with no gaps. That's proved of each change, and checked at a start on another build's rows.
+- Numbers, names, notes and sheets are within their limits, and a saved example is right. Each is checked as it's read.
 
 ## What's only tested
 `stet test` covers the rest, mostly with scenes that open the real page against the real server.
-- That each muddle makes the mistake that it's described as making, and that its clue leads to a cure.
-- That the server saves what a dragon was taught, once, through lost replies, crashes and several devices at a time.
-- That no reply gives away another child's work, and that only tutors see the class.
-- All that the page shows and sends, including the marks, scores, drawings and the dragon's words.
+- That the running server agrees with a plain model, and saves what a dragon was taught, once, through lost replies, crashes and several devices at a time.
+- That no route at all gives away another child's work, name, note or number of dragons. These tests find each export by themselves.
+- That only tutors see the class, who is listed in it, and the names and the list of dragons in a notebook. That a visitor sees nothing, and all about accounts.
+- That a tutor's edit is saved as they typed it, and doesn't overwrite another's.
+- All that the page draws and sends, including the marks, who may need help and the dragon's words.
 
 ## Finding your way
 - share/ has the arithmetic, which the server and the page both use. Start with subtraction.stet and methods.stet.
-- src/ is the server. dragon.stet is how a dragon learns, state.stet is what's saved and its rules, and access.stet says who may do what.
+- src/ is the server. dragon.stet is how a dragon learns, state.stet is what's saved and its rules, and access.stet says who may do what. privacy.stet is only a proof.
 - site/ is the page, which starts in site/src/app.stet.
 - NOTES.md has the open questions and the rules.
 
