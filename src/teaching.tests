@@ -258,3 +258,13 @@ test "a screen that's left open starts afresh when an egg is hatched on another 
     expect says(tab, "I've never seen a subtraction")
   })
 }
+
+test "the dragon's advice doesn't carry over to another problem" {
+  play(() => {
+    tab = with_dragon("ann", "Pip").open_tab("/")
+    teach_pip(tab, 503, 127, "47'6")
+    tab.type("Top number", "9")
+    tab.type("Bottom number", "4")
+    expect tab.count(css("button.borrow")) == 0 and not says(tab, "Borrow button")
+  })
+}
