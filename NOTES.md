@@ -28,6 +28,7 @@ Who may do what
 - Numbers are whole, from 0 to 9999, and the bigger goes on top.
 - Borrows are part of the working. A right answer with a missing or needless borrow is wrong, whether a child or a dragon wrote it. Borrowing is by regrouping, where the top digit to the left goes down by one.
 - Only the first faulty column is marked, counting from the ones, and the right digit isn't given away. Zeros at the front of an answer may be left blank.
+- The mark and the advice stay until the child changes the problem or teaches it again. After a change of problem, the dragon sends them to the notebook instead.
 - The methods, in order: adds; takes the smaller digit from the larger; always borrows; stops when the bottom number runs out; borrows only once; gets 0 when it takes away 0; turns a 0 that lends into 9 without borrowing; and the right way.
 - A muddle that an earlier example rules out is skipped, and counts as beaten. A child's notebook only names the muddles that are beaten, but that's a game and not a secret.
 - Homework is never handed in, and has no due date. Every dragon's answers to every sheet come from the method that it has now. A sheet has 1 to 20 problems.

@@ -266,5 +266,6 @@ test "the dragon's advice doesn't carry over to another problem" {
     tab.type("Top number", "9")
     tab.type("Bottom number", "4")
     expect tab.count(css("button.borrow")) == 0 and not says(tab, "Borrow button")
+    expect says(tab, "Your last example wasn't quite right. I've marked it in my notebook.")
   })
 }

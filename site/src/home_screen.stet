@@ -1,6 +1,6 @@
 // The first screen, where a child teaches their dragon, or hatches it.
 import router
-import ../../share/subtraction { Problem }
+import ../../share/subtraction { Fault, Problem }
 import ../../src/account
 import ../../src/den
 import ../../src/homework
@@ -48,11 +48,15 @@ view Den(dragon: Summary) {
   var cue: Cue = :arrival
   var asked: Problem? = none
 
+  // What's wrong with the example that's on the slate. Both its mark and the advice come from this.
+  var fault: Fault? = none
+
   <title>"Teach {dragon.name}"</title>
   <div class="den">
-    <Meadow dragon={dragon} cue={edit @cue}/>
+    <Meadow dragon={dragon} cue={edit @cue} fault={@fault}/>
     <Slate
       dragon={dragon}
+      fault={edit @fault}
       on.ask={@asked = value}
       on.outcome={
         @cue = :example(value)

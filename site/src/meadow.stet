@@ -1,5 +1,6 @@
 // The dragon at home, and what it has to say.
 import icons { Icon }
+import ../../share/subtraction { Fault }
 import ../../src/den { Outcome }
 import ../../src/summary { Summary }
 import ./dragon_picture { DragonPicture, Mood }
@@ -9,9 +10,10 @@ import ./wording
 // What the dragon is responding to. Each clue gives away more than the one before.
 pub type Cue = arrival | example(Outcome) | first_clue | second_clue | last_clue
 
-pub view Meadow(dragon: Summary, edit cue: Cue) {
+// `fault` is the one that's marked on the slate.
+pub view Meadow(dragon: Summary, edit cue: Cue, fault: Fault?) {
   <div class="meadow">
-    <p id="speech" class="speech" role="status">{speech(dragon, @cue)}</p>
+    <p id="speech" class="speech" role="status">{speech(dragon, @cue, fault)}</p>
     <div class="portrait">
       <DragonPicture color={dragon.color} method={dragon.method} mood={mood(@cue)}/>
     </div>
@@ -39,9 +41,9 @@ fn next_clue(cue: Cue) -> Cue {
   }
 }
 
-fn speech(dragon: Summary, cue: Cue) -> Text {
+fn speech(dragon: Summary, cue: Cue, fault: Fault?) -> Text {
   match cue {
-    :example(outcome) => reply(dragon, outcome)
+    :example(outcome) => reply(dragon, outcome, fault)
     :arrival => greeting(dragon)
     _ if dragon.method is :correct => greeting(dragon)
     :first_clue => "Here's my way. {wording.belief(dragon.method)}"
@@ -59,10 +61,11 @@ fn greeting(dragon: Summary) -> Text {
   "I have a way that fits all your examples. Can you find a problem that I'd get wrong?"
 }
 
-fn reply(dragon: Summary, outcome: Outcome) -> Text {
+fn reply(dragon: Summary, outcome: Outcome, fault: Fault?) -> Text {
   is_grown = dragon.method is :correct
   match outcome {
-    :sent_back(fault) => "Hmm. {wording.advice(fault)}"
+    :sent_back(_) if fault is some(marked) => "Hmm. {wording.advice(marked)}"
+    :sent_back(_) => "Hmm. Your last example wasn't quite right. I've marked it in my notebook."
     :repeated => "You've shown me that one before. Try a different one!"
     :no_room =>
       "That's right, but my notebook is full. I only have room for one that I'd get wrong."

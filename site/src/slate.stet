@@ -1,23 +1,22 @@
 // Where a child makes up a problem, works it out, and shows it to their dragon.
 import calls
 import icons { Icon }
-import ../../share/subtraction { Example, Place, Problem }
+import ../../share/subtraction { Example, Fault, Place, Problem }
 import ../../src/den { Outcome }
 import ../../src/summary { Summary }
 import ./scribble { Scribble, read_problem }
 import ./sum { Columns }
 
-pub view Slate(dragon: Summary, on.outcome: Outcome, on.ask: Problem) {
+pub view Slate(dragon: Summary, edit fault: Fault?, on.outcome: Outcome, on.ask: Problem) {
   var top = ""
   var bottom = ""
   var written = Scribble {}
-  var marked: Place? = none
   live reading = read_problem(@top, @bottom)
 
   // Working is for one problem, so it's rubbed out when that changes.
   fn rub_out() {
     @written = Scribble {}
-    @marked = none
+    @fault = none
   }
 
   fn teach() {
@@ -32,8 +31,8 @@ pub view Slate(dragon: Summary, on.outcome: Outcome, on.ask: Problem) {
 
     // They may have begun another problem while this one was on its way.
     if @reading != :problem(problem) { return }
-    if outcome is :sent_back(fault) {
-      @marked = fault.place
+    if outcome is :sent_back(found) {
+      @fault = found
     } else {
       (@top, @bottom) = ("", "")
       rub_out()
@@ -63,7 +62,11 @@ pub view Slate(dragon: Summary, on.outcome: Outcome, on.ask: Problem) {
           "Type two numbers, and they'll line up here. If a column needs more on top, press its Borrow button."
         </p>
         :unusable(advice) => <p role="alert">{advice}</p>
-        :problem(problem) => <Workings problem={problem} written={edit @written} marked={@marked}/>
+        :problem(problem) => <Workings
+          problem={problem}
+          written={edit @written}
+          marked={@fault?.place}
+        />
       }
     </div>
     <footer>
