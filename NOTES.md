@@ -33,6 +33,7 @@ Who may do what
 - A muddle that an earlier example rules out is skipped, and counts as beaten. A child's notebook only names the muddles that are beaten, but that's a game and not a secret.
 - Homework is never handed in, and has no due date. Every dragon's answers to every sheet come from the method that it has now. A sheet has 1 to 20 problems.
 - Letting a dragon try a problem teaches it nothing, and isn't saved. Nor is asking for a clue, or repeating an example that it has accepted.
+- What's on the slate outlasts a link or a reload in that tab, though its mark doesn't. A tutor's unsaved sheet or note is kept on the device too. Signing out erases them all.
 - A dragon holds 200 examples, and after that only takes one that cures it. Its notebook keeps the latest 30 that were sent back, and counts them all.
 - A child may hatch a new egg once their dragon is fully grown, up to 25 in all. The class screen shows each child's newest, and the notebook keeps the rest.
 - A child "may need help" after three examples, right or wrong, with no cure since.

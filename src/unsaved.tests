@@ -1,14 +1,14 @@
 // What someone has made on a screen, and not yet saved, is still there when they come back to it.
 import calls { Edit }
-import test_tabs { BrowserTab, css }
+import test_tabs { BrowserTab, TabStorageArea, css }
 import server/scenarios { wait }
-import ./account { joined, signed_in }
+import ./account { joined, sign_in_by_form, signed_in }
 import ./den { dragon_of, with_dragon }
 import ./homework { set_homework }
 import ./main { play }
 import ./notes
 import ./people { id_of }
-import ./teaching { fill_slate, says }
+import ./teaching { fill_slate }
 
 with scenarios, test_tabs
 
@@ -97,5 +97,74 @@ test "every form is as it was left, however someone goes away and comes back" {
     wait(2s)
     expect not made.is_empty() and entries(tab) == made
     expect not tab.screen().contains("may not have been saved")
+  })
+}
+
+test "what has been saved or canceled doesn't come back" {
+  (form, button) = each(
+    (Form.slate, "Teach Pip"),
+    (:new_sheet, "Save"),
+    (:new_sheet, "Cancel"),
+    (:edited_sheet, "Cancel"),
+  )
+  play(() => {
+    tab = fill_in(form)
+    address = tab.address()
+    tab.click(button)
+    wait(2s)
+    tab.visit(address)
+    wait(2s)
+    if form is :slate {
+      expect tab.value("Top number") == ""
+    } else {
+      expect tab.value("Title") == if form is :new_sheet { "" } else { "Week 1" }
+    }
+  })
+}
+
+test "a slate and a note aren't left on a shared device after a sign-out" {
+  (form, name, words) = each((Form.slate, "ann", "5403"), (:note, "admin", "Look at the ones."))
+  play(() => {
+    tab = fill_in(form)
+    wait(2s)
+    expect is_stored(tab, words)
+    tab.set_allowed(:dialogs, true)
+    tab.click("Sign out")
+    wait(2s)
+
+    // A test can only read the keys of the account that's signed in.
+    sign_in_by_form(tab, name, "a-password")
+    expect tab.is_visible("Sign out") and not is_stored(tab, words)
+  })
+}
+
+fn is_stored(tab: BrowserTab, words: Str) -> Bool {
+  TabStorageArea.all.any(area => {
+    tab.stored_keys(area).any(key => tab.stored(area, key)?.contains(words) == true)
+  })
+}
+
+test "the slate works on a device that can't store it" {
+  play(() => {
+    ann = with_dragon("ann", "Pip")
+    tab = ann.open_tab("/")
+    tab.set_storage_full(true)
+    fill_slate(tab, 5_403, 107, "52'9'6")
+    tab.click("Teach Pip")
+    expect dragon_of(ann).method is :correct
+  })
+}
+
+test "an example that's accepted as the child leaves is gone from the slate" {
+  play(() => {
+    tab = fill_in(:slate)
+    tab.set_network(:late_reply(1500ms))
+    tab.click("Teach Pip")
+    wait(600ms)
+    tab.click("Notebook")
+    wait(5s)
+    expect tab.count(css(".entry")) == 1
+    tab.click("Teach")
+    expect tab.value("Top number") == ""
   })
 }

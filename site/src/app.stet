@@ -15,7 +15,8 @@ import ./reset_screens
 import ./sheet_editor
 import ./welcome { Welcome }
 
-const config = site.Config {}
+// A classroom's devices are shared, and a tutor's draft of a note is private.
+const config = site.Config { erase_unsent_at_sign_out: true }
 
 // This takes a screen's place if there's no such address, or if a query that the screen awaits is
 // refused.

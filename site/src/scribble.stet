@@ -1,10 +1,17 @@
 // What a child has written on the slate so far, and how that's read as an example.
+import json { Json }
 import ../../share/subtraction { Column, Digit, Number, Place, Problem, Working }
 
 pub data Scribble {
   digits: List<Digit?> = [none, none, none, none],  // by place, starting with the ones
   borrows: List<Bool> = [false, false, false, false],
-}
+} where digits.size == 4 and borrows.size == 4
+
+// All that's on the slate: the two numbers as they were typed, and the working for them.
+pub data Work { top: Text = "", bottom: Text = "", written: Scribble = Scribble {} }
+
+pub Scribble is Json
+pub Work is Json
 
 // A column that's blank counts as 0.
 pub fn Scribble.working(self) -> Working {

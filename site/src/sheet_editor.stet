@@ -1,4 +1,5 @@
 // The screens where a tutor sets a sheet of homework, or changes one.
+import drafts
 import editing { Draft }
 import icons { Icon }
 import router
@@ -24,6 +25,7 @@ view NewSheet() at "/homework/new" in TutorShell {
       router.push("/homework")
     }
   >
+    <drafts.Autosave name="sheet"/>
     <SheetFields sheet={edit @draft}/>
   </form>
 }
@@ -43,6 +45,7 @@ view EditSheet(id: Text) at "/homework/{id}" in TutorShell {
       router.push("/homework")
     }
   >
+    <drafts.Autosave name="sheet"/>
     <SheetFields sheet={edit @draft}/>
   </form>
 }
@@ -82,7 +85,15 @@ view SheetFields(edit sheet: Draft<Sheet>) {
   </div>
   if not @problems.is_empty() { <Coverage problems={@problems}/> }
   <footer>
-    <button type="button" on.click={router.push("/homework")}>"Cancel"</button>
+    <button
+      type="button"
+      on.click={
+        form.reset()
+        router.push("/homework")
+      }
+    >
+      "Cancel"
+    </button>
     <button class="primary">"Save"</button>
   </footer>
 }

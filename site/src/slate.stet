@@ -1,57 +1,60 @@
 // Where a child makes up a problem, works it out, and shows it to their dragon.
 import calls
 import icons { Icon }
+import storage
 import ../../share/subtraction { Example, Fault, Place, Problem }
 import ../../src/den { Outcome }
 import ../../src/summary { Summary }
-import ./scribble { Scribble, read_problem }
+import ./scribble { Scribble, Work, read_problem }
 import ./sum { Columns }
 
 pub view Slate(dragon: Summary, edit fault: Fault?, on.outcome: Outcome, on.ask: Problem) {
-  var top = ""
-  var bottom = ""
-  var written = Scribble {}
-  live reading = read_problem(@top, @bottom)
+  // This outlasts a link and a reload. It's the child's own, and goes when they sign out.
+  live kept = storage.slot("slate", Work {}, area: :session)
+  live work = @kept.value
+  live reading = read_problem(@work.top, @work.bottom)
 
   // Working is for one problem, so it's rubbed out when that changes.
-  fn rub_out() {
-    @written = Scribble {}
+  fn set_problem(top: Str, bottom: Str) {
+    @kept.set(Work { top, bottom })
     @fault = none
   }
 
   fn teach() {
     :problem(problem) = @reading else fail calls.invalid("Make up a problem first.")
-    if @written.gap() is some(place) {
+    if @work.written.gap() is some(place) {
       fail calls.invalid("Write a digit in the {place.name} column.")
     }
 
-    example = Example { problem, working: @written.working() }
+    example = Example { problem, working: @work.written.working() }
     outcome = await Server.den.teach(dragon.number, example)
     await on.outcome(outcome)
 
     // They may have begun another problem while this one was on its way.
     if @reading != :problem(problem) { return }
-    if outcome is :sent_back(found) {
-      @fault = found
-    } else {
-      (@top, @bottom) = ("", "")
-      rub_out()
-    }
+    if outcome is :sent_back(found) { @fault = found } else { set_problem("", "") }
   }
 
-  // What's typed isn't stored, since the borrows wouldn't come back with it.
+  // The page's own store of typing is off, since it would bring back digits without their borrows.
   <form class="slate" data-never-store="" on.submit={await teach()}>
     <h2>"Show {dragon.name} an example"</h2>
     <div class="problem">
       <span class="instruction"><b>"1"</b>"Make up a problem"</span>
-      <div class="numbers" on.input={rub_out()}>
-        <input aria-label="Top number" inputmode="numeric" autocomplete="off" value={edit @top}/>
+      <div class="numbers">
+        <input
+          aria-label="Top number"
+          inputmode="numeric"
+          autocomplete="off"
+          value={@work.top}
+          on.input={set_problem(value, @work.bottom)}
+        />
         "−"
         <input
           aria-label="Bottom number"
           inputmode="numeric"
           autocomplete="off"
-          value={edit @bottom}
+          value={@work.bottom}
+          on.input={set_problem(@work.top, value)}
         />
       </div>
     </div>
@@ -64,7 +67,8 @@ pub view Slate(dragon: Summary, edit fault: Fault?, on.outcome: Outcome, on.ask:
         :unusable(advice) => <p role="alert">{advice}</p>
         :problem(problem) => <Workings
           problem={problem}
-          written={edit @written}
+          written={@work.written}
+          on.write={@kept.set(Work { ..@work, written: value })}
           marked={@fault?.place}
         />
       }
@@ -83,18 +87,26 @@ pub view Slate(dragon: Summary, edit fault: Fault?, on.outcome: Outcome, on.ask:
   </form>
 }
 
-view Workings(problem: Problem, edit written: Scribble, marked: Place?) {
+view Workings(problem: Problem, written: Scribble, marked: Place?, on.write: Scribble) {
   fn write(place: Place, typed: Str) {
-    @written.write(place, typed)
-    if @written.digits[Int(place)] is none { return }
+    var changed = copy written
+    changed.write(place, typed)
+    on.write(changed)
+    if changed.digits[Int(place)] is none { return }
     if place.left() is some(next)
         and next.is_in(problem.top)
-        and @written.digits[Int(next)] is none {
+        and changed.digits[Int(next)] is none {
       Window.focus("answer-{next.name}")
     }
   }
 
-  <Columns example={Example { problem, working: @written.working() }} marked={marked}>
+  fn toggle_borrow(place: Place) {
+    var changed = copy written
+    changed.borrows[Int(place)] = not written.borrows[Int(place)]
+    on.write(changed)
+  }
+
+  <Columns example={Example { problem, working: written.working() }} marked={marked}>
     view above(place) {
       <small class="place-name">{place.name}</small>
       if problem.has_lender(place) {
@@ -102,8 +114,8 @@ view Workings(problem: Problem, edit written: Scribble, marked: Place?) {
           type="button"
           class="borrow"
           aria-label="Borrow for the {place.name}"
-          aria-pressed={@written.borrows[Int(place)]}
-          on.click={@written.borrows[Int(place)] = not @written.borrows[Int(place)]}
+          aria-pressed={written.borrows[Int(place)]}
+          on.click={toggle_borrow(place)}
         >
           "Borrow"
         </button>
@@ -119,7 +131,7 @@ view Workings(problem: Problem, edit written: Scribble, marked: Place?) {
         aria-invalid={marked == place}
         inputmode="numeric"
         autocomplete="off"
-        value={@written.digits[Int(place)].map(digit => "{digit}") else ""}
+        value={written.digits[Int(place)].map(digit => "{digit}") else ""}
         on.input={write(place, value)}
       />
     }

@@ -1,4 +1,5 @@
 // A tutor's note to a child, as each of them sees it.
+import drafts
 import editing { Draft }
 import icons { Icon }
 import widgets/toasts
@@ -33,5 +34,6 @@ pub view NoteForm(child_id: Str, child_name: Str, saved: NoteText) {
       ></textarea>
     </label>
     <button class="primary">"Save note"</button>
+    <drafts.Autosave name="note"/>
   </form>
 }
