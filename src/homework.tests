@@ -188,3 +188,13 @@ test "each sheet has its own score, and full marks don't mean fully grown" with 
     expect tab.is_visible("Full marks! But Pip has a muddle that these problems don't show.")
   })
 }
+
+test "a double click removes one problem from a sheet" with test_tabs {
+  play(() => {
+    seen = set_homework("Week 1", [(9, 4), (52, 17), (80, 3)])
+    tab = signed_in("admin").open_tab("/homework/{seen.id}")
+    tab.double_click("Remove problem 1")
+    tab.click("Save")
+    expect tab.texts(css(".problems li")) == ["52 − 17", "80 − 3"]
+  })
+}
