@@ -108,11 +108,12 @@ view ProblemRow(number: Int, edit problem: Draft<Problem>, on.remove) {
       value={edit @problem.bottom}
       required
     />
+    // The next row moves up under the pointer, where a double click would remove it too.
     <button
       type="button"
       class="ghost icon"
       aria-label="Remove problem {number}"
-      on.click={on.remove()}
+      on.click={if event.click_count <= 1 { on.remove() }}
     >
       <Icon name={icons.x}/>
     </button>
