@@ -97,3 +97,13 @@ test "a full notebook shows every example, and the latest that were sent back" w
     expect tab.is_visible("These are the latest 30 of 32.")
   })
 }
+
+test "a slip that two muddles would write is put down to either" with test_tabs {
+  play(() => {
+    (ann, tutor) = (with_dragon("ann", "Pip"), signed_in("admin"))
+    _ = ann.send(Server.den.teach(1, written(40, 6, "46")))
+    tab = tutor.open_tab("/class/{id_of(tutor, "ann")}")
+    tab.click("Sent back")
+    expect tab.texts(css(".entry .warning")) == ["Looks like Plus Muddle or Flip-Flop"]
+  })
+}
