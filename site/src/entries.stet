@@ -1,7 +1,5 @@
 // The examples in a notebook.
 import widgets/relative_time { RelativeTime }
-import ../../share/methods { muddles }
-import ../../share/subtraction { Example }
 import ../../src/notebook { Entry }
 import ./sum { Sum }
 import ./wording
@@ -30,17 +28,12 @@ pub view SentBackEntries(entries: List<Entry>, total: Int, is_for_tutor: Bool) {
     for i, entry in entries key i {
       <EntryCard entry={entry}>
         if entry.example.fault() is some(fault) { <span>{wording.fault_label(fault)}</span> }
-        if is_for_tutor { <Resemblance example={entry.example}/> }
+        if is_for_tutor and wording.resemblance(entry.example) is some(hint) {
+          <span class="warning">{hint}</span>
+        }
       </EntryCard>
     }
   </ul>
-}
-
-// A child may have the same muddle as a dragon, which a tutor would want to know.
-view Resemblance(example: Example) {
-  if muddles.first_where(muddle => muddle.reproduces(example)) is some(muddle) {
-    <span class="warning">"Looks like {wording.title(muddle)}"</span>
-  }
 }
 
 view EntryCard(entry: Entry, children: view()) {

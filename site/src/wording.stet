@@ -1,6 +1,6 @@
 // What the game says about each method, and about a faulty column.
-import ../../share/methods { Method }
-import ../../share/subtraction { Fault, Place, Problem }
+import ../../share/methods { Method, muddles }
+import ../../share/subtraction { Example, Fault, Place, Problem }
 
 pub table title(method: Method) -> Str {
   :adds           => "Plus Muddle"
@@ -91,4 +91,10 @@ pub fn fault_label(fault: Fault) -> Text {
     :needless_borrow => "The {fault.place.name} didn't have to borrow"
     :wrong_digit => "Wrong digit in the {fault.place.name}"
   }
+}
+
+// A child may have the same muddle as a dragon, which a tutor would want to know.
+pub fn resemblance(slip: Example) -> Text? {
+  muddle = try muddles.first_where(muddle => muddle.reproduces(slip))
+  "Looks like {title(muddle)}"
 }

@@ -1,4 +1,3 @@
-import ../../share/methods { muddles }
 import ../../share/subtraction { FaultKind, Number, Place, Problem }
 
 // This is `remedy`, read as a child would read it.
@@ -46,4 +45,14 @@ test "each kind of fault has its own words, which name the column" {
       "Wrong digit in the {place.name}",
       "The digit in the {place.name} column doesn't work out. Can you check it?",
     )
+}
+
+test "whichever muddle a child has, the tutor is told of it beside each slip that it causes" {
+  muddle = each(muddles)
+  for top in 0..120 {
+    for bottom in 0..=top {
+      slip = muddle.work(Problem { top, bottom })
+      if not slip.is_right() { expect resemblance(slip)?.contains(title(muddle)) == true }
+    }
+  }
 }
