@@ -95,6 +95,6 @@ pub fn fault_label(fault: Fault) -> Text {
 
 // A child may have the same muddle as a dragon, which a tutor would want to know.
 pub fn resemblance(slip: Example) -> Text? {
-  muddle = try muddles.first_where(muddle => muddle.reproduces(slip))
-  "Looks like {title(muddle)}"
+  alike = muddles.filter(muddle => muddle.reproduces(slip))
+  if alike.is_empty() { none } else { "Looks like {alike.map(title).join(" or ")}" }
 }
