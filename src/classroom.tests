@@ -94,3 +94,16 @@ test "the guide shows each method at work" {
     expect tab.name_of(css("#about-flips .sum")) == "52 − 17 = 45, wrong in the ones"
   })
 }
+
+test "a child whose notebook is full may still need help" {
+  set_time_limit(120s)
+  play(() => {
+    ann = with_dragon("ann", "Pip", List.filled_by(200, i => (i, 0)) + [(7, 3)])
+    for bottom in 1..=3 {
+      expect ann.send(Server.den.teach(1, solved(8, bottom))) is :no_room
+    }
+
+    tab = signed_in("admin").open_tab("/class")
+    expect tab.texts(css("tbody .badge")) == ["3 tries"]
+  })
+}
