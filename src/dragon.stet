@@ -174,12 +174,17 @@ pub fn Dragon.teach(edit self, example: Example, now: Moment) -> Outcome {
     @slips == old @slips and @slip_count == old @slip_count
   }
 
-  // The tutor goes by this count to see who may need help.
-  claim @tries_since_cure == match result {
-    :cured(_) => 0
-    :accepted | :sent_back(_) => old @tries_since_cure + 1
-    :repeated | :no_room => old @tries_since_cure
-  }
+  // The tutor goes by this count to see who may need help. Whatever the child is told, an example
+  // that the dragon hasn't already accepted is a try.
+  spec is_new = every lesson in old @lessons { lesson.example != example }
+  claim @tries_since_cure
+    == if @method() != (old self).method() {
+      0
+    } else if is_new {
+      old @tries_since_cure + 1
+    } else {
+      old @tries_since_cure
+    }
 
   claim if result is not (:repeated | :no_room) { @last_active() >= now }
   claim (@name, @color, @hatched_at) == old (@name, @color, @hatched_at)
