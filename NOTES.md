@@ -36,6 +36,6 @@ Who may do what
 - What's on the slate outlasts a link or a reload in that tab, though its mark doesn't. A tutor's unsaved sheet or note is kept on the device too. Signing out erases them all.
 - A dragon holds 200 examples, and after that only takes one that cures it. Its notebook keeps the latest 30 that were sent back, and counts them all.
 - A child may hatch a new egg once their dragon is fully grown, up to 25 in all. The class screen shows each child's newest, and the notebook keeps the rest.
-- A child "may need help" after three examples, right or wrong, with no cure since.
+- A child "may need help" after three examples, right or wrong, with no cure since. A repeat of an accepted one doesn't count. One that there's no room for does, though it doesn't change "Last active".
 - A child has one note from the tutors at a time, which stays until a tutor changes or clears it.
 - A child who is disabled or made a tutor leaves the class screen and can't teach. Their dragons are kept.

@@ -202,9 +202,9 @@ pub fn Dragon.teach(edit self, example: Example, now: Moment) -> Outcome {
   }
 
   if @lessons.any(lesson => lesson.example == example) { return :repeated }
+  count_up(edit @tries_since_cure)
   if @lessons.size >= max_lessons { return :no_room }
   @lessons.push(Lesson { example, at: now })
-  count_up(edit @tries_since_cure)
   :accepted
 }
 
