@@ -38,4 +38,5 @@ Who may do what
 - A child may hatch a new egg once their dragon is fully grown, up to 25 in all. The class screen shows each child's newest, and the notebook keeps the rest.
 - A child "may need help" after three examples, right or wrong, with no cure since. A repeat of an accepted one doesn't count. One that there's no room for does, though it doesn't change "Last active".
 - A child has one note from the tutors at a time, which stays until a tutor changes or clears it.
+- An account may make 20 calls a second, after a burst of 100. The rest are refused, and nothing is saved for them.
 - A child who is disabled or made a tutor leaves the class screen and can't teach. Their dragons are kept.

@@ -1,6 +1,6 @@
 import tasks
 import test_tabs { css, open_tab }
-import server/scenarios { TestClient, anonymous, kill, start }
+import server/scenarios { TestClient, anonymous, kill, start, wait }
 import ../share/subtraction { Fault, Number, written }
 import ./account { join_by_form, joined, signed_in }
 import ./dragon { solved }
@@ -14,7 +14,11 @@ with scenarios
 pub fn with_dragon(child: Str, name: DragonName, lessons: [(Number, Number)] = []) -> TestClient {
   client = joined(child)
   client.send(Server.den.hatch(:moss, name))
-  for (top, bottom) in lessons { _ = client.send(Server.den.teach(1, solved(top, bottom))) }
+  for (top, bottom) in lessons {
+    _ = client.send(Server.den.teach(1, solved(top, bottom)))
+    wait(50ms)  // to keep within the limit in routes.stet
+  }
+
   client
 }
 

@@ -1,5 +1,5 @@
 // Plays runs of actions on the real server and on a plain model, and compares all that's read back.
-import server/scenarios { kill, start }
+import server/scenarios { kill, start, wait }
 import ../share/methods { Method, muddles }
 import ../share/subtraction { Example, Fault, Number, written }
 import ./account { signed_in }
@@ -112,6 +112,7 @@ fn play_against_model(actions: [Action]) {
         }
       }
 
+      wait(1s)  // to keep within the limit in routes.stet
       pupils = tutor.send(Server.classroom.pupils())
       expect pupils.map(pupil => (pupil.id, pupil.name)) == [(ids[0], "ann"), (ids[1], "bo")]
       for i, family in families {
