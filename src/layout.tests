@@ -1,11 +1,15 @@
 // These need a real layout, so they run in Chromium.
+import calls { Edit }
 import test_tabs { BrowserTab, css }
 import server/scenarios { TestClient, anonymous, checkpoint }
 import ./account { mailed_code, signed_in }
 import ./den
+import ./homework { set_homework }
 import ./main { play }
-import ./people
+import ./notes
+import ./people { id_of }
 import ./reset
+import ./teaching { fill_slate }
 
 with scenarios, test_tabs
 
@@ -26,5 +30,42 @@ test "a long name doesn't push Sign out off the screen" {
     tab.resize(1_280, 800)
     button = tab.bounding_box("Sign out")
     expect button.x + button.width <= 1_280.0
+  })
+}
+
+fn expect_fit(tab: BrowserTab) {
+  for width in [320, 390, 768, 900, 1_280] {
+    tab.resize(width, 800)
+    spilling = ["html", ".slate", ".paper", ".cover", "dialog"].filter(part => {
+      tab.is_visible(css(part)) and tab.overflows_horizontally(css(part))
+    })
+
+    expect (tab.address(), width, spilling) == (tab.address(), width, [])
+  }
+}
+
+test "every screen fits a phone, a tablet and a laptop, with the longest words and numbers" {
+  set_time_limit(180s)
+  play(() => {
+    (ann, tutor) = (child_with_longest_names(), signed_in("admin"))
+    (ann_id, sheet) = (id_of(tutor, "ann"), set_homework("W".repeat(60), [(5_403, 1_107)]))
+    _ = tutor.send(Server.notes.write(ann_id, Edit.of("", "W".repeat(300))))
+
+    tab = ann.open_tab("/")
+    fill_slate(tab, 5_403, 1_107, "42'9'6")
+    expect_fit(tab)
+    tab.click(css(".tile"))
+    expect_fit(tab)
+    for path in ["/notebook", "/egg", "/account"] {
+      tab.visit(path)
+      expect_fit(tab)
+    }
+
+    office = tutor.open_tab("/muddles")
+    expect_fit(office)
+    for path in ["/class", "/class/{ann_id}", "/homework", "/homework/{sheet.id}", "/people"] {
+      office.visit(path)
+      expect_fit(office)
+    }
   })
 }
