@@ -24,6 +24,10 @@
 }
 
 h1, h2, h3 { font-weight: 700 }
+
+/* Any of these may hold a name or a title with no spaces in it. */
+h1, h2, p, label, button.big { overflow-wrap: anywhere }
+
 button.big { min-height: 3rem; padding-inline: 1.5rem; font-size: 1.1rem }
 
 .sign-in { width: 100%; max-width: 24rem; margin-inline: auto }
@@ -35,6 +39,7 @@ button.big { min-height: 3rem; padding-inline: 1.5rem; font-size: 1.1rem }
 fieldset[name=code] { display: contents }
 .short-form { max-width: 28rem }
 .account { display: flex; align-items: center; gap: 0.5rem; color: inherit; text-decoration: none }
+.account .wide-only { max-width: 10rem; overflow: hidden; text-overflow: ellipsis; white-space: nowrap }
 
 .muddle-cards {
   display: grid;

@@ -1,4 +1,3 @@
-h2 { overflow-wrap: anywhere }
 .problems { display: flex; flex-wrap: wrap; gap: 0.5rem; margin: 0; padding: 0; list-style: none }
 
 .problems li {

@@ -8,7 +8,6 @@
   background: var(--sky);
 }
 
-.cover h1 { overflow-wrap: anywhere }
 .cover p { color: inherit }
 
 .advice {

@@ -87,7 +87,7 @@ footer {
 
 @media (max-width: 40rem) {
   .slate { padding: 0.9rem }
-  .paper { --sum-size: 1.9rem; min-height: 7rem; padding-inline: 0 }
+  .paper { --sum-size: min(1.9rem, 7.5vw); min-height: 7rem; padding-inline: 0 }
   .place-name { font-size: 0.65rem }
   .borrow { padding-inline: 0.3rem; font-size: 0.75rem }
   footer > * { flex: 1 1 12rem; height: auto; white-space: normal }

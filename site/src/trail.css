@@ -1,4 +1,4 @@
-.trail { display: flex; gap: calc(var(--stone-size, 1.75rem) / 5) }
+.trail { display: flex; flex-wrap: wrap; gap: calc(var(--stone-size, 1.75rem) / 5) }
 
 .stone {
   display: grid;

@@ -7,7 +7,7 @@
   background: var(--highlight);
 }
 
-.note p { max-width: none; margin: 0; white-space: pre-line; overflow-wrap: anywhere }
+.note p { max-width: none; margin: 0; white-space: pre-line }
 form { max-width: none; gap: 0.6rem }
 textarea { min-height: 3.5rem }
 button { justify-self: end }

@@ -5,10 +5,10 @@
 h2 { margin: 0 }
 
 .desk {
-  --sum-size: clamp(1.7rem, 7vw, 2.6rem);
+  --sum-size: clamp(1.4rem, 7vw, 2.6rem);
   --place-width: 1.3em;
   display: grid;
-  grid-template-columns: minmax(5rem, 11rem) 1fr;
+  grid-template-columns: minmax(3rem, 11rem) 1fr;
   align-items: center;
   padding: 0.75rem 1rem;
   border: 1px solid var(--paper-line);
