@@ -21,8 +21,8 @@ pub fn score(method: Method, problems: [Problem]) -> Int {
 
 // The muddles that would get at least one of the problems wrong.
 pub fn muddles_shown(problems: [Problem]) -> List<Method> {
-  claim every muddle in muddles {
-    result.has(muddle) == any problem in problems { not muddle.solves(problem) }
+  claim every method: Method {
+    result.has(method) == any problem in problems { not method.solves(problem) }
   }
 
   muddles.filter(muddle => score(muddle, problems) < problems.size)

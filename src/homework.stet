@@ -19,10 +19,11 @@ export query list(_: User, db: State) -> List<ListedSheet> {
 export query one(_: Staff, db: State, id: Text) -> Sheet { assignment(db, id).sheet }
 
 export mutation add(_: Staff, edit db: State, edit tx: Tx, sheet: Sheet) {
-  claim if succeeds {
-    any id: Text {
-      (old db).homework.row(id) is none and db.homework.row(id)?.sheet == sheet
-    }
+  // It's always added, and no other sheet is touched.
+  claim succeeds and any id: Text {
+    (old db).homework.row(id) is none
+      and db.homework.row(id)?.sheet == sheet
+      and db.homework.differs_only_at((old db).homework, id)
   }
 
   db.homework.insert(tx.new_id(), Assignment { sheet, set_at: tx.now })
