@@ -3,8 +3,10 @@
 ## Open questions
 - **Is there more than one class?** The brief says "the tutor", so a server is one class. An admin may add more tutors, and each of them sees every dragon.
 - **How do children sign in?** With an email address, which may be a grown-up's, and a password. A tutor who could hand out passwords could also teach a child's dragon, so forgotten ones are reset by mail. Brothers and sisters each need an address.
-- **May a stranger join?** Yes, as a child. They get a dragon and can read the homework problems, but see nobody's work, and a tutor can disable them. share/joining.stet turns that off.
+- **May a stranger join?** Yes, as a child. They get a dragon and can read the homework problems, but see nobody's work, and a tutor can disable them. share/joining.stet turns that off. A stranger can take a real child's name, which is all that the class screen shows, and so be sent that child's note. Nothing limits how many accounts they make but Stet's 600 an hour from one address. Should joining be by invitation?
 - **May a child teach a homework problem itself?** Yes. They still have to work it out, and the brief doesn't forbid it.
+- **Do children share devices?** A sign-in lasts 30 days, so whoever next uses a device that wasn't signed out can see and teach that dragon. `idle_timeout` in src/state.stet would end it sooner, but children would need their passwords more often.
+- **Is a child who keeps repeating one accepted example stuck?** Not today, so the tutor sees no sign of it. Counting repeats would also flag a child who is only playing.
 
 ## Rules that always hold
 Learning

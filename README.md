@@ -19,7 +19,7 @@ Anyone can join as a child, unless share/joining.stet says otherwise. Tutors can
 
 **Marking**
 - Exactly the wrong examples are sent back, and they teach nothing. The marked column is the first that's wrong.
-- The kind of fault is true of the digits on the paper: the column needed a borrow, didn't need one, or has the right borrow and the wrong digit. A child is never sent to a column or a Borrow button that the slate doesn't have.
+- The kind of fault is true of the digits on the paper: the column needed a borrow, didn't need one, or has the right borrow and the wrong digit. If the example could have been written on the slate, the fault is in a column that the slate has, and a missing borrow is one that it has a button for. That the page sends only such examples, and takes its advice back when the problem changes, is only tested.
 
 **Learning**
 - A dragon's method reproduces every example that it has accepted, with each digit and borrow, and no earlier method on the list does.
@@ -29,12 +29,13 @@ Anyone can join as a child, unless share/joining.stet says otherwise. Tutors can
 
 **What people are shown**
 - The steps that a child watches have the digits and borrows of the working that's marked. In the column that's marked wrong, the step is the dragon's own muddle.
+- The count of tries since a cure has every example but a repeat of an accepted one. Showing from it who may need help is only tested.
 - A muddle is listed as cured just when the dragon had it and an example ruled it out. The other beaten ones are skipped. The notebook has every accepted example, with the muddle that it cured.
 - A child and a tutor can always read that child's notebook. What they're sent has the saved dragon's method, examples and counts.
 - A sheet's score counts just the problems that the dragon works rightly, and the tutor is told just which muddles a sheet catches.
 
 **What's saved**
-- A child can always teach their own dragon. The reply and the row that's saved come from one lesson on the example that was sent, so "cured" means that the cure is in that row. Hatching, and a tutor's changes to homework and notes, also leave the row that they report.
+- A child can always teach their own dragon. The reply and the row that's saved come from one lesson on the example that was sent, so "cured" means that the cure is in that row. Hatching, and a tutor's changes to homework and notes, also leave the row that they report, and touch no other in that table.
 - No call to the server changes someone else's dragon, or makes a dragon forget an example. A tutor's call changes no dragon, and only a tutor's changes homework or a note.
 
 **Privacy**
@@ -51,15 +52,17 @@ Anyone can join as a child, unless share/joining.stet says otherwise. Tutors can
 ## What's checked as it runs
 - Only a tutor can set someone else's name. The store checks that at each change.
 - A child's dragons are numbered from 1 with no gaps. That's proved of each change, and checked at a start on another build's rows.
+- An account makes at most 20 calls a second, after a burst of 100.
 - Numbers, names, notes and sheets are within their limits, and a saved example is right. Each is checked as it's read.
 
 ## What's only tested
-`stet test` covers the rest, mostly with scenes that open the real page against the real server.
+`stet test` covers the rest, mostly with scenes that open the real page against the real server. The ones on layout and double clicks need Chromium.
 - That the running server agrees with a plain model, and saves what a dragon was taught, once, through lost replies, crashes and several devices at a time.
 - That no route at all gives away another child's work, name, note or number of dragons. These tests find each export by themselves.
 - That only tutors see the class, who is listed in it, and the names and the list of dragons in a notebook. That a visitor sees nothing, and all about accounts.
 - That a tutor's edit is saved as they typed it, and doesn't overwrite another's.
-- All that the page draws and sends, including the marks, who may need help and the dragon's words.
+- All that the page draws and sends, including the marks, who may need help, which muddles a slip looks like and the dragon's words.
+- That unsaved work outlasts a link or a reload but not a sign-out, and that each screen fits from 320 pixels up.
 
 ## Finding your way
 - share/ has the arithmetic, which the server and the page both use. Start with subtraction.stet and methods.stet.
