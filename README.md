@@ -10,9 +10,9 @@ It needs Node 22.15 or later.
 
     ADMIN_EMAIL=you@example.com ADMIN_PASSWORD='a long password' stet run --watch
 
-Open http://127.0.0.1:8081, sign in as the tutor, and set some homework. To play, create another account in a private window. The code that would be mailed is printed. It also starts with no settings, but there's no tutor until you give those two. A built server also needs SMTP before anyone can join, and SMTP=log prints the mail.
+Open http://127.0.0.1:8081, sign in as the tutor, and set some homework. To play, invite a child on the People screen. The mail that would be sent is printed, so open its link in a private window, choose a password and sign in. It also starts with no settings, but nobody can get in until you give those two. A built server also needs SMTP before anyone can be invited, and SMTP=log prints the mail.
 
-Anyone can join as a child, unless share/joining.stet says otherwise. Tutors can invite children and disable them. Admins are tutors who also give roles, and can demote or disable each other.
+Nobody can create their own account. Tutors invite children, and can disable them. Admins are tutors who also give roles, and can demote or disable each other.
 
 ## What's proved
 `stet prove` shows these, for every problem up to 9999 and any run of examples.

@@ -55,7 +55,7 @@ test "the class table counts every example that was sent back" {
 test "a dragon moves along the tutor's screen as it's cured" {
   play(() => {
     tab = signed_in("admin").open_tab("/class")
-    expect tab.has_text(css(".empty"), "No children have joined yet.")
+    expect tab.has_text(css(".empty"), "No children have joined yet. Invite each one by email")
     ann = with_dragon("ann", "Pip")
     expect becomes_true(15s, () => tab.count(css(".rung.adds .pupil")) == 1)
     _ = ann.send(Server.den.teach(1, solved(52, 17)))

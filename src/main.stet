@@ -12,9 +12,12 @@ import server/compression
 import server/config
 import server/earlier_pages
 import server/http
+import server/members
+import server/password_reset
 import server/private_rows
 import server/saved_state
 import ./access
+import ./account
 import ./people
 import ./privacy
 import ./routes
@@ -23,6 +26,14 @@ import ./state { database }
 // Only access.open and the store's rules can look inside a child's saved work. This doesn't cover a
 // copy of it.
 claim never uses private_rows.read_as except [access.open, state.State.rules]
+
+// Apart from the first admin, an account only comes from a tutor's invitation. `join` always
+// refuses.
+claim never uses members.add_account except [people.add_first_admin, people.Invitation.save]
+claim never uses password_reset.invite except [people.Invitation.save]
+claim never uses backend.sign_up_with_code except [account.join]
+claim never uses members.sign_up_and_log_in
+claim never uses members.sign_up
 
 fn main() {
   system.private_file_modes()  // so that this machine's other users can't read what it saves

@@ -16,8 +16,8 @@ pub fn config() -> http.Config {
   http.Config {
     logged_params: ["id"],  // The log shows each mutation's id, so it mustn't be a secret.
 
-    // Anyone can join, and each example has a whole dragon saved again. This is for each account,
-    // and allows a burst of 100.
+    // Each example has a whole dragon saved again. This is for each account, and allows a burst of
+    // 100.
     calls_per_tenant_per_second: 20,
   }
 }

@@ -23,7 +23,9 @@ view ClassScreen() at "/class" in TutorShell {
   }
   if @pupils.is_empty() {
     <div class="empty">
-      <p>"No children have joined yet. Give them this site's address, or invite them by email."</p>
+      <p>
+        "No children have joined yet. Invite each one by email, and they'll get a link to choose a password."
+      </p>
       <a class="button" href="/people">"Invite a child"</a>
     </div>
   } else {

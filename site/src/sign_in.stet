@@ -32,6 +32,8 @@ pub view SignInForm() {
       <button on.click={@is_joining = not @is_joining}>
         if @is_joining { "Back" } else { "Create an account" }
       </button>
+    } else {
+      <p class="muted">"New here? A tutor has to invite you by email."</p>
     }
   </div>
 }
