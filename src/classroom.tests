@@ -1,7 +1,7 @@
-import test_tabs { css }
-import server/scenarios { anonymous, becomes_true, wait }
+import test_tabs { css, open_tab }
+import server/scenarios { anonymous, becomes_true, checkpoint, last_as_reply, wait }
 import ../share/subtraction { written }
-import ./account { joined, signed_in }
+import ./account { joined, mailed_code, sign_in_by_form, signed_in }
 import ./den { with_dragon }
 import ./dragon { solved }
 import ./homework { set_homework }
@@ -60,6 +60,39 @@ test "a dragon moves along the tutor's screen as it's cured" {
     expect becomes_true(15s, () => tab.count(css(".rung.adds .pupil")) == 1)
     _ = ann.send(Server.den.teach(1, solved(52, 17)))
     expect becomes_true(15s, () => tab.count(css(".rung.always_borrows .pupil")) == 1)
+  })
+}
+
+test "an invitation says what the game is, and its row follows the child until they hatch an egg" {
+  play(() => {
+    (office, since) = (signed_in("admin").open_tab("/class"), checkpoint())
+    office.click("Invite a child")
+    office.type("Their name", "Ann")
+    office.type("Their email", "ann@example.com")
+    office.click("Invite")
+    office.click("Class")
+    expect office.texts(css("tbody tr")) == ["Ann Invited"]
+
+    code = mailed_code("ann", since)
+    mail = last_as_reply(since.outgoing_calls("MAIL ann@example.com"))
+    expect mail.header("subject") == "You're invited to Teach the Little Dragon"
+    expect mail.contains(
+      "Teach the Little Dragon. It's a game in which children practice subtraction"
+    )
+
+    tab = open_tab("/reset#{code}")
+    tab.type("Password", "a-password")
+    tab.click("Set password")
+    expect becomes_true(15s, () => office.texts(css("tbody tr")) == ["Ann Not hatched"])
+
+    tab.click("Sign in with it")
+    sign_in_by_form(tab, "ann", "a-password")
+    tab.type("Your dragon's name", "Pip")
+    tab.click("Hatch my egg")
+    expect becomes_true(
+      15s,
+      () => office.texts(css("tbody td"))[..3] == ["Ann", "Pip", "Plus Muddle"],
+    )
   })
 }
 

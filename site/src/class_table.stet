@@ -21,7 +21,7 @@ pub data Row {
   child: Text,
   dragon: Text = "",
   method: Method? = none,
-  method_title: Text = "Not hatched",
+  method_title: Text,
   homework: Int? = none,
   accepted: Int? = none,
   sent_back: Int? = none,
@@ -32,7 +32,11 @@ pub data Row {
 pub Row is fields.Fields
 
 fn Row.new(pupil: Pupil, problems: [Problem]) -> Row {
-  dragon = pupil.dragon else return Row { id: pupil.id, child: pupil.name }
+  dragon = pupil.dragon else {
+    method_title = if pupil.is_invited { "Invited" } else { "Not hatched" }
+    return Row { id: pupil.id, child: pupil.name, method_title }
+  }
+
   Row {
     id: pupil.id,
     child: pupil.name,
