@@ -30,7 +30,7 @@ Who may do what
 - The way in says that a tutor has to invite you. A call to join is refused and mails nothing. Accounts from when anyone could join still work.
 - An invitation names Teach the Little Dragon, and says what it is. The class screen reads "Invited" for a child until they've chosen a password.
 - Two names match if they're the same, ignoring capitals and spaces at either end. Matching names are allowed.
-- A tutor sees a child's email address with their name if another child in the class has a matching one: in the class table, among the dragons by method, on the notebook and on the note's form. Anyone else is shown by name alone. Invited children count as namesakes, and tutors and disabled children don't.
+- Where children on the class screen have matching names, a tutor sees each one's whole email address with the name: in the class table, among the dragons by method, on the notebook and on the note's form. Anyone else is shown by name alone. Invited children count as namesakes, and tutors and disabled children don't.
 - Every sign-in, a tutor's too, ends two hours after it began, whether it's in use or not. A page that's open then hides the work within a minute, and asks for a sign-in. If the same person signs in there, their slate or unsaved sheet or note is as they left it. Anyone else sees none of it.
 - At every width, the screens for hatching and teaching say "Not Ann? Sign out" near the top, with the child's own name.
 - Numbers are whole, from 0 to 9999, and the bigger goes on top.

@@ -28,6 +28,10 @@ h1, h2, h3 { font-weight: 700 }
 /* Any of these may hold a name or a title with no spaces in it. */
 h1, h2, p, label, button.big { overflow-wrap: anywhere }
 
+/* A namesake's address is never cut short, since any part of it may be what tells them apart. */
+.email { display: block; font-weight: 400; white-space: normal; overflow-wrap: anywhere }
+td .email { min-width: 11rem; max-width: 18rem }
+
 button.big { min-height: 3rem; padding-inline: 1.5rem; font-size: 1.1rem }
 
 .sign-in { width: 100%; max-width: 24rem; margin-inline: auto }

@@ -84,6 +84,23 @@ test "another child can't tell what a child is called" with scenarios {
   })
 }
 
+test "a child can't tell that they have a namesake" with scenarios {
+  set_time_limit(5m)
+  two_worlds.run(play, worlds => {
+    (admin, bo) = (signed_in("admin"), joined("bo"))
+    _ = worlds.secretly_either(
+      owner: admin,
+      outsiders: [bo, anonymous()],
+      () => admin.post_call(Server.people.invite("Bo", "child@example.com", :child)),
+      () => admin.post_call(Server.people.invite("Al", "child@example.com", :child)),
+    )
+    bo_id = id_of(admin, "bo")
+    pry(bo, bo_id)
+    writing = Server.notes.write(bo_id, Edit.of("", "Well done!"))
+    for sender in [bo, anonymous(), admin] { _ = sender.post_call(writing) }
+  })
+}
+
 test "another child can't tell what the tutor wrote in a note" with scenarios {
   set_time_limit(5m)
   two_worlds.run(play, worlds => {

@@ -3,14 +3,20 @@ import server/backend { Staff, User }
 import server/members { Member }
 import ./access
 import ./account
+import ./namesakes { have_namesakes }
 import ./roles { Role }
 import ./state { database, State }
 import ./summary { Summary }
 
-// `dragon` is the one that they're teaching now, and is none until they've hatched an egg.
-pub data Pupil { key id: Text, name: Text, is_invited: Bool, dragon: Summary? }
+pub data Pupil {
+  key id: Text,
+  name: Text,
+  email: Text?,  // none unless they have a namesake in the class
+  is_invited: Bool,
+  dragon: Summary?,  // the one that they're teaching now, or none until they've hatched an egg
+}
 
-fn Pupil.new(db: State, viewer: User, child: Member) -> Pupil {
+fn Pupil.new(db: State, viewer: User, child: Member, email: Text?) -> Pupil {
   // A tutor is shown the same as the child is.
   spec newest = db.newest_number(child.id)
   claim result.id == child.id
@@ -22,17 +28,32 @@ fn Pupil.new(db: State, viewer: User, child: Member) -> Pupil {
   Pupil {
     id: child.id,
     name: account.name_of(db, child.id),
+    email,
     is_invited: child.invited,
     dragon: found.map(((number, pupil)) => Summary(number, pupil)),
   }
 }
 
-// Every child whose account isn't disabled.
-export query pupils(staff: Staff) -> List<Pupil> {
+// Every child whose account isn't disabled, with their address if another has a matching name.
+fn class_list(db: State) -> List<(Member, Text?)> {
   children = database.members()
     .list().items
     .filter(member => { member.role < Role.tutor.rank() and not member.disabled })
 
+  has_namesake = have_namesakes(children.map(child => account.name_of(db, child.id)))
+  List.filled_by(
+    children.size,
+    i => (children[i], if has_namesake[i] { children[i].name } else { none }),
+  )
+}
+
+export query pupils(staff: Staff) -> List<Pupil> {
   db = database.state()
-  children.map(child => Pupil(db, User.of_staff(staff), child))
+  class_list(db).map(((child, email)) => Pupil(db, User.of_staff(staff), child, email))
+}
+
+// A pupil's `email`, for their notebook's screen. It isn't in the notebook, which they read too.
+export query namesake_email(_: Staff, child_id: Text) -> Text? {
+  (_, email) = try class_list(database.state()).first_where(((child, _)) => child.id == child_id)
+  email
 }

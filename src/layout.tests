@@ -6,6 +6,7 @@ import ./account { mailed_code, signed_in }
 import ./den
 import ./homework { set_homework }
 import ./main { play }
+import ./namesakes { pupil }
 import ./notes
 import ./people { id_of }
 import ./reset
@@ -36,7 +37,7 @@ test "a long name doesn't push Sign out off the screen" {
 fn expect_fit(tab: BrowserTab) {
   for width in [320, 390, 768, 900, 1_280] {
     tab.resize(width, 800)
-    spilling = ["html", ".slate", ".paper", ".cover", "dialog"].filter(part => {
+    spilling = ["html", ".slate", ".paper", ".cover", ".advice", "dialog"].filter(part => {
       tab.is_visible(css(part)) and tab.overflows_horizontally(css(part))
     })
 
@@ -67,5 +68,31 @@ test "every screen fits a phone, a tablet and a laptop, with the longest words a
       office.visit(path)
       expect_fit(office)
     }
+  })
+}
+
+test "the whole of a namesake's address shows at every width, however long it and the name are" {
+  set_time_limit(180s)
+  name = each("Al", "W".repeat(100))
+  play(() => {
+    (_, id) = pupil("w".repeat(63) + "a", name)
+    _ = pupil("w".repeat(63) + "b", name)
+    office = signed_in("admin").open_tab("/class")
+    expect_fit(office)
+    for width in [320, 390, 768, 900, 1_280] {
+      office.resize(width, 800)
+      ladder = office.bounding_box(css(".ladder"))
+      boxes = office.bounding_boxes(css(".email"))
+      expect boxes.size == 4
+      expect boxes.all(box => ladder.x <= box.x and box.x + box.width <= ladder.x + ladder.width)
+      for end in ["a@example.com", "b@example.com"] {
+        for place in [".pupil .email", "td .email"] {
+          expect not office.overflows_horizontally(css(place, showing: end))
+        }
+      }
+    }
+
+    office.visit("/class/{id}")
+    expect_fit(office)
   })
 }

@@ -45,12 +45,15 @@
 }
 
 .pupil span { display: block; overflow: hidden; text-overflow: ellipsis; white-space: nowrap }
+.pupil.namesake { width: auto; max-width: 100% }
+.namesake :global(svg) { max-width: 4rem; margin-inline: auto }
+.namesake .email { font-size: 0.7rem; line-height: 1.25 }
 .pupil:hover { background: var(--card) }
 .method:hover { text-decoration: underline }
 
 @media (max-width: 52rem) {
-  .ladder { grid-template-columns: 1fr }
-  .rung { display: grid; grid-template-columns: 6rem 1fr }
+  .ladder { grid-template-columns: minmax(0, 1fr) }
+  .rung { display: grid; grid-template-columns: 6rem minmax(0, 1fr) }
   .rung + .rung { border-inline-start: 0; border-top: 1px dashed light-dark(#0002, #fff2) }
   .method { height: auto }
   .flock { flex-wrap: wrap; justify-content: start; min-height: 2.5rem; padding: 0.15rem 0.4rem }

@@ -49,13 +49,19 @@ view Rung(method: Method, pupils: List<Pupil>) {
     <div class="flock">
       for pupil in pupils {
         if pupil.dragon is some(dragon) and dragon.method == method {
-          <a class="pupil" href="/class/{pupil.id}" aria-label="{pupil.name} and {dragon.name}">
+          <a
+            class="pupil"
+            href="/class/{pupil.id}"
+            class.namesake={pupil.email is not none}
+            aria-label="{wording.child(pupil.name, pupil.email)} and {dragon.name}"
+          >
             <DragonPicture
               color={dragon.color}
               method={method}
               mood={if is_stuck(dragon) { :puzzled } else { :curious }}
             />
             <span>{pupil.name}</span>
+            if pupil.email is some(email) { <small class="email">{email}</small> }
           </a>
         }
       }

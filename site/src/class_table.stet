@@ -19,6 +19,7 @@ pub fn is_stuck(dragon: Summary) -> Bool {
 pub data Row {
   id: Text,
   child: Text,
+  email: Text?,
   dragon: Text = "",
   method: Method? = none,
   method_title: Text,
@@ -34,12 +35,13 @@ pub Row is fields.Fields
 fn Row.new(pupil: Pupil, problems: [Problem]) -> Row {
   dragon = pupil.dragon else {
     method_title = if pupil.is_invited { "Invited" } else { "Not hatched" }
-    return Row { id: pupil.id, child: pupil.name, method_title }
+    return Row { id: pupil.id, child: pupil.name, email: pupil.email, method_title }
   }
 
   Row {
     id: pupil.id,
     child: pupil.name,
+    email: pupil.email,
     dragon: dragon.name,
     method: dragon.method,
     method_title: wording.title(dragon.method),
@@ -54,7 +56,7 @@ fn Row.new(pupil: Pupil, problems: [Problem]) -> Row {
 pub view ClassTable(pupils: List<Pupil>, problems: List<Problem>) {
   live rows = pupils.map(pupil => Row(pupil, problems))
   live columns = [
-    data_table.column("child", "Child"),
+    data_table.column("child", "Child", also_shows: ["email"]),
     data_table.column("dragon", "Dragon"),
     data_table.column("method", "Method", also_shows: ["method_title"]),
     data_table.column("homework", "Homework"),
@@ -69,8 +71,9 @@ pub view ClassTable(pupils: List<Pupil>, problems: List<Problem>) {
     view cell(row, field) {
       match field {
         "child" if row.method is not none => <a class="row-link" href="/class/{row.id}">
-          {row.child}
+          <ChildName row={row}/>
         </a>
+        "child" => <ChildName row={row}/>
         "method" => "{row.method_title}"
         "homework" => if row.homework is some(right) { "{right} of {problems.size}" }
         "stuck_for" => if row.stuck_for is some(tries) {
@@ -81,4 +84,9 @@ pub view ClassTable(pupils: List<Pupil>, problems: List<Problem>) {
       }
     }
   </data_table.DataTable>
+}
+
+view ChildName(row: Row) {
+  {row.child}
+  if row.email is some(email) { <small class="email">{email}</small> }
 }

@@ -2,6 +2,7 @@
 import widgets/tabs
 import ../../share/methods { Method, muddles }
 import ../../share/sheets { score }
+import ../../src/classroom
 import ../../src/homework { ListedSheet }
 import ../../src/notebook { Notebook }
 import ../../src/notes
@@ -18,7 +19,7 @@ view MyNotebook(dragon: Int? = none) at "/notebook" in Shell {
   live book = await Server.notebook.read(none, dragon)
   live sheets = await Server.homework.list()
 
-  <Cover book={@book} sheets={@sheets} address="/notebook"/>
+  <Cover book={@book} child={@book.child_name} sheets={@sheets} address="/notebook"/>
   <Chapters book={@book} sheets={@sheets} is_for_tutor={false}/>
 }
 
@@ -26,11 +27,13 @@ view ChildsNotebook(id: Text, dragon: Int? = none) at "/class/{id}" in TutorShel
   live book = await Server.notebook.read(id, dragon)
   live sheets = await Server.homework.list()
   live note = await Server.notes.for_child(id)
+  live email = await Server.classroom.namesake_email(id)
+  live child = wording.child(@book.child_name, @email)
 
-  <Cover book={@book} sheets={@sheets} address="/class/{id}"/>
+  <Cover book={@book} child={@child} sheets={@sheets} address="/class/{id}"/>
   <div class="advice">
     <Diagnosis method={@book.dragon.method}/>
-    <NoteForm child_id={id} child_name={@book.child_name} saved={@note}/>
+    <NoteForm child_id={id} child_name={@child} saved={@note}/>
   </div>
   <Chapters book={@book} sheets={@sheets} is_for_tutor={true}/>
 }
@@ -50,7 +53,7 @@ view Diagnosis(method: Method) {
   </div>
 }
 
-view Cover(book: Notebook, sheets: List<ListedSheet>, address: Href) {
+view Cover(book: Notebook, child: Str, sheets: List<ListedSheet>, address: Href) {
   live dragon = book.dragon
   live problems = sheets.flat_map(listed => listed.sheet.problems)
 
@@ -60,7 +63,7 @@ view Cover(book: Notebook, sheets: List<ListedSheet>, address: Href) {
     <div class="stack">
       <hgroup>
         <h1>"{@dragon.name}'s notebook"</h1>
-        <p>"Taught by {book.child_name}. Other children can't see this."</p>
+        <p>"Taught by {child}. Other children can't see this."</p>
       </hgroup>
       <Trail dragon={@dragon}/>
     </div>

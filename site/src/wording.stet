@@ -98,3 +98,8 @@ pub fn resemblance(slip: Example) -> Text? {
   alike = muddles.filter(muddle => muddle.reproduces(slip))
   if alike.is_empty() { none } else { "Looks like {alike.map(title).join(" or ")}" }
 }
+
+// A child as a tutor is shown them. There's only an `email` for one who has a namesake.
+pub fn child(name: Str, email: Text?) -> Text {
+  if email is some(address) { "{name} ({address})" } else { name }
+}
