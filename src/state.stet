@@ -49,6 +49,9 @@ pub const store_options: saved_state.Options = saved_state.Options {
   members: members.Options {
     token_transport: :cookie,
     names: :confirmed_emails,
+    lifetime: 2h,  // however much it's used, since a classroom's devices are shared
+    // Otherwise a change of password would start the two hours again.
+    kept_session: members.keep_session_after_new_password(),
     // So that an admin who leaves can be removed by another. Any admin can then demote or disable
     // the rest, so say that in your README.
     top_role: Role.admin.rank(),

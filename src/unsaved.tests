@@ -34,11 +34,11 @@ test "a tutor can look up a muddle, and then save the sheet that they had writte
   })
 }
 
-type Form = egg | slate | new_sheet | edited_sheet | note
+pub type Form = egg | slate | new_sheet | edited_sheet | note
 type Detour = link_and_back | link_and_address | reload
 
 // Returns a tab in which someone has filled in the form, and not saved it.
-fn fill_in(form: Form) -> BrowserTab {
+pub fn fill_in(form: Form) -> BrowserTab {
   tutor = signed_in("admin")
   match form {
     :egg => {
@@ -72,7 +72,7 @@ fn fill_in(form: Form) -> BrowserTab {
 }
 
 // The lines of the screen that have a field or a choice, with what's in each.
-fn entries(tab: BrowserTab) -> List<Text> {
+pub fn entries(tab: BrowserTab) -> List<Text> {
   tab.screen().lines().filter(line => line.has('<') or line.contains(", on]")).map(it => Text(it))
 }
 
@@ -138,7 +138,7 @@ test "a slate and a note aren't left on a shared device after a sign-out" {
   })
 }
 
-fn is_stored(tab: BrowserTab, words: Str) -> Bool {
+pub fn is_stored(tab: BrowserTab, words: Str) -> Bool {
   TabStorageArea.all.any(area => {
     tab.stored_keys(area).any(key => tab.stored(area, key)?.contains(words) == true)
   })

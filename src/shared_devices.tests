@@ -1,0 +1,177 @@
+// A sign-in ends after two hours, and the next person at the device sees nothing of it.
+import calls { Edit }
+import test_tabs { BrowserTab, css, open_tab }
+import server/scenarios { TestClient, kill, served_routes, start, wait }
+import ./account { sign_in_by_form, signed_in }
+import ./classroom
+import ./den { dragon_of, with_dragon }
+import ./dragon { solved }
+import ./main { play }
+import ./notes
+import ./people { id_of }
+import ./teaching { fill_slate, says, teach_pip }
+import ./unsaved { Form, entries, fill_in, is_stored }
+
+with scenarios, test_tabs
+
+fn wait_until(began: Moment, after: Duration) { wait(began + after - Clock.now(), jumps: 10) }
+
+fn expect_only_sign_in(tab: BrowserTab) {
+  expect tab.title() == "Sign in again"
+
+  // Stet adds that notice if a call has been refused.
+  expect tab.screen().lines()[1..].filter(line => line != "Please sign in. [Dismiss]") == [
+    "(dialog: Sign in again)",
+    "Welcome back",
+    "Email <Email: \"\">",
+    "Password <Password: \"\">",
+    "[Sign in] [Forgot your password?]",
+    "New here? A tutor has to invite you by email.",
+    "Your session has ended.",
+    "[Continue as a visitor]",
+  ]
+}
+
+fn shows_any(tab: BrowserTab, words: [Str]) -> Bool {
+  words.any(word => tab.screen().contains(word))
+}
+
+// Ann signs in at 9:00, teaches at 10:59 and writes on the slate. This returns at 11:01.
+fn left_by_ann() -> (TestClient, BrowserTab) {
+  (ann, began) = (with_dragon("ann", "Pip"), Clock.now())
+  tab = ann.open_tab("/")
+  wait_until(began, 119m)
+  teach_pip(tab, 86, 32, "54")
+  expect says(tab, "take away, not add")
+  fill_slate(tab, 352, 117, "23'5")
+  wait_until(began, 121m)
+  expect_only_sign_in(tab)
+  (ann, tab)
+}
+
+test "a sign-in that's in use ends after two hours, and the child signs in again to their slate" {
+  set_time_limit(120s)
+  play(() => {
+    (old_sign_in, tab) = left_by_ann()
+    expect old_sign_in.send(Server.den.teach(1, solved(52, 17))) fails e and e.kind is :signed_out
+    pip = dragon_of(signed_in("ann"))
+    expect pip.cured == [:adds] and pip.lesson_count == 1 and pip.slip_count == 0
+
+    sign_in_by_form(tab, "ann", "a-password")
+    expect tab.value("Top number") == "352" and tab.value("Bottom number") == "117"
+    tab.click("Teach Pip")
+    expect dragon_of(signed_in("ann")).cured == [:adds, :flips]
+  })
+}
+
+test "the next child at the page gets their own dragon and an empty slate" {
+  set_time_limit(120s)
+  play(() => {
+    _ = with_dragon("bo", "Zog")
+    (_, tab) = left_by_ann()
+    sign_in_by_form(tab, "bo", "a-password")
+    expect tab.texts(css("h1")) == ["Zog"]
+    expect tab.value("Top number") == "" and tab.value("Bottom number") == ""
+    expect not shows_any(tab, ["ann", "Pip", "352", "117"])
+    expect not is_stored(tab, "352")
+  })
+}
+
+test "a restart gives a tutor no longer, and a child sees nothing of the notebook or the note" {
+  set_time_limit(120s)
+  play(() => {
+    _ = (with_dragon("ann", "Pip"), with_dragon("bo", "Zog"))
+    (bo_id, tab) = (id_of(signed_in("admin"), "bo"), open_tab("/"))
+    sign_in_by_form(tab, "admin", "a-password")
+    began = Clock.now()
+    tab.click("bo and Zog")
+    tab.type("A note for bo", "Look at the")
+    wait_until(began, 1h)
+    kill()
+    start([])
+    wait_until(began, 119m)
+    expect tab.value("A note for bo") == "Look at the"
+    wait_until(began, 121m)
+    expect_only_sign_in(tab)
+
+    sign_in_by_form(tab, "ann", "a-password")
+    expect tab.address() == "/class/{bo_id}" and tab.is_visible("This page is only for tutors.")
+    secrets: [Str] = ["Zog", "for bo", "Look at the"]
+    expect not shows_any(tab, secrets)
+    tab.back()
+    expect not shows_any(tab, secrets)
+    tab.visit("/")
+    expect tab.texts(css("h1")) == ["Pip"] and not shows_any(tab, secrets)
+  })
+}
+
+test "every form is as it was left when the same person signs in again" {
+  set_time_limit(120s)
+  form = each(Form.all)
+  play(() => {
+    tab = fill_in(form)
+    made = entries(tab)
+    wait(121m, jumps: 10)
+    expect_only_sign_in(tab)
+    sign_in_by_form(tab, if form is :egg | :slate { "ann" } else { "admin" }, "a-password")
+    wait(2s)
+    expect not made.is_empty() and entries(tab) == made
+  })
+}
+
+test "a tutor's sign-in works for two hours and no more, even if they change their password" {
+  play(() => {
+    _ = with_dragon("ann", "Pip")
+    (elsewhere, began) = (signed_in("admin"), Clock.now())
+    tab = open_tab("/account")
+    sign_in_by_form(tab, "admin", "a-password")
+    wait_until(began, 1h)
+    tab.type("Current password", "a-password")
+    tab.type("New password", "another-password")
+    tab.click("Change password")
+    expect tab.is_visible("Your password has been changed.")
+    expect elsewhere.send(Server.classroom.pupils()) fails e and e.kind is :signed_out
+
+    wait_until(began, 119m)
+    tab.click("Class")
+    expect tab.is_visible("ann and Pip")
+    wait_until(began, 121m)
+    expect_only_sign_in(tab)
+  })
+}
+
+test "no route answers a sign-in that's over two hours old, or saves anything for it" {
+  name = each("ann", "admin")
+  play(() => {
+    _ = with_dragon("ann", "Pip")
+    began = Clock.now()
+    client = signed_in(name)
+    wait_until(began, 2h - 2s)
+    expect client.post_call(Server.account.my_name()).status() == 200
+    wait_until(began, 2h + 2s)
+    for_visitors = [
+      "/_calls/live",  // This follows a page's queries, and the next test tries it.
+      "/_calls/account/join", "/_calls/account/sign_in", "/_calls/reset/send_link",
+      "/_calls/reset/set_password",
+    ]
+    paths = served_routes()
+      .map(route => route.1)
+      .filter(path => path.starts_with("/_calls/") and not for_visitors.has(path))
+    expect paths.has("/_calls/den/teach")
+    expect paths.filter(path => client.post(path, "\{}").status() != 401) == []
+  })
+}
+
+test "a page that's following changes is sent none once its sign-in is two hours old" {
+  play(() => {
+    (tab, began) = (with_dragon("ann", "Pip").open_tab("/"), Clock.now())
+    wait_until(began, 2h - 10s)
+    tutor = signed_in("admin")
+    ann_id = id_of(tutor, "ann")
+    _ = tutor.send(Server.notes.write(ann_id, Edit.of("", "In time")))
+    wait_until(began, 2h + 100ms)
+    _ = tutor.send(Server.notes.write(ann_id, Edit.of("In time", "Too late")))
+    wait(1m)
+    expect tab.received_text().contains("In time") and not tab.received_text().contains("Too late")
+  })
+}
