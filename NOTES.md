@@ -32,6 +32,8 @@ Who may do what
 - Two names match if they're the same, ignoring capitals and spaces at either end. Matching names are allowed.
 - Where children on the class screen have matching names, a tutor sees each one's whole email address with the name: in the class table, among the dragons by method, on the notebook and on the note's form. Anyone else is shown by name alone. Invited children count as namesakes, and tutors and disabled children don't.
 - Every sign-in, a tutor's too, ends two hours after it began, whether it's in use or not. A page that's open then hides the work within a minute, and asks for a sign-in. If the same person signs in there, their slate or unsaved sheet or note is as they left it. Anyone else sees none of it.
+- The page keeps that time itself too, so it hides the work even if it's offline or in the background. Changing a password doesn't start the two hours again.
+- Reloading the page or leaving it after the sign-in has ended erases the unsaved work, as signing out does.
 - At every width, the screens for hatching and teaching say "Not Ann? Sign out" near the top, with the child's own name.
 - Numbers are whole, from 0 to 9999, and the bigger goes on top.
 - Borrows are part of the working. A right answer with a missing or needless borrow is wrong, whether a child or a dragon wrote it. Borrowing is by regrouping, where the top digit to the left goes down by one.

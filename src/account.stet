@@ -1,6 +1,7 @@
 // Joining, signing in, and a user's own account.
 import calls
-import server/backend { Password, Session, User }
+import time
+import server/backend { Now, Password, Session, User }
 import ../share/joining { anyone_may_join }
 import ./access
 import ./account_mail
@@ -44,6 +45,13 @@ export mutation sign_in(edit session: Session, email: Text, password: Password) 
   safe to repeat
 
   backend.sign_in(edit session, email, password, database)
+}
+
+// How much longer the caller's sign-in will last.
+export query time_left(user: User, now: Now) -> time.Milliseconds {
+  sessions = database.members().list_sessions(user.actor())
+  current = sessions.first_where(it => it.is_current) else fail calls.refusal(:signed_out)
+  current.started_at + state.sign_in_lifetime - now
 }
 
 export mutation change_password(

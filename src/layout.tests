@@ -1,9 +1,9 @@
 // These need a real layout, so they run in Chromium.
 import calls { Edit }
 import test_tabs { BrowserTab, css }
-import server/scenarios { TestClient, anonymous, checkpoint }
-import ./account { mailed_code, signed_in }
-import ./den
+import server/scenarios { TestClient, anonymous, checkpoint, wait }
+import ./account { mailed_code, sign_in_by_form, signed_in }
+import ./den { with_dragon }
 import ./homework { set_homework }
 import ./main { play }
 import ./namesakes { pupil }
@@ -94,5 +94,26 @@ test "the whole of a namesake's address shows at every width, however long it an
 
     office.visit("/class/{id}")
     expect_fit(office)
+  })
+}
+
+test "a dialog that's open when a sign-in ends is hidden with the rest, and Escape doesn't show it" {
+  set_time_limit(120s)
+  play(() => {
+    ann = with_dragon("ann", "Pip")
+    wait(119m)
+    tab = ann.open_tab("/")
+    tab.resize(320, 568)
+    fill_slate(tab, 352, 117, "23'5")
+    tab.click("Let Pip try it")
+    wait(2m)
+    expect not tab.overflows_horizontally(css(".sign-in-again"))
+    for _ in 0..4 {
+      expect tab.is_visible("Sign in") and not tab.screen().contains("Pip")
+      tab.press("escape")
+    }
+
+    sign_in_by_form(tab, "ann", "a-password")
+    expect tab.value("Top number") == "352"
   })
 }

@@ -1,7 +1,7 @@
 // A sign-in ends after two hours, and the next person at the device sees nothing of it.
 import calls { Edit }
 import test_tabs { BrowserTab, css, open_tab }
-import server/scenarios { TestClient, kill, served_routes, start, wait }
+import server/scenarios { TestClient, becomes_true, consistently, kill, served_routes, start, wait }
 import ./account { sign_in_by_form, signed_in }
 import ./classroom
 import ./den { dragon_of, with_dragon }
@@ -14,7 +14,7 @@ import ./unsaved { Form, entries, fill_in, is_stored }
 
 with scenarios, test_tabs
 
-fn wait_until(began: Moment, after: Duration) { wait(began + after - Clock.now(), jumps: 10) }
+fn wait_until(began: Moment, after: Duration) { wait(began + after - Clock.now()) }
 
 fn expect_only_sign_in(tab: BrowserTab) {
   expect tab.title() == "Sign in again"
@@ -111,7 +111,8 @@ test "every form is as it was left when the same person signs in again" {
   play(() => {
     tab = fill_in(form)
     made = entries(tab)
-    wait(121m, jumps: 10)
+    wait(119m)  // The clock jumps in a long wait, so the sign-in ends in a short one.
+    wait(2m)
     expect_only_sign_in(tab)
     sign_in_by_form(tab, if form is :egg | :slate { "ann" } else { "admin" }, "a-password")
     wait(2s)
@@ -173,5 +174,91 @@ test "a page that's following changes is sent none once its sign-in is two hours
     _ = tutor.send(Server.notes.write(ann_id, Edit.of("In time", "Too late")))
     wait(1m)
     expect tab.received_text().contains("In time") and not tab.received_text().contains("Too late")
+  })
+}
+
+test "another tab that was left open shows the next child nothing, and nor does Back" {
+  set_time_limit(120s)
+  play(() => {
+    _ = with_dragon("bo", "Zog")
+    ann = with_dragon("ann", "Pip")
+    wait(119m)
+    (tab, behind) = (ann.open_tab("/"), ann.open_tab("/notebook"))
+    behind.hide()
+    fill_slate(tab, 352, 117, "23'5")
+    tab.click("Notebook")
+    wait(2m)
+    tab.back()
+    expect not shows_any(tab, ["Pip", "352"])
+    sign_in_by_form(tab, "bo", "a-password")
+    expect tab.texts(css("h1")) == ["Zog"] and tab.value("Top number") == ""
+    tab.forward()
+    behind.show()
+    expect consistently(10s, () => not shows_any(tab, ["Pip"]) and not shows_any(behind, ["Pip"]))
+  })
+}
+
+type Trouble = hidden_tab | no_network | no_server
+
+test "a page hides the work on time even if it can't hear from the server" {
+  set_time_limit(120s)
+  (trouble, name) = (each(Trouble.all), each("ann", "bo"))
+  play(() => {
+    _ = (with_dragon("ann", "Pip"), with_dragon("bo", "Zog"))
+    (ann, began) = (signed_in("ann"), Clock.now())
+
+    // The two hours count from the sign-in, and not from when the page was opened.
+    wait_until(began, 118m)
+    tab = ann.open_tab("/")
+    fill_slate(tab, 352, 117, "23'5")
+    match trouble {
+      :hidden_tab => tab.hide()
+      :no_network => tab.set_network(:offline)
+      :no_server => kill()
+    }
+
+    wait_until(began, 2h - 5s)
+    expect tab.is_visible("Teach Pip")
+    wait_until(began, 121m)
+    expect tab.is_visible("Sign in") and not shows_any(tab, ["ann", "Pip", "352"])
+
+    match trouble {
+      :hidden_tab => tab.show()
+      :no_network => tab.set_network(:ok)
+      :no_server => start([])
+    }
+
+    sign_in_by_form(tab, name, "a-password")
+    expect becomes_true(10s, () => not tab.is_visible("Sign in"))
+    expect tab.value("Top number") == if name == "ann" { "352" } else { "" }
+    expect becomes_true(30s, () => not tab.is_visible("Dismiss"))
+  })
+}
+
+test "a second sign-in at the same page is timed too" {
+  set_time_limit(120s)
+  play(() => {
+    tab = with_dragon("ann", "Pip").open_tab("/")
+    for _ in 0..2 {
+      tab.hide()
+      wait(119m)
+      expect tab.is_visible("Teach Pip")
+      wait(2m)
+      expect not tab.is_visible("Teach Pip")
+      tab.show()
+      sign_in_by_form(tab, "ann", "a-password")
+      expect tab.is_visible("Teach Pip")
+    }
+  })
+}
+
+test "each of an account's sign-ins has its own time left" {
+  play(() => {
+    first = with_dragon("ann", "Pip")
+    wait(30m)
+    second = signed_in("ann")
+    wait(10m)
+    expect 79m < first.send(Server.account.time_left()) <= 80m
+    expect 109m < second.send(Server.account.time_left()) <= 110m
   })
 }

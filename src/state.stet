@@ -44,12 +44,15 @@ pub spec fn State.note(self, child_id: Str) -> Text {
 
 pub const database = saved_state.Database<State>.new()
 
+// A classroom's devices are shared, so a sign-in lasts this long whether it's in use or not.
+pub const sign_in_lifetime = 2h
+
 // Users sign in with an email address that they've shown is theirs. Their session is in a cookie.
 pub const store_options: saved_state.Options = saved_state.Options {
   members: members.Options {
     token_transport: :cookie,
     names: :confirmed_emails,
-    lifetime: 2h,  // however much it's used, since a classroom's devices are shared
+    lifetime: sign_in_lifetime,
     // Otherwise a change of password would start the two hours again.
     kept_session: members.keep_session_after_new_password(),
     // So that an admin who leaves can be removed by another. Any admin can then demote or disable

@@ -7,17 +7,18 @@ import widgets/dialog
 import widgets/toasts
 import ../../src/account
 import ./sign_in { SignInAgain }
+import ./sign_in_timer
 
 // Goes around every screen.
 pub view Layout(children: view()) {
   <title>"Teach the Little Dragon"</title>
-  if Server.session_ended { <SignInAgain/> }
+  if sign_in_timer.is_over { <SignInAgain/> }
 
   // An invisible screen keeps its typing and its scroll position.
-  <div class.signed-out={Server.session_ended}>children()</div>
+  <div class.signed-out={sign_in_timer.is_over}>children()</div>
 
   // The last title wins, and the screen's may be private.
-  if Server.session_ended { <title>"Sign in again"</title> }
+  if sign_in_timer.is_over { <title>"Sign in again"</title> }
 }
 
 // Goes around the screens that a visitor can reach.
@@ -32,6 +33,7 @@ pub view Shell(children: view()) in Layout {
 
   // A child sees new homework, and a tutor sees each lesson, as it happens.
   task live { await Server.follow_changes() }
+  task start_timer { sign_in_timer.start() }
 
   <div class="shell">
     <header>
