@@ -8,7 +8,7 @@ import ./homework { set_homework }
 import ./main { play }
 import ./namesakes { pupil }
 import ./notes
-import ./people { id_of }
+import ./people { id_of, invited }
 import ./reset
 import ./teaching { fill_slate }
 
@@ -115,5 +115,32 @@ test "a dialog that's open when a sign-in ends is hidden with the rest, and Esca
 
     sign_in_by_form(tab, "ann", "a-password")
     expect tab.value("Top number") == "352"
+  })
+}
+
+// Whether all of it is in a window of this size, below the bar, with no scrolling.
+fn is_in_view(tab: BrowserTab, target: Str, width: Int, height: Int) -> Bool {
+  (box, bar) = (tab.bounding_box(target), tab.bounding_box(css(".shell > header")))
+  0.0 <= box.x
+    and box.x + box.width <= F64(width)
+    and max(0.0, bar.y + bar.height) <= box.y
+    and box.y + box.height <= F64(height) / 2.0
+}
+
+test "a child sees whose sign-in it is without scrolling, before and after they hatch an egg" {
+  set_time_limit(120s)
+  (name, (width, height)) = (each("Ann", "W".repeat(100)), each((320, 480), (1_280, 800)))
+  play(() => {
+    tab = invited("ann", called: name).0.open_tab("/")
+    tab.resize(width, height)
+    expect tab.is_visible("Not {name}? Sign out")
+      and is_in_view(tab, css(".not-you b"), width, height)
+    tab.type("Your dragon's name", "Pip")
+    tab.click("Hatch my egg")
+    wait(1s)
+    expect tab.texts(css("h1")) == ["Pip"]
+    expect tab.is_visible("Not {name}? Sign out")
+      and is_in_view(tab, css(".not-you b"), width, height)
+    expect tab.overflows_horizontally(css(".not-you .name")) == (name != "Ann")
   })
 }

@@ -8,7 +8,7 @@ import ./den { dragon_of, with_dragon }
 import ./dragon { solved }
 import ./main { play }
 import ./notes
-import ./people { id_of }
+import ./people { id_of, invited }
 import ./teaching { fill_slate, says, teach_pip }
 import ./unsaved { Form, entries, fill_in, is_stored }
 
@@ -260,5 +260,17 @@ test "each of an account's sign-ins has its own time left" {
     wait(10m)
     expect 79m < first.send(Server.account.time_left()) <= 80m
     expect 109m < second.send(Server.account.time_left()) <= 110m
+  })
+}
+
+test "the screens for hatching and teaching name the child, and offer to sign them out" {
+  (has_dragon, path) = each((false, "/"), (true, "/"), (true, "/egg"))
+  play(() => {
+    (ann, _) = invited("ann", called: "Ann")
+    if has_dragon { ann.send(Server.den.hatch(:moss, "Pip")) }
+    tab = ann.open_tab(path)
+    tab.click("Not Ann? Sign out")
+    expect tab.texts(css("h1")) == ["Teach the Little Dragon"] and tab.is_visible("Sign in")
+    expect ann.send(Server.account.my_name()) fails e and e.kind is :signed_out
   })
 }

@@ -14,6 +14,7 @@ pub view HatchForm() {
     on.submit={
       await Server.den.hatch(@chosen, form)
       router.replace("/")
+      Window.scroll("html", 0, 0)  // A phone has been scrolled down to the button.
     }
   >
     <hgroup>

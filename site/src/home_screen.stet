@@ -10,12 +10,14 @@ import ./answers { Answers }
 import ./hatching { HatchForm }
 import ./layout { Shell }
 import ./meadow { Cue, Meadow }
+import ./not_you { NotYou }
 import ./slate { Slate }
 import ./tutor_note { PinnedNote }
 import ./watch { Watch }
 
 view HomeScreen() at "/" in Shell {
   live is_tutor = await Server.account.is_tutor()
+  live name = await Server.account.my_name()
   live mine = await Server.den.mine()
   live sheets = await Server.homework.list()
   live note = await Server.notes.mine()
@@ -27,6 +29,7 @@ view HomeScreen() at "/" in Shell {
   }
 
   if @is_tutor { return }
+  <NotYou name={@name}/>
   if @mine is some(dragon) {
     <PinnedNote text={@note}/>
     <Den key={dragon.number} dragon={dragon}/>
@@ -40,7 +43,10 @@ view HomeScreen() at "/" in Shell {
 }
 
 view EggScreen() at "/egg" in Shell {
+  live name = await Server.account.my_name()
+
   <title>"Choose your egg"</title>
+  <NotYou name={@name}/>
   <HatchForm/>
 }
 
