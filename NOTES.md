@@ -1,7 +1,8 @@
 # Notes
 
 ## Open questions
-None.
+- **Should unsaved work outlast a reload once its sign-in has ended?** Not today. It's kept for the same person on the page that stayed open, but a reload erases it, and a tablet may reload a tab by itself. One setting, `erase_unsent_at_sign_out` in site/src/app.stet, would keep it, but would also leave a tutor's unsaved note stored on a shared device after they've gone.
+- **Does changing a password start the two hours again?** Not today, so the sign-in that changed it carries on, and the account's others end. The cost is that a stolen copy of that one sign-in's cookie also works until its two hours are up.
 
 ## Rules that always hold
 Learning
@@ -32,9 +33,8 @@ Who may do what
 - Two names match if they're the same, ignoring capitals and spaces at either end. Matching names are allowed.
 - Where children on the class screen have matching names, a tutor sees each one's whole email address with the name: in the class table, among the dragons by method, on the notebook and on the note's form. Anyone else is shown by name alone. Invited children count as namesakes, and tutors and disabled children don't.
 - Every sign-in, a tutor's too, ends two hours after it began, whether it's in use or not. A page that's open then hides the work within a minute, and asks for a sign-in. If the same person signs in there, their slate or unsaved sheet or note is as they left it. Anyone else sees none of it.
-- The page keeps that time itself too, so it hides the work even if it's offline or in the background. Changing a password doesn't start the two hours again.
-- Reloading the page or leaving it after the sign-in has ended erases the unsaved work, as signing out does.
-- At every width, the screens for hatching and teaching say "Not Ann? Sign out" near the top, with the child's own name.
+- The page keeps that time itself too, so it hides the work even if it's offline or in the background.
+- At every width, the screens for hatching and teaching say "Not Ann? Sign out" near the top, with the child's own name. A name that doesn't fit there is cut short.
 - Numbers are whole, from 0 to 9999, and the bigger goes on top.
 - Borrows are part of the working. A right answer with a missing or needless borrow is wrong, whether a child or a dragon wrote it. Borrowing is by regrouping, where the top digit to the left goes down by one.
 - Only the first faulty column is marked, counting from the ones, and the right digit isn't given away. Zeros at the front of an answer may be left blank.
@@ -44,7 +44,7 @@ Who may do what
 - Homework is never handed in, and has no due date. Every dragon's answers to every sheet come from the method that it has now. A sheet has 1 to 20 problems.
 - A child may teach a homework problem itself, since they still have to work it out.
 - Letting a dragon try a problem teaches it nothing, and isn't saved. Nor is asking for a clue, or repeating an example that it has accepted.
-- What's on the slate outlasts a link or a reload in that tab, though its mark doesn't. A tutor's unsaved sheet or note is kept on the device too. Signing out erases them all.
+- What's on the slate outlasts a link or a reload in that tab, though its mark doesn't. A tutor's unsaved sheet or note is kept on the device too. Signing out erases them all. So does someone else signing in, or a reload after the sign-in has ended.
 - A dragon holds 200 examples, and after that only takes one that cures it. Its notebook keeps the latest 30 that were sent back, and counts them all.
 - A child may hatch a new egg once their dragon is fully grown, up to 25 in all. The class screen shows each child's newest, and the notebook keeps the rest.
 - A child "may need help" after three examples, right or wrong, with no cure since. Repeating an accepted one isn't being stuck, so it doesn't count. One that there's no room for does, though it doesn't change "Last active".

@@ -14,6 +14,8 @@ Open http://127.0.0.1:8081, sign in as the tutor, and set some homework. To play
 
 Nobody can create their own account. Tutors invite children, and can disable them. Admins are tutors who also give roles, and can demote or disable each other.
 
+A classroom's devices are shared, so every sign-in ends after two hours, and a child's screens ask "Not Ann? Sign out". Where children's names match, a tutor sees their email addresses too.
+
 ## What's proved
 `stet prove` shows these, for every problem up to 9999 and any run of examples.
 
@@ -38,8 +40,12 @@ Nobody can create their own account. Tutors invite children, and can disable the
 - A child can always teach their own dragon. The reply and the row that's saved come from one lesson on the example that was sent, so "cured" means that the cure is in that row. Hatching, and a tutor's changes to homework and notes, also leave the row that they report, and touch no other in that table.
 - No call to the server changes someone else's dragon, or makes a dragon forget an example. A tutor's call changes no dragon, and only a tutor's changes homework or a note.
 
+**Who is who**
+- A call to join is always refused, before it mails a code or adds anyone. The compiler checks that no other code calls Stet's functions for signing up with a password, and that only a tutor's invitation and the first admin add an account by `invite` or `add_account`.
+- On a list of names, just those that match another are found. Matching is by Stet's `unicode.name_key`. That it ignores capitals and spaces at the ends, who is on the list, and showing the right address for each, are only tested.
+
 **Privacy**
-- Another child's name, note and dragons, and whether they have any or how many, make no difference to the reply or the refusal that a child gets. That covers reading a name, a dragon, a notebook, a note and the homework, and hatching and teaching. src/privacy.stet has the proof.
+- Another child's name, note and dragons, and whether they have any or how many, make no difference to the reply or the refusal that a child gets. That covers reading a name, a dragon, a notebook, a note and the homework, and hatching and teaching, so none of those tells a child of a namesake. src/privacy.stet has the proof.
 - The one function that opens a saved dragon or note for a caller does so just for its own child and for tutors. The compiler checks that no other code that runs opens one, apart from the store's rules.
 
 ### Where the proofs stop
@@ -52,14 +58,16 @@ Nobody can create their own account. Tutors invite children, and can disable the
 ## What's checked as it runs
 - Only a tutor can set someone else's name. The store checks that at each change.
 - A child's dragons are numbered from 1 with no gaps. That's proved of each change, and checked at a start on another build's rows.
+- A sign-in is at most two hours old. Stet checks that at each call, even for one that an earlier build began.
 - An account makes at most 20 calls a second, after a burst of 100.
 - Numbers, names, notes and sheets are within their limits, and a saved example is right. Each is checked as it's read.
 
 ## What's only tested
 `stet test` covers the rest, mostly with scenes that open the real page against the real server. The ones on layout and double clicks need Chromium.
 - That the running server agrees with a plain model, and saves what a dragon was taught, once, through lost replies, crashes and several devices at a time.
-- That no route at all gives away another child's work, name, note or number of dragons. These tests find each export by themselves.
-- That only tutors see the class, who is listed in it, and the names and the list of dragons in a notebook. That a visitor sees nothing, and all about accounts.
+- That no route at all gives away another child's work, name, note or number of dragons, or that a child has a namesake. These tests find each export by themselves.
+- That only tutors see the class, who is listed in it and as what, and the names and the list of dragons in a notebook. That a visitor sees nothing, and the rest about accounts and invitations.
+- That an open page hides its work when the sign-in ends, even offline or in the background, and gives it back only to the same person.
 - That a tutor's edit is saved as they typed it, and doesn't overwrite another's.
 - All that the page draws and sends, including the marks, who may need help, which muddles a slip looks like and the dragon's words.
 - That unsaved work outlasts a link or a reload but not a sign-out, and that each screen fits from 320 pixels up.
