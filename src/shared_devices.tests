@@ -120,24 +120,73 @@ test "every form is as it was left when the same person signs in again" {
   })
 }
 
-test "a tutor's sign-in works for two hours and no more, even if they change their password" {
+fn change_password(tab: BrowserTab) {
+  tab.type("Current password", "a-password")
+  tab.type("New password", "another-password")
+  tab.click("Change password")
+  expect tab.is_visible("Your password has been changed.")
+}
+
+test "a change of password ends every earlier sign-in and copy, and begins a new two hours" {
+  set_time_limit(120s)
+  (name, link, work) = each(("ann", "Teach", "Teach Pip"), ("admin", "Class", "ann and Pip"))
   play(() => {
     _ = with_dragon("ann", "Pip")
-    (elsewhere, began) = (signed_in("admin"), Clock.now())
-    tab = open_tab("/account")
-    sign_in_by_form(tab, "admin", "a-password")
+    (elsewhere, copied, began) = (signed_in(name), signed_in(name), Clock.now())
+    tab = copied.open_tab("/account")  // Its browser starts with the same cookie.
     wait_until(began, 1h)
-    tab.type("Current password", "a-password")
-    tab.type("New password", "another-password")
-    tab.click("Change password")
-    expect tab.is_visible("Your password has been changed.")
-    expect elsewhere.send(Server.classroom.pupils()) fails e and e.kind is :signed_out
+    thief = copied.open_tab("/", browser: "thief")
+    expect thief.is_visible(work)
+    change_password(tab)
+    for earlier in [elsewhere, copied] {
+      expect earlier.send(Server.account.my_name()) fails e and e.kind is :signed_out
+    }
 
-    wait_until(began, 119m)
-    tab.click("Class")
-    expect tab.is_visible("ann and Pip")
-    wait_until(began, 121m)
+    expect becomes_true(1m, () => not thief.is_visible(work))
+    thief.close()
+    wait_until(began, 179m)
+    tab.click(link)
+    expect tab.is_visible(work)
+    wait_until(began, 181m)
     expect_only_sign_in(tab)
+  })
+}
+
+test "after a change of password, no tab in that browser is interrupted when the old two hours end" {
+  set_time_limit(120s)
+  play(() => {
+    (ann, began) = (with_dragon("ann", "Pip"), Clock.now())
+    (tab, beside) = (ann.open_tab("/account"), ann.open_tab("/"))
+    wait_until(began, 1h)
+    change_password(tab)
+    wait_until(began, 118m)
+    beside.type("Top number", "352")
+    wait_until(began, 2h - 5s)
+    tab.set_network(:offline)
+    expect consistently(
+      1m,
+      () => not tab.is_visible("Sign in") and not beside.is_visible("Sign in"),
+    )
+    wait_until(began, 179m)
+    expect beside.value("Top number") == "352"
+    wait_until(began, 181m)
+    expect tab.is_visible("Sign in") and beside.is_visible("Sign in")
+  })
+}
+
+test "a page that goes offline after a change of password keeps the new time" {
+  set_time_limit(120s)
+  play(() => {
+    (ann, began) = (with_dragon("ann", "Pip"), Clock.now())
+    tab = ann.open_tab("/account")
+    wait_until(began, 1h)
+    change_password(tab)
+    tab.click("Teach")
+    tab.set_network(:offline)
+    wait_until(began, 179m)
+    expect tab.is_visible("Teach Pip")
+    wait_until(began, 181m)
+    expect tab.is_visible("Sign in") and not tab.is_visible("Teach Pip")
   })
 }
 

@@ -53,8 +53,6 @@ pub const store_options: saved_state.Options = saved_state.Options {
     token_transport: :cookie,
     names: :confirmed_emails,
     lifetime: sign_in_lifetime,
-    // Otherwise a change of password would start the two hours again.
-    kept_session: members.keep_session_after_new_password(),
     // So that an admin who leaves can be removed by another. Any admin can then demote or disable
     // the rest, so say that in your README.
     top_role: Role.admin.rank(),

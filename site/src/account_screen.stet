@@ -1,6 +1,7 @@
 // A user's own account.
 import ../../src/account
 import ./layout { Field, Shell }
+import ./sign_in_timer
 
 view AccountScreen() at "/account" in Shell {
   var is_changed = false
@@ -12,6 +13,7 @@ view AccountScreen() at "/account" in Shell {
     on.submit={
       @is_changed = false
       await Server.account.change_password(form)
+      sign_in_timer.start_again()
       form.reset()
       @is_changed = true
     }

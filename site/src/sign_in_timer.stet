@@ -3,6 +3,8 @@
 import ../../src/account
 
 var is_started = false
+var renewals = 0
+var ends_at: Moment? = none
 var is_time_up = false
 
 pub live is_over = Server.session_ended or @is_time_up
@@ -10,21 +12,39 @@ pub live is_over = Server.session_ended or @is_time_up
 // Call this once the page shows something that needs a sign-in.
 pub fn start() { @is_started = true }
 
-task keep_time {
-  run while @is_started and not Server.session_ended
+// Call this when the page has been given a new sign-in in place of one that hadn't ended.
+pub fn start_again() { @renewals += 1 }
 
-  // This asks again once the time is up, to hear of a new sign-in.
+task ask_time_left {
+  run while @is_started and not Server.session_ended
+  restart on @renewals
+
+  // This asks again from just before the end, to hear of a new sign-in that another tab began.
   loop {
     left = await Server.account.time_left() catch _ {
       await sleep(5s)
       continue
     }
 
-    // A device's clock may be set wrong, so it only measures. One long sleep would stand still
-    // while the device slept.
-    ends_at = Clock.now() + left
-    @is_time_up = false
-    while Clock.now() < ends_at { await sleep(5s) }
-    @is_time_up = true
+    // A device's clock may be set wrong, so it only measures.
+    deadline = Clock.now() + left
+    @ends_at = deadline
+    await sleep(5s)
+    await sleep_until(deadline - 30s)
   }
+}
+
+// This is a task of its own, so that it never waits for the server.
+task keep_time {
+  restart on @ends_at
+
+  deadline = @ends_at else return
+  @is_time_up = false
+  await sleep_until(deadline)
+  @is_time_up = true
+}
+
+// One long sleep would stand still while the device slept.
+fn sleep_until(moment: Moment) {
+  while Clock.now() < moment { await sleep(5s) }
 }
