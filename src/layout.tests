@@ -144,3 +144,21 @@ test "a child sees whose sign-in it is without scrolling, before and after they 
     expect tab.overflows_horizontally(css(".not-you .name")) == (name != "Ann")
   })
 }
+
+test "each egg's color is named on one line, inside its own choice" {
+  set_time_limit(120s)
+  play(() => {
+    tab = invited("ann").0.open_tab("/")
+    expect_fit(tab)
+    for width in [320, 360, 390, 480, 1_280] {
+      tab.resize(width, 800)
+      (names, choices) =
+        (tab.bounding_boxes(css(".eggs span")), tab.bounding_boxes(css(".eggs label")))
+      expect names.size == 5
+      for i, name in names {
+        expect name.height < 30.0
+        expect choices[i].x <= name.x and name.x + name.width <= choices[i].x + choices[i].width
+      }
+    }
+  })
+}

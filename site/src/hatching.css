@@ -9,17 +9,19 @@
 }
 
 .nest > button { justify-self: center }
-.eggs { display: grid; grid-template-columns: repeat(5, 1fr); gap: 0.5rem; width: 100% }
+.eggs { display: flex; flex-wrap: wrap; justify-content: center; gap: 0.5rem; width: 100% }
 
 .eggs label {
   position: relative;
+  flex: 0 0 max(4.5rem, 20% - 0.5rem);
   display: grid;
   grid-template-columns: 1fr;
   justify-items: center;
   gap: 0.25rem;
-  padding: 12%;
+  padding: min(0.9rem, 2.5%);
   border: 2px solid transparent;
   border-radius: var(--radius);
+  white-space: nowrap;
   cursor: pointer;
 }
 

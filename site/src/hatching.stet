@@ -26,7 +26,7 @@ pub view HatchForm() {
         <label>
           <EggPicture color={color}/>
           <input type="radio" name="egg" checked={@chosen == color} on.change={@chosen = color}/>
-          {color.label()}
+          <span>{color.label()}</span>
         </label>
       }
     </div>
