@@ -1,8 +1,9 @@
 // The methods that a dragon can adopt, and how each one works a problem, a digit at a time.
 import ./subtraction { Column, Digit, Example, Place, Problem, Working }
 
-// A dragon tries these in order. All but the last are muddles: mistakes that children really make.
-// Each is ruled out by a different kind of example, so a dragon can meet them all, one by one.
+// A dragon tries those on its level's list, in order. All but the last are muddles: mistakes that
+// children really make. Each is ruled out by a different kind of example, so a dragon can meet them
+// one by one.
 pub type Method =
   | adds
   | flips
@@ -203,20 +204,4 @@ pub fn Method.solves(self, problem: Problem) -> Bool {
   }
 
   @work(problem).is_right()
-}
-
-// A problem that shows a muddle, so that its right working cures it. Taught in order, these take a
-// dragon through every muddle.
-pub table Method.telltale(self) -> Problem {
-  :adds                   => Problem { top: 6, bottom: 2 }
-  :flips                  => Problem { top: 52, bottom: 17 }
-  :always_borrows         => Problem { top: 58, bottom: 23 }
-  :stops_early            => Problem { top: 345, bottom: 21 }
-  :borrows_once           => Problem { top: 432, bottom: 156 }
-  :zero_gobbles           => Problem { top: 57, bottom: 20 }
-  :zero_lends or :correct => Problem { top: 503, bottom: 127 }
-}
-
-pub proof fn every_muddle_has_a_cure(method: Method) {
-  claim method.solves(method.telltale()) == (method is :correct)
 }

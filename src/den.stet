@@ -70,8 +70,14 @@ export mutation teach(
   number: Int,
   example: Example,
 ) -> Outcome {
-  // A child can always teach their own dragon, and nobody can teach any other.
-  claim succeeds == (user.role < Role.tutor.rank() and (old db).dragon(user.id, number) is not none)
+  // A child can always teach their own dragon within its level, and nobody can teach any other.
+  claim succeeds
+    == (user.role < Role.tutor.rank()
+      and (old db).dragon(user.id, number) is some(own)
+      and own.level.allows(example.problem))
+
+  // An example that's refused, right or wrong, isn't saved or counted.
+  claim if fails { identical(db, old db) }
 
   // The reply and the saved dragon come from one lesson, on the example that was sent.
   claim if succeeds {
@@ -90,6 +96,10 @@ export mutation teach(
   claim db.dragons.differs_only_at((old db).dragons, (tx.user_id, number))
 
   var pupil = access.dragon_to_teach(db, user, number)
+  if not pupil.level.allows(example.problem) {
+    fail calls.invalid("{pupil.name}'s numbers only go up to {pupil.level.max_number}.")
+  }
+
   spec untaught = pupil
   prove (old db).dragon(user.id, number) is some(saved) and identical(saved, untaught)
   outcome = pupil.teach(example, tx.now)

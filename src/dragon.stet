@@ -1,6 +1,7 @@
 // A dragon, as it's saved, and how it learns. Its method isn't saved, but is worked out from its
 // examples each time, so the two can't disagree.
 import ../share/colors { Color }
+import ../share/levels { Level }
 import ../share/methods { Method }
 import ../share/subtraction { Example, Fault }
 
@@ -21,44 +22,54 @@ pub data Dragon {
   name: DragonName,
   color: Color,
   hatched_at: Moment,
-  lessons: List<Lesson> = [],  // oldest first
-  slips: List<Slip> = [],      // only the latest, oldest first
+  level: Level = :four_digits,  // for dragons that were saved before there were levels
+  lessons: List<Lesson> = [],   // oldest first
+  slips: List<Slip> = [],       // only the latest, oldest first
   slip_count: Int = 0,
   tries_since_cure: Int = 0,
-}
+} where lessons.all(lesson => level.allows(lesson.example.problem))
 
-// Whether it reproduces every one of the examples, and no method before it on the list does.
-spec fn is_simplest(method: Method, lessons: [Lesson]) -> Bool {
-  every lesson in lessons { method.work(lesson.example.problem) == lesson.example }
+// Whether it's the first method on the level's list that reproduces every one of the examples.
+spec fn is_simplest(method: Method, level: Level, lessons: [Lesson]) -> Bool {
+  level.has(method)
+    and every lesson in lessons { method.work(lesson.example.problem) == lesson.example }
     and every simpler: Method {
       Int(simpler) >= Int(method)
+        or not level.has(simpler)
         or any lesson in lessons { simpler.work(lesson.example.problem) != lesson.example }
     }
 }
 
-fn simplest_method(lessons: [Lesson]) -> Method {
+fn simplest_method(level: Level, lessons: [Lesson]) -> Method {
   claim never panics
-  claim is_simplest(result, lessons)
+  claim is_simplest(result, level, lessons)
 
   // There always is one, since every lesson is right, and the last method reproduces those.
-  Method.all.first_where(method => lessons.all(it => method.reproduces(it.example))) else never
+  Method.all.first_where(method => {
+    level.has(method) and lessons.all(it => method.reproduces(it.example))
+  }) else never
 }
 
 pub fn Dragon.method(self) -> Method {
-  // It reproduces every example that was accepted, and no method before it on the list does.
+  // It's on the level's list and reproduces every example that was accepted, and no method before
+  // it on that list does.
+  claim @level.has(result)
   claim every lesson in @lessons { result.work(lesson.example.problem) == lesson.example }
   claim every simpler: Method {
     Int(simpler) >= Int(result)
+      or not @level.has(simpler)
       or any lesson in @lessons { simpler.work(lesson.example.problem) != lesson.example }
   }
 
-  simplest_method(@lessons)
+  simplest_method(@level, @lessons)
 }
 
 pub fn Dragon.is_grown(self) -> Bool { @method() is :correct }
 
 // The method that it had when it had accepted this many examples.
-pub spec fn Dragon.method_after(self, count: Int) -> Method { simplest_method(@lessons[..count]) }
+pub spec fn Dragon.method_after(self, count: Int) -> Method {
+  simplest_method(@level, @lessons[..count])
+}
 
 // A lesson cured a muddle if the dragon had that at the time, and would have got the lesson wrong.
 pub spec fn Dragon.cure_by(self, index: Int) -> Method? {
@@ -95,14 +106,17 @@ pub fn Dragon.history(self) -> List<Method> {
   claim result.size == @lessons.size + 1
   claim every count in 0..result.size { result[count] == @method_after(count) }
 
-  var method = simplest_method([]), history: List<Method> = [method]
+  var method = simplest_method(@level, []), history: List<Method> = [method]
   for index, lesson in @lessons {
     invariant method == @method_after(index) and history.size == index + 1
 
     // The method is only looked for again after a cure, since no other lesson changes it.
     proof @changes_at_cures(index)
 
-    if not method.reproduces(lesson.example) { method = simplest_method(@lessons[..index + 1]) }
+    if not method.reproduces(lesson.example) {
+      method = simplest_method(@level, @lessons[..index + 1])
+    }
+
     history.push(method)
   }
 
@@ -125,6 +139,8 @@ pub fn Dragon.last_active(self) -> Moment {
 pub type Outcome = sent_back(Fault) | repeated | no_room | accepted | cured(Method)
 
 pub fn Dragon.teach(edit self, example: Example, now: Moment) -> Outcome {
+  require @level.allows(example.problem)
+
   // The other claims say nothing of a call that panics.
   claim never panics except [count_up]
 
@@ -187,7 +203,7 @@ pub fn Dragon.teach(edit self, example: Example, now: Moment) -> Outcome {
     }
 
   claim if result is not (:repeated | :no_room) { @last_active() >= now }
-  claim (@name, @color, @hatched_at) == old (@name, @color, @hatched_at)
+  claim (@name, @color, @hatched_at, @level) == old (@name, @color, @hatched_at, @level)
 
   if example.fault() is some(fault) {
     @remember_slip(Slip { example, at: now })
@@ -214,6 +230,18 @@ pub fn Dragon.taught(self, example: Example, now: Moment) -> (Dragon, Outcome) {
   var pupil = copy self
   outcome = pupil.teach(example, now)
   (pupil, outcome)
+}
+
+// A child is never stuck for good. The last clue is within the level, and teaching it moves the
+// dragon along its list, however full its notebook is. This is only a proof.
+pub fn Dragon.grows_by_last_clue(self, now: Moment) -> ProofOnly<Bool> {
+  claim result
+
+  if @is_grown() { return proof_only(true) }
+  clue = @level.telltale(@method())
+  if not @level.allows(clue) { return proof_only(false) }
+  (wiser, _) = @taught(clue.solved(), now)
+  proof_only(Int(wiser.method()) > Int(@method()))
 }
 
 fn Dragon.remember_slip(edit self, slip: Slip) {

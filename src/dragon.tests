@@ -1,22 +1,37 @@
-import ../share/methods { muddles }
 import ../share/subtraction { Number, Problem, written }
 
-pub fn hatchling() -> Dragon {
-  Dragon { name: "Pip", color: :moss, hatched_at: Moment.epoch() }
+pub fn hatchling(level: Level = :four_digits) -> Dragon {
+  Dragon { name: "Pip", color: :moss, hatched_at: Moment.epoch(), level }
 }
 
 pub fn solved(top: Number, bottom: Number) -> Example { Problem { top, bottom }.solved() }
 
 fn Dragon.show(edit self, example: Example) -> Outcome { @teach(example, Moment.epoch()) }
 
-test "a dragon can meet every muddle in turn, and be cured of each" {
-  var pip = hatchling()
-  for muddle in muddles {
+test "a dragon can meet every muddle on its list in turn, and be cured of each" {
+  level = each(Level.all)
+  var pip = hatchling(level: level)
+  for muddle in level.muddles() {
     expect pip.method() == muddle
-    expect pip.show(muddle.telltale().solved()) == :cured(muddle)
+    expect pip.show(level.telltale(muddle).solved()) == :cured(muddle)
   }
 
   expect pip.is_grown()
+}
+
+test "five 2-digit examples grow a 2-digit dragon, and leave any other with One and Done" {
+  level = each(Level.all)
+  var pip = hatchling(level: level)
+  expect pip.show(solved(6, 2)) == :cured(:adds)
+  expect pip.show(solved(52, 17)) == :cured(:flips)
+  expect pip.show(solved(58, 23)) == :cured(:always_borrows)
+  expect pip.show(solved(47, 5)) == :cured(:stops_early)
+  outcome = pip.show(solved(57, 20))
+  if level is :two_digits {
+    expect outcome == :cured(:zero_gobbles) and pip.is_grown()
+  } else {
+    expect outcome is :accepted and pip.method() is :borrows_once
+  }
 }
 
 test "one clever example can rule out every muddle" {

@@ -3,7 +3,6 @@ import calls { Edit }
 import test_tabs { BrowserTab, css, open_tab }
 import server/scenarios { TestClient, becomes_true, consistently, kill, served_routes, start, wait }
 import ./account { sign_in_by_form, signed_in }
-import ./classroom
 import ./den { dragon_of, with_dragon }
 import ./dragon { solved }
 import ./main { play }

@@ -90,10 +90,11 @@ pub State is saved_state.Stored {
       later = new_row else return false
       earlier.read(private_rows.read_as(earlier.owner)) is some(old_dragon)
         and later.read(private_rows.read_as(later.owner)) is some(new_dragon)
+        and new_dragon.level == old_dragon.level
         and new_dragon.remembers_all_of(old_dragon)
     })
 
-    kept_examples = tx.keeps_rule("a dragon never forgets an example", remembers)
+    kept_examples = tx.keeps_rule("a dragon keeps its level and its examples", remembers)
     proved require kept_examples
 
     is_tutors_homework = homework.all_changes(before.homework, (_, _, _) => is_tutor)

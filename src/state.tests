@@ -1,5 +1,6 @@
 // These tests break each rule in `State.rules` on purpose. The mutations never do, so nothing else
 // would notice if a rule were weakened or removed.
+import ../share/levels { Level }
 import ./dragon { hatchling, solved }
 import ./homework { sheet_of }
 
@@ -63,6 +64,13 @@ test "a dragon never forgets an example" {
   forgetful = Private("ann", if each(true, false) { hatchling() } else { taught(9, 4) })
   expect not is_allowed("ann", :child, db => db.dragons.put(("ann", 1), forgetful))
   expect not is_allowed("ann", :child, db => db.dragons.remove(("ann", 1)))
+}
+
+test "a dragon keeps its level" {
+  level = each(Level.all)
+  moved = Private("ann", Dragon { ..taught(7, 3), level })
+  expect is_allowed("ann", :child, db => db.dragons.put(("ann", 1), moved))
+    == (level is :four_digits)
 }
 
 test "only a tutor can change the homework" {

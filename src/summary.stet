@@ -1,5 +1,6 @@
 // How a dragon is getting on, as its child and the tutor are shown it.
 import ../share/colors { Color }
+import ../share/levels { Level }
 import ../share/methods { Method, muddles }
 import ./dragon { Dragon }
 
@@ -7,9 +8,10 @@ pub data Summary {
   number: Int,
   name: Text,
   color: Color,
+  level: Level,
   method: Method,
 
-  // The muddles that it had once. It skipped any others that come before its method.
+  // The muddles that it had once. It skipped any others on its list that come before its method.
   cured: List<Method>,
   lesson_count: Int,
   slip_count: Int,
@@ -21,6 +23,7 @@ pub data Summary {
 pub spec fn Summary.describes(self, dragon: Dragon) -> Bool {
   @name == dragon.name
     and @color == dragon.color
+    and @level == dragon.level
     and @method == dragon.method()
     and every muddle: Method { @cured.has(muddle) == dragon.was_cured_of(muddle) }
     and @lesson_count == dragon.lessons.size
@@ -59,6 +62,7 @@ pub fn Summary.new(number: Int, dragon: Dragon) -> Summary {
     number,
     name: dragon.name,
     color: dragon.color,
+    level: dragon.level,
     method,
     cured: muddles.filter(muddle => muddle != method and history.has(muddle)),
     lesson_count: dragon.lessons.size,

@@ -14,7 +14,7 @@ view GuideScreen() at "/muddles" in TutorShell {
   </hgroup>
   <div class="muddle-cards">
     for method in Method.all {
-      <MuddleCard muddle={method}>
+      <MuddleCard muddle={method} level={:four_digits}>
         if method is not :correct { <p class="muted">"Cured by {wording.remedy(method)}."</p> }
       </MuddleCard>
     }

@@ -48,7 +48,7 @@ fn speech(dragon: Summary, cue: Cue, fault: Fault?) -> Text {
     _ if dragon.method is :correct => greeting(dragon)
     :first_clue => "Here's my way. {wording.belief(dragon.method)}"
     :second_clue => "Try showing me {wording.remedy(dragon.method)}."
-    :last_clue => "How would you do {dragon.method.telltale().text()}?"
+    :last_clue => "How would you do {dragon.level.telltale(dragon.method).text()}?"
   }
 }
 

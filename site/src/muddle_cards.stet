@@ -1,5 +1,6 @@
 // A card for each muddle, with a problem that it gets wrong.
-import ../../share/methods { Method, muddles }
+import ../../share/levels { Level }
+import ../../share/methods { Method }
 import ../../src/summary { Summary }
 import ./sum { DragonSum }
 import ./trail { Standing, Stone, standing }
@@ -8,10 +9,12 @@ import ./wording
 // A child only sees the muddles that their dragon has beaten, so as not to spoil the hunt.
 pub view MuddleBook(dragon: Summary, shows_all: Bool) {
   <div class="muddle-cards">
-    for muddle in muddles {
+    for muddle in dragon.level.muddles() {
       where_it_stands = standing(dragon, muddle)
       if shows_all or where_it_stands is :cured | :skipped {
-        <MuddleCard muddle={muddle}><Status standing={where_it_stands}/></MuddleCard>
+        <MuddleCard muddle={muddle} level={dragon.level}>
+          <Status standing={where_it_stands}/>
+        </MuddleCard>
       } else {
         <article class="muddle secret">
           <h3>"A secret muddle"</h3>
@@ -22,14 +25,14 @@ pub view MuddleBook(dragon: Summary, shows_all: Bool) {
   </div>
 }
 
-pub view MuddleCard(muddle: Method, children: view()) {
+pub view MuddleCard(muddle: Method, level: Level, children: view()) {
   <article class="muddle" id="about-{muddle.name}">
     <div>
-      <h3>"{Int(muddle) + 1}. {wording.title(muddle)}"</h3>
+      <h3>"{level.beaten(muddle) + 1}. {wording.title(muddle)}"</h3>
       <p>"“{wording.belief(muddle)}”"</p>
       children()
     </div>
-    <div class="example"><DragonSum method={muddle} problem={muddle.telltale()}/></div>
+    <div class="example"><DragonSum method={muddle} problem={level.telltale(muddle)}/></div>
   </article>
 }
 

@@ -1,5 +1,6 @@
 // A dragon's notebook, as its child or a tutor reads it.
 import widgets/tabs
+import ../../share/levels { Level }
 import ../../share/methods { Method, muddles }
 import ../../share/sheets { score }
 import ../../src/classroom
@@ -32,13 +33,13 @@ view ChildsNotebook(id: Text, dragon: Int? = none) at "/class/{id}" in TutorShel
 
   <Cover book={@book} child={@child} sheets={@sheets} address="/class/{id}"/>
   <div class="advice">
-    <Diagnosis method={@book.dragon.method}/>
+    <Diagnosis method={@book.dragon.method} level={@book.dragon.level}/>
     <NoteForm child_id={id} child_name={@child} saved={@note}/>
   </div>
   <Chapters book={@book} sheets={@sheets} is_for_tutor={true}/>
 }
 
-view Diagnosis(method: Method) {
+view Diagnosis(method: Method, level: Level) {
   <div class="card diagnosis">
     if method is :correct {
       <h2>"Fully grown"</h2>
@@ -47,7 +48,7 @@ view Diagnosis(method: Method) {
       <h2>"Its muddle now: {wording.title(method)}"</h2>
       <p>"“{wording.belief(method)}”"</p>
       <p class="muted">
-        "The cure is {wording.remedy(method)}, such as " <b>{method.telltale().text()}</b> "."
+        "The cure is {wording.remedy(method)}, such as " <b>{level.telltale(method).text()}</b> "."
       </p>
     }
   </div>
