@@ -8,7 +8,7 @@ pub table Level | label: Str | max_number: Number {
   four_digits   | "4 digits" | 9_999
 }
 
-// This is the level of a child who hasn't been given one, and of dragons from before levels.
+// This is the level of a child until a tutor chooses another.
 pub const default_level = Level.four_digits
 
 pub fn Level.allows(self, problem: Problem) -> Bool {

@@ -3,6 +3,7 @@
 import calls
 import server/backend { User }
 import server/private_rows { Private }
+import ../share/levels { Level, default_level }
 import ./dragon { Dragon }
 import ./roles { Role }
 import ./state { NoteText, State }
@@ -78,4 +79,10 @@ pub fn note(db: State, user: User, child_id: Str) -> NoteText {
   if not may_see(user, child_id) { return "" }
   stored = db.notes.get(child_id) else return ""
   open(user, child_id, stored)?.text else ""
+}
+
+pub fn level(db: State, user: User, child_id: Str) -> Level {
+  if not may_see(user, child_id) { return default_level }
+  stored = db.levels.get(child_id) else return default_level
+  open(user, child_id, stored)?.level else default_level
 }

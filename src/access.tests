@@ -1,9 +1,11 @@
 import calls { Edit }
 import server/access_test { Customer }
-import server/scenarios { TestClient, anonymous }
+import server/scenarios { Reply, TestClient, anonymous }
 import server/two_worlds
+import ../share/levels { Level }
 import ../share/subtraction { written }
 import ./account { joined, signed_in }
+import ./classroom
 import ./den { with_dragon }
 import ./dragon { solved }
 import ./homework { set_homework }
@@ -94,10 +96,7 @@ test "a child can't tell that they have a namesake" with scenarios {
       () => admin.post_call(Server.people.invite("Bo", "child@example.com", :child)),
       () => admin.post_call(Server.people.invite("Al", "child@example.com", :child)),
     )
-    bo_id = id_of(admin, "bo")
-    pry(bo, bo_id)
-    writing = Server.notes.write(bo_id, Edit.of("", "Well done!"))
-    for sender in [bo, anonymous(), admin] { _ = sender.post_call(writing) }
+    pry(bo, id_of(admin, "bo"))
   })
 }
 
@@ -111,6 +110,31 @@ test "another child can't tell what the tutor wrote in a note" with scenarios {
   })
 }
 
+test "another child can't tell what level a child was invited at, or has been moved to"
+    with scenarios {
+  set_time_limit(5m)
+  is_moved = each(false, true)
+  two_worlds.run(play, worlds => {
+    (admin, bo) = (signed_in("admin"), joined("bo"))
+    if is_moved { _ = with_dragon("ann", "Pip") }
+    _ = worlds.secretly_either(
+      owner: admin,
+      outsiders: [bo, anonymous()],
+      () => give_level(admin, is_moved, :two_digits),
+      () => give_level(admin, is_moved, :three_digits),
+    )
+    pry(bo, id_of(admin, "ann"))
+  })
+}
+
+fn give_level(admin: TestClient, is_moved: Bool, level: Level) -> Reply {
+  if is_moved {
+    return admin.post_call(Server.classroom.set_level(id_of(admin, "ann"), level))
+  }
+
+  admin.post_call(Server.people.invite("Ann", "ann@example.com", :child, level: level))
+}
+
 // Asks for a child's notebook in each way, both before and after the outsider has a dragon.
 fn pry(outsider: TestClient, child_id: Text) {
   readings = [none, some(0), some(1), some(2), some(3)].map(n => Server.notebook.read(child_id, n))
@@ -119,11 +143,14 @@ fn pry(outsider: TestClient, child_id: Text) {
   for reading in readings { _ = outsider.post_call(reading) }
 }
 
-// The tests can't make up a valid example, or the code that sets a password, by themselves.
+// The tests can't make up a valid example or note, or the code that sets a password, by themselves.
 fn play_a_little(outsider: TestClient) {
   outsider.send(Server.den.hatch(:sky, "Zog"))
   _ = outsider.send(Server.den.teach(1, solved(52, 17)))
   _ = anonymous().post_call(Server.den.teach(1, solved(52, 17)))
+  admin = signed_in("admin")
+  writing = Server.notes.write(id_of(admin, "bo"), Edit.of("", "Well done!"))
+  for sender in [outsider, anonymous(), admin] { _ = sender.post_call(writing) }
   _ = invited("cy")
 }
 

@@ -3,6 +3,7 @@ import calls
 import server/backend { Tx, User }
 import server/private_rows { Private }
 import ../share/colors { Color }
+import ../share/levels { Level }
 import ../share/subtraction { Example }
 import ./access
 import ./dragon { Dragon }
@@ -31,16 +32,27 @@ export query mine(user: User, db: State) -> Summary? {
   Summary(number, saved)
 }
 
-// A child has one dragon to teach at a time. Once it's grown, they may start again with another.
+// The level that the child's next dragon would have.
+export query my_level(user: User, db: State) -> Level {
+  claim succeeds and result == db.level(user.id)
+
+  access.level(db, user, user.id)
+}
+
+// A child has one dragon to teach at a time. Once it's grown, or while it isn't at their level, they
+// may start again with another.
 export mutation hatch(user: User, edit db: State, edit tx: Tx, color: Color, name: DragonName) {
   spec count = (old db).newest_number(user.id)
+  spec childs_level = (old db).level(user.id)
   claim succeeds
     == (user.role < Role.tutor.rank()
       and count < 25
-      and if (old db).dragon(user.id, count) is some(newest) { newest.method() is :correct })
+      and if (old db).dragon(user.id, count) is some(newest) {
+        newest.method() is :correct or newest.level != childs_level
+      })
 
   claim if succeeds {
-    db.dragon(tx.user_id, count + 1) == Dragon { name, color, hatched_at: tx.now }
+    db.dragon(tx.user_id, count + 1) == Dragon { name, color, hatched_at: tx.now, level: childs_level }
   }
 
   claim if succeeds {
@@ -48,8 +60,9 @@ export mutation hatch(user: User, edit db: State, edit tx: Tx, color: Color, nam
   }
 
   access.check_is_child(user)
+  level = access.level(db, user, user.id)
   newest = access.newest_dragon(db, user, user.id)
-  if newest is some((_, pupil)) and not pupil.is_grown() {
+  if newest is some((_, pupil)) and pupil.level == level and not pupil.is_grown() {
     fail calls.invalid("You already have {pupil.name} to look after.")
   }
 
@@ -58,7 +71,7 @@ export mutation hatch(user: User, edit db: State, edit tx: Tx, color: Color, nam
     fail calls.invalid("You've raised {max_dragons} dragons, and there are no eggs left!")
   }
 
-  hatchling = Dragon { name, color, hatched_at: tx.now }
+  hatchling = Dragon { name, color, hatched_at: tx.now, level }
   db.dragons.insert((tx.user_id, number), Private(tx.user_id, hatchling))
 }
 

@@ -5,14 +5,14 @@ import ../share/subtraction { Fault, Number, written }
 import ./account { join_by_form, joined, signed_in }
 import ./dragon { solved }
 import ./main { play }
-import ./people { id_of }
+import ./people { id_of, invited }
 import ./notebook
 
 with scenarios
 
 // Has a child join and hatch a dragon, and teach it these problems.
-pub fn with_dragon(child: Str, name: DragonName, lessons: [(Number, Number)] = []) -> TestClient {
-  client = joined(child)
+pub fn with_dragon(child: Str, name: DragonName, lessons: [(Number, Number)] = [], level: Level = :four_digits) -> TestClient {
+  (client, _) = invited(child, level: level)
   client.send(Server.den.hatch(:moss, name))
   for (top, bottom) in lessons {
     _ = client.send(Server.den.teach(1, solved(top, bottom)))

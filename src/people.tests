@@ -8,9 +8,14 @@ import ./roles { Role }
 
 // Returns someone whom the admin has invited, and their account's id. `name` begins their address,
 // and is also what they're called unless that's given.
-pub fn invited(name: Str, role: Role = :child, called: Str? = none) -> (TestClient, Text) {
+pub fn invited(
+  name: Str,
+  role: Role = :child,
+  called: Str? = none,
+  level: Level = :four_digits,
+) -> (TestClient, Text) {
   (admin, since) = (signed_in("admin"), checkpoint())
-  admin.send(Server.people.invite(called else name, "{name}@example.com", role))
+  admin.send(Server.people.invite(called else name, "{name}@example.com", role, level: level))
   anonymous().send(Server.reset.set_password(mailed_code(name, since), "a-password"))
   (signed_in(name), id_of(admin, name))
 }

@@ -5,6 +5,7 @@
 import server/backend { Tx, User }
 import server/private_rows { Private }
 import ../share/colors { Color }
+import ../share/levels { Level }
 import ../share/subtraction { Example }
 import ./account
 import ./den
@@ -13,7 +14,7 @@ import ./homework { ListedSheet }
 import ./notebook
 import ./notes
 import ./roles { Role }
-import ./state { Note, State, UserName }
+import ./state { Note, Placement, State, UserName }
 import ./summary { Summary }
 
 // A row to add or replace, or with none, to remove. A run of these makes any difference at all to
@@ -22,6 +23,7 @@ pub type Secret =
   | name(UserName?)
   | dragon(number: Int, row: Private<Dragon>?)
   | note(Private<Note>?)
+  | level(Private<Placement>?)
 
 type Reply<T, E> = replied(T) | refused(E)
 
@@ -38,6 +40,8 @@ fn changed(db: State, child_id: Str, secret: Secret) -> State {
     :dragon(number, none) => other.dragons.remove((child_id, number))
     :note(some(row)) => other.notes.put(child_id, row)
     :note(none) => other.notes.remove(child_id)
+    :level(some(row)) => other.levels.put(child_id, row)
+    :level(none) => other.levels.remove(child_id)
   }
 
   other
@@ -49,8 +53,8 @@ fn is_hidden_from(user: User, child_id: Str) -> Bool {
 }
 
 // The queries that take no arguments.
-fn home_screen(db: State, user: User) -> (Text, Summary?, Text, List<ListedSheet>) {
-  (account.my_name(user, db), den.mine(user, db), notes.mine(user, db), homework.list(user, db))
+fn home_screen(db: State, user: User) -> (Text, Summary?, Level, Text, List<ListedSheet>) {
+  (account.my_name(user, db), den.mine(user, db), den.my_level(user, db), notes.mine(user, db), homework.list(user, db))
 }
 
 pub fn home_screen_tells_nothing(

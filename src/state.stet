@@ -4,6 +4,7 @@ import server/members
 import server/private_rows { Private }
 import server/saved_state
 import server/store
+import ../share/levels { Level }
 import ../share/sheets { Sheet }
 import ./dragon { Dragon }
 import ./roles { Role }
@@ -15,6 +16,7 @@ pub type UserName = Text
 pub type NoteText = Text where it.char_count() <= 300, "Keep the note to 300 characters."
 
 pub data Note { text: NoteText }
+pub data Placement { level: Level }
 pub data Assignment { sheet: Sheet, set_at: Moment }
 
 pub type State {
@@ -25,6 +27,9 @@ pub type State {
   pub dragons: store.Table<(Text, Int), Private<Dragon>> = store.Table(),
   pub homework: store.Table<Text, Assignment> = store.Table(),  // by id, so the oldest is first
   pub notes: store.Table<Text, Private<Note>> = store.Table(),  // by the child's id
+
+  // By the child's id. A child from before there were levels has no row.
+  pub levels: store.Table<Text, Private<Placement>> = store.Table(),
 }
 
 pub State is store.Tables
@@ -40,6 +45,11 @@ pub spec fn State.newest_number(self, child_id: Str) -> Int { @dragons.count_in(
 pub spec fn State.note(self, child_id: Str) -> Text {
   stored = @notes.row(child_id) else return ""
   stored.read(private_rows.read_as(child_id))?.text else ""
+}
+
+pub spec fn State.level(self, child_id: Str) -> Level {
+  stored = @levels.row(child_id) else return :four_digits
+  stored.read(private_rows.read_as(child_id))?.level else :four_digits
 }
 
 pub const database = saved_state.Database<State>.new()
@@ -67,7 +77,7 @@ pub State is saved_state.Stored {
   // This runs after every change, whichever mutation, job or sign-up made it. If a rule is broken,
   // nothing is saved. state.tests breaks each one on purpose.
   fn rules(before: State, after: State, edit tx: saved_state.Tx) {
-    State { names, dragons, homework, notes } = after
+    State { names, dragons, homework, notes, levels } = after
     is_tutor = tx.role >= Role.tutor.rank()
 
     only_own_name = names.all_changes(before.names, (member_id, _, _) => member_id == tx.user_id)
@@ -107,6 +117,13 @@ pub State is saved_state.Stored {
 
     kept_notes = tx.keeps_rule("only a tutor can leave a child a note", is_tutors_note)
     proved require kept_notes
+
+    is_tutors_level = levels.all_changes(before.levels, (child_id, _, stored) => {
+      is_tutor and (stored is none or stored?.owner == child_id)
+    })
+
+    kept_levels = tx.keeps_rule("only a tutor can set a child's level", is_tutors_level)
+    proved require kept_levels
   }
 
   // This is tested on all the rows too, when the server starts on data that another build saved.

@@ -1,6 +1,5 @@
 // These tests break each rule in `State.rules` on purpose. The mutations never do, so nothing else
 // would notice if a rule were weakened or removed.
-import ../share/levels { Level }
 import ./dragon { hatchling, solved }
 import ./homework { sheet_of }
 
@@ -15,11 +14,12 @@ fn assignment(top: Int, bottom: Int) -> Assignment {
 }
 
 // Returns whether the rules let `user_id` make this edit, starting from a State in which Ann has
-// a dragon that knows 7 − 3, and a note, and there is one sheet of homework.
+// a dragon that knows 7 − 3, a note and a level, and there is one sheet of homework.
 fn is_allowed(user_id: Str, role: Role, make_edit: fn(edit State)) -> Bool {
   var before = State {}
   before.dragons.insert(("ann", 1), Private("ann", taught(7, 3)))
   before.notes.insert("ann", Private("ann", Note { text: "Well done!" }))
+  before.levels.insert("ann", Private("ann", Placement { level: :three_digits }))
   before.homework.insert("1", assignment(52, 17))
   var after = copy before, tx = saved_state.fake_tx(user_id, Moment.epoch(), role.rank())
   make_edit(edit after)
@@ -85,4 +85,13 @@ test "only a tutor can leave a note, and it belongs to the child that it's for" 
   expect not is_allowed("mo", :tutor, db => db.notes.put("ann", for_bo))
   expect not is_allowed(each("ann", "bo"), :child, db => db.notes.put("ann", for_ann))
   expect not is_allowed(each("ann", "bo"), :child, db => db.notes.remove("ann"))
+}
+
+test "only a tutor can set a level, and it belongs to the child that it's for" {
+  easy = Placement { level: :two_digits }
+  (for_ann, for_bo) = (Private("ann", easy), Private("bo", easy))
+  expect is_allowed("mo", :tutor, db => db.levels.put("ann", for_ann))
+  expect not is_allowed("mo", :tutor, db => db.levels.put("ann", for_bo))
+  expect not is_allowed(each("ann", "bo"), :child, db => db.levels.put("ann", for_ann))
+  expect not is_allowed(each("ann", "bo"), :child, db => db.levels.remove("ann"))
 }

@@ -1,5 +1,6 @@
 // The tutors' list of accounts. For anyone else the query is refused, and they get the error page.
 import widgets/dialog
+import ../../share/levels { Level, default_level }
 import ../../src/account
 import ../../src/people { Person }
 import ../../src/roles { Role }
@@ -31,6 +32,12 @@ view PeopleScreen() at "/people" in TutorShell {
           for role in Role.all.filter(it => @is_admin or it is :child) key role {
             <option value={role}>{role.name}</option>
           }
+        </select>
+      </label>
+      <label>
+        "Their level"
+        <select name="level" value={default_level}>
+          for level in Level.all key level { <option value={level}>{level.label}</option> }
         </select>
       </label>
       if @is_admin {

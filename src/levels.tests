@@ -1,0 +1,133 @@
+// A tutor sets each child's level, and a dragon takes it when it hatches.
+import tasks
+import test_tabs
+import server/scenarios { TestClient, anonymous, wait }
+import ../share/levels { Level }
+import ../share/subtraction { Number, written }
+import ./account { signed_in }
+import ./classroom
+import ./den { dragon_of, with_dragon }
+import ./dragon { solved }
+import ./main { play }
+import ./notebook
+import ./people { id_of, invited }
+
+with scenarios, test_tabs
+
+// These cure the five muddles on a 2-digit list, in turn.
+pub const five_cures: List<(Number, Number)> = [(6, 2), (52, 17), (58, 23), (47, 5), (57, 20)]
+
+pub fn set_level(child: Str, level: Level) {
+  tutor = signed_in("admin")
+  tutor.send(Server.classroom.set_level(id_of(tutor, child), level))
+}
+
+fn levels_in_class(tutor: TestClient) -> List<(Text, Level)> {
+  tutor.send(Server.classroom.pupils()).map(pupil => (pupil.name, pupil.level))
+}
+
+fn invite_by_form(office: test_tabs.BrowserTab, name: Str) {
+  office.type("Their name", name)
+  office.type("Their email", "{name}@example.com")
+  office.click("Invite")
+  wait(1s)
+}
+
+test "a tutor chooses a level when inviting a child, and it's 4 digits unless they do" {
+  play(() => {
+    tutor = signed_in("admin")
+    office = tutor.open_tab("/people")
+    office.type("Their level", "2 digits")
+    invite_by_form(office, "ann")
+    invite_by_form(office, "bo")
+    expect levels_in_class(tutor) == [("ann", :two_digits), ("bo", :four_digits)]
+
+    office.type("Their level", "3 digits")
+    invite_by_form(office, "ann")
+    expect levels_in_class(tutor) == [("ann", :three_digits), ("bo", :four_digits)]
+  })
+}
+
+test "an example above a dragon's level is refused, right or wrong, and nothing is saved" {
+  (level, most) = each((Level.two_digits, 99), (:three_digits, 999))
+  play(() => {
+    ann = with_dragon("ann", "Pip", level: level)
+    before = ann.send(Server.notebook.read(none, none))
+    wait(1m)
+    for example in [solved(most + 1, 1), written(most + 1, 1, "5")] {
+      expect ann.send(Server.den.teach(1, example)) fails e
+        and e.message == "Pip's numbers only go up to {most}."
+    }
+
+    expect ann.send(Server.notebook.read(none, none)) == before
+    expect ann.send(Server.den.teach(1, solved(most, 1))) == :cured(:adds)
+  })
+}
+
+test "a dragon keeps its own limit when its child's level changes" {
+  play(() => {
+    (ann, bo) = (with_dragon("ann", "Pip", level: :two_digits), with_dragon("bo", "Zog"))
+    set_level("ann", :four_digits)
+    set_level("bo", :two_digits)
+    expect ann.send(Server.den.teach(1, solved(100, 1))) fails e and e.kind is :invalid
+    expect bo.send(Server.den.teach(1, solved(9_999, 1))) == :cured(:adds)
+  })
+}
+
+test "only a tutor can set a level, and only a child's, and only to one of the three" {
+  play(() => {
+    ((ann, ann_id), (_, bo_id)) = (invited("ann", level: :two_digits), invited("bo"))
+    tutor = signed_in("admin")
+    for id in [ann_id, bo_id] {
+      setting = Server.classroom.set_level(id, :three_digits)
+      expect ann.send(setting) fails e and e.kind is :forbidden
+      expect anonymous().send(setting) fails e and e.kind is :signed_out
+    }
+
+    for id in ["nobody", id_of(tutor, "admin")] {
+      expect tutor.send(Server.classroom.set_level(id, :two_digits)) fails e
+        and e.kind is :not_found
+    }
+
+    for level in [`1`, `5`, `"one_digit"`, `"five_digits"`] {
+      expect set_by_hand(tutor, ann_id, level) == 400
+    }
+
+    expect levels_in_class(tutor) == [("ann", :two_digits), ("bo", :four_digits)]
+    expect set_by_hand(tutor, ann_id, `"three_digits"`) == 200
+  })
+}
+
+fn set_by_hand(tutor: TestClient, id: Str, level: Str) -> Int {
+  tutor.post("/_calls/classroom/set_level", "\{\"child_id\":\"{id}\",\"level\":{level}}").status()
+}
+
+test "an egg that hatches as the level changes has the new level, or is refused" {
+  play(() => {
+    (bo, tutor) = (with_dragon("bo", "Zog"), signed_in("admin"))
+    setting = Server.classroom.set_level(id_of(tutor, "bo"), :two_digits)
+    simulate(only: [], () => {
+      replies = tasks.map_index(3, i => {
+        if i == 0 { tutor.post_call(setting) } else { bo.post_call(Server.den.hatch(:sky, "Rex")) }
+      })
+
+      hatched = replies[1..].count(reply => reply.status() == 200)
+      family = bo.send(Server.notebook.read(none, none)).family.map(it => it.level)
+      expect hatched <= 1 and family[..] == [Level.four_digits, :two_digits][..1 + hatched]
+    })
+  })
+}
+
+test "a change of level gives no 26th egg" {
+  play(() => {
+    (ann, id) = invited("ann")
+    tutor = signed_in("admin")
+    for number in 1..=25 {
+      ann.send(Server.den.hatch(:sky, "Zog"))
+      tutor.send(Server.classroom.set_level(id, Level.all[number % 2]))
+    }
+
+    expect ann.send(Server.den.hatch(:sky, "Zog")) fails e and e.message.contains("no eggs left")
+    expect dragon_of(ann).number == 25
+  })
+}
