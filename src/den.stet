@@ -39,8 +39,8 @@ export query my_level(user: User, db: State) -> Level {
   access.level(db, user, user.id)
 }
 
-// A child has one dragon to teach at a time. Once it's grown, or while it isn't at their level, they
-// may start again with another.
+// A child has one dragon to teach at a time. Once it's grown, or while it isn't at their level,
+// they may start again with another.
 export mutation hatch(user: User, edit db: State, edit tx: Tx, color: Color, name: DragonName) {
   spec count = (old db).newest_number(user.id)
   spec childs_level = (old db).level(user.id)
@@ -52,7 +52,8 @@ export mutation hatch(user: User, edit db: State, edit tx: Tx, color: Color, nam
       })
 
   claim if succeeds {
-    db.dragon(tx.user_id, count + 1) == Dragon { name, color, hatched_at: tx.now, level: childs_level }
+    db.dragon(tx.user_id, count + 1)
+      == Dragon { name, color, hatched_at: tx.now, level: childs_level }
   }
 
   claim if succeeds {

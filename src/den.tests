@@ -11,7 +11,12 @@ import ./notebook
 with scenarios
 
 // Has a child join and hatch a dragon, and teach it these problems.
-pub fn with_dragon(child: Str, name: DragonName, lessons: [(Number, Number)] = [], level: Level = :four_digits) -> TestClient {
+pub fn with_dragon(
+  child: Str,
+  name: DragonName,
+  lessons: [(Number, Number)] = [],
+  level: Level = :four_digits,
+) -> TestClient {
   (client, _) = invited(child, level: level)
   client.send(Server.den.hatch(:moss, name))
   for (top, bottom) in lessons {

@@ -54,7 +54,13 @@ fn is_hidden_from(user: User, child_id: Str) -> Bool {
 
 // The queries that take no arguments.
 fn home_screen(db: State, user: User) -> (Text, Summary?, Level, Text, List<ListedSheet>) {
-  (account.my_name(user, db), den.mine(user, db), den.my_level(user, db), notes.mine(user, db), homework.list(user, db))
+  (
+    account.my_name(user, db),
+    den.mine(user, db),
+    den.my_level(user, db),
+    notes.mine(user, db),
+    homework.list(user, db),
+  )
 }
 
 pub fn home_screen_tells_nothing(

@@ -26,7 +26,7 @@ view ErrorPage(error: CallError) at else in Layout {
     <Welcome/>
   } else {
     <main class="lost">
-      <DragonPicture color={:sky} method={:flips} mood={:puzzled}/>
+      <DragonPicture color={:sky} method={:flips} level={:four_digits} mood={:puzzled}/>
       <h1>{error.message}</h1>
       <a class="button primary" href="/">"Go home"</a>
     </main>

@@ -58,6 +58,7 @@ view Rung(method: Method, pupils: List<Pupil>) {
             <DragonPicture
               color={dragon.color}
               method={method}
+              level={dragon.level}
               mood={if is_stuck(dragon) { :puzzled } else { :curious }}
             />
             <span>{pupil.name}</span>

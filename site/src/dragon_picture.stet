@@ -1,12 +1,13 @@
 // The dragon and its egg, drawn in SVG. A dragon grows with each method that it leaves behind.
 import ../../share/colors { Color }
+import ../../share/levels { Level }
 import ../../share/methods { Method }
 
 pub type Mood = curious | puzzled | delighted
 
 // The picture is decoration, since the text beside it always says the same.
-pub view DragonPicture(color: Color, method: Method, mood: Mood = :curious) {
-  live growth = F64(Int(method)) / F64(Int(Method.correct))
+pub view DragonPicture(color: Color, method: Method, level: Level, mood: Mood = :curious) {
+  live growth = F64(level.beaten(method)) / F64(level.muddles().size)
   live size = 0.76 + 0.24 * @growth
 
   <svg class="dragon {color.name} {mood.name}" viewBox="0 0 240 220" aria-hidden="true">

@@ -53,7 +53,9 @@
 .caption p { margin: 0; font-size: 0.9rem }
 .caption :is(button, .button) { background: var(--card) }
 .caption :global(.trail) { grid-column: 1 / -1 }
-h1 { grid-column: 1 / -1; margin: 0; font-size: 1.5rem }
+.name { --gap: 0.2rem 0.6rem; grid-column: 1 / -1 }
+.level { background: var(--card) }
+h1 { margin: 0; font-size: 1.5rem }
 
 @media (max-width: 52rem) {
   .meadow {

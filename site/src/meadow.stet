@@ -15,11 +15,18 @@ pub view Meadow(dragon: Summary, edit cue: Cue, fault: Fault?) {
   <div class="meadow">
     <p id="speech" class="speech" role="status">{speech(dragon, @cue, fault)}</p>
     <div class="portrait">
-      <DragonPicture color={dragon.color} method={dragon.method} mood={mood(@cue)}/>
+      <DragonPicture
+        color={dragon.color}
+        method={dragon.method}
+        level={dragon.level}
+        mood={mood(@cue)}
+      />
     </div>
     <div class="caption">
-      <h1>{dragon.name}</h1>
-      <p>{progress_text(dragon.method)}</p>
+      <div class="name row">
+        <h1>{dragon.name}</h1><span class="badge level">{dragon.level.label}</span>
+      </div>
+      <p>{progress_text(dragon)}</p>
       if dragon.method is :correct {
         <a class="button" href="/egg"><Icon name={icons.egg}/>"New egg"</a>
       } else {
@@ -53,7 +60,10 @@ fn speech(dragon: Summary, cue: Cue, fault: Fault?) -> Text {
 }
 
 fn greeting(dragon: Summary) -> Text {
-  if dragon.method is :correct { return "I can do any subtraction now. Thank you, teacher!" }
+  if dragon.method is :correct {
+    return "I can do any subtraction now{wording.limit(dragon.level)}. Thank you, teacher!"
+  }
+
   if dragon.lesson_count == 0 {
     return "Hello! I've never seen a subtraction. Will you show me one?"
   }
@@ -71,7 +81,8 @@ fn reply(dragon: Summary, outcome: Outcome, fault: Fault?) -> Text {
       "That's right, but my notebook is full. I only have room for one that I'd get wrong."
     :accepted if is_grown => "That's right, and it's just how I'd do it!"
     :accepted => "That's right, and my way gets it too, so I'll keep my way. Try a different kind!"
-    :cured(muddle) if is_grown => "{wording.realization(muddle)} Now I can do them all!"
+    :cured(muddle) if is_grown =>
+      "{wording.realization(muddle)} Now I can do them all{wording.limit(dragon.level)}!"
     :cured(muddle) =>
       "{wording.realization(muddle)} I have a new way now. I wonder if it always works?"
   }

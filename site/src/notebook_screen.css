@@ -9,6 +9,7 @@
 }
 
 .cover p { color: inherit }
+.level { background: var(--card) }
 
 .advice {
   display: grid;

@@ -1,7 +1,7 @@
 // A dragon's notebook, as its child or a tutor reads it.
 import widgets/tabs
 import ../../share/levels { Level }
-import ../../share/methods { Method, muddles }
+import ../../share/methods { Method }
 import ../../share/sheets { score }
 import ../../src/classroom
 import ../../src/homework { ListedSheet }
@@ -12,7 +12,7 @@ import ./dragon_picture { DragonPicture }
 import ./entries { AcceptedEntries, SentBackEntries }
 import ./layout { Shell, TutorShell }
 import ./muddle_cards { MuddleBook }
-import ./trail { Trail }
+import ./trail { Trail, progress }
 import ./tutor_note { NoteForm }
 import ./wording
 
@@ -43,7 +43,7 @@ view Diagnosis(method: Method, level: Level) {
   <div class="card diagnosis">
     if method is :correct {
       <h2>"Fully grown"</h2>
-      <p>"It has no muddles left, and gets every problem right."</p>
+      <p>"It has no muddles left, and gets every problem right{wording.limit(level)}."</p>
     } else {
       <h2>"Its muddle now: {wording.title(method)}"</h2>
       <p>"“{wording.belief(method)}”"</p>
@@ -60,13 +60,15 @@ view Cover(book: Notebook, child: Str, sheets: List<ListedSheet>, address: Href)
 
   <title>"{@dragon.name}'s notebook"</title>
   <div class="cover">
-    <DragonPicture color={@dragon.color} method={@dragon.method}/>
+    <DragonPicture color={@dragon.color} method={@dragon.method} level={@dragon.level}/>
     <div class="stack">
       <hgroup>
         <h1>"{@dragon.name}'s notebook"</h1>
         <p>"Taught by {child}. Other children can't see this."</p>
       </hgroup>
-      <Trail dragon={@dragon}/>
+      <div class="row">
+        <span class="badge level">{@dragon.level.label}</span><Trail dragon={@dragon}/>
+      </div>
     </div>
   </div>
   if book.family.size > 1 {
@@ -83,7 +85,7 @@ view Cover(book: Notebook, child: Str, sheets: List<ListedSheet>, address: Href)
     </nav>
   }
   <dl class="stats">
-    <div><dt>"Muddles beaten"</dt><dd>"{Int(@dragon.method)} of {muddles.size}"</dd></div>
+    <div><dt>"Muddles beaten"</dt><dd>{progress(@dragon)}</dd></div>
     <div>
       <dt>"Homework right"</dt><dd>"{score(@dragon.method, @problems)} of {@problems.size}"</dd>
     </div>

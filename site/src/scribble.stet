@@ -1,5 +1,6 @@
 // What a child has written on the slate so far, and how that's read as an example.
 import json { Json }
+import ../../share/levels { Level }
 import ../../share/subtraction { Column, Digit, Number, Place, Problem, Working }
 
 pub data Scribble {
@@ -38,14 +39,21 @@ pub fn Scribble.write(edit self, place: Place, typed: Str) {
   @digits[Int(place)] = digits.last()
 }
 
-pub type Reading = unfinished | unusable(advice: Text) | problem(Problem)
+pub type Reading = unfinished | too_big | unusable(advice: Text) | problem(Problem)
 
-pub fn read_problem(top_text: Str, bottom_text: Str) -> Reading {
+pub fn read_problem(top_text: Str, bottom_text: Str, level: Level) -> Reading {
+  claim if result is :problem(problem) { level.allows(problem) }
+
+  if is_too_big(top_text, level) or is_too_big(bottom_text, level) { return :too_big }
   if top_text.is_blank() or bottom_text.is_blank() { return :unfinished }
   (some(top), some(bottom)) = (read_number(top_text), read_number(bottom_text))
-    else return :unusable("Use whole numbers from 0 to 9999.")
+    else return :unusable("Use whole numbers from 0 to {level.max_number}.")
   if bottom > top { return :unusable("Put the bigger number first.") }
   :problem(Problem { top, bottom })
+}
+
+fn is_too_big(text: Str, level: Level) -> Bool {
+  text.trim().to_int() is some(number) and number > level.max_number
 }
 
 fn read_number(text: Str) -> Number? { Number.of(try text.trim().to_int()) }

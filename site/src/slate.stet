@@ -12,7 +12,7 @@ pub view Slate(dragon: Summary, edit fault: Fault?, on.outcome: Outcome, on.ask:
   // This outlasts a link and a reload. It's the child's own, and goes when they sign out.
   live kept = storage.slot("slate", Work {}, area: :session)
   live work = @kept.value
-  live reading = read_problem(@work.top, @work.bottom)
+  live reading = read_problem(@work.top, @work.bottom, dragon.level)
 
   // Working is for one problem, so it's rubbed out when that changes.
   fn set_problem(top: Str, bottom: Str) {
@@ -64,6 +64,9 @@ pub view Slate(dragon: Summary, edit fault: Fault?, on.outcome: Outcome, on.ask:
         :unfinished => <p class="muted">
           "Type two numbers, and they'll line up here. If a column needs more on top, press its Borrow button."
         </p>
+        :too_big => <p role="alert">
+          "{dragon.name}'s numbers only go up to {dragon.level.max_number}."
+        </p>
         :unusable(advice) => <p role="alert">{advice}</p>
         :problem(problem) => <Workings
           problem={problem}
@@ -82,7 +85,9 @@ pub view Slate(dragon: Summary, edit fault: Fault?, on.outcome: Outcome, on.ask:
       >
         <Icon name={icons.eye}/>"Let {dragon.name} try it"
       </button>
-      <button class="primary big"><Icon name={icons.sparkles}/>"Teach {dragon.name}"</button>
+      <button class="primary big" disabled={@reading is :too_big}>
+        <Icon name={icons.sparkles}/>"Teach {dragon.name}"
+      </button>
     </footer>
   </form>
 }

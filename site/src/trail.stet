@@ -1,6 +1,6 @@
-// How far a dragon has come along the list of muddles.
+// How far a dragon has come along its list of muddles.
 import icons { Icon }
-import ../../share/methods { Method, muddles }
+import ../../share/methods { Method }
 import ../../src/summary { Summary }
 
 // A dragon skips a muddle if an earlier example has already ruled it out.
@@ -20,11 +20,15 @@ pub fn standing(dragon: Summary, muddle: Method) -> Standing {
   if Int(muddle) < Int(dragon.method) { :skipped } else { :ahead }
 }
 
-pub fn progress_text(method: Method) -> Text { "{Int(method)} of {muddles.size} muddles beaten" }
+pub fn progress(dragon: Summary) -> Text {
+  "{dragon.level.beaten(dragon.method)} of {dragon.level.muddles().size}"
+}
+
+pub fn progress_text(dragon: Summary) -> Text { "{progress(dragon)} muddles beaten" }
 
 pub view Trail(dragon: Summary) {
-  <div class="trail" role="img" aria-label={progress_text(dragon.method)}>
-    for muddle in muddles { <Stone standing={standing(dragon, muddle)}/> }
+  <div class="trail" role="img" aria-label={progress_text(dragon)}>
+    for muddle in dragon.level.muddles() { <Stone standing={standing(dragon, muddle)}/> }
   </div>
 }
 

@@ -40,6 +40,7 @@ pub view Watch(dragon: Summary, problems: List<Problem>, on.close) {
       <DragonPicture
         color={dragon.color}
         method={dragon.method}
+        level={dragon.level}
         mood={mood(attempt, active is none)}
       />
       <DragonSum method={dragon.method} problem={problem} through={active}/>

@@ -12,7 +12,7 @@ pub view Welcome() {
         "Your dragon learns subtraction from your examples, and it jumps to conclusions. Spot its muddle, and find the example that cures it!"
       </p>
       <div class="scene">
-        <DragonPicture color={:ember} method={:borrows_once} mood={:puzzled}/>
+        <DragonPicture color={:ember} method={:borrows_once} level={:four_digits} mood={:puzzled}/>
         <div class="page">
           <DragonSum method={:flips} problem={Problem { top: 52, bottom: 17 }}/>
         </div>

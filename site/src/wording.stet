@@ -1,4 +1,5 @@
 // What the game says about each method, and about a faulty column.
+import ../../share/levels { Level }
 import ../../share/methods { Method, muddles }
 import ../../share/subtraction { Example, Fault, Place, Problem }
 
@@ -83,6 +84,18 @@ spec fn fits_remedy(muddle: Method, problem: Problem) -> Bool {
 // A child who follows the clue is never told that the dragon already gets that one right.
 pub proof fn each_remedy_works(muddle: Method, problem: Problem) {
   claim if fits_remedy(muddle, problem) { not muddle.solves(problem) }
+}
+
+// The second clue can be followed within the level, since the last clue's problem fits it.
+pub proof fn each_remedy_can_be_followed(level: Level, muddle: Method) {
+  claim if level.has(muddle) and muddle is not (:adds | :correct) {
+    fits_remedy(muddle, level.telltale(muddle)) and level.allows(level.telltale(muddle))
+  }
+}
+
+// This follows a boast about what a grown dragon can do, if there are bigger numbers to come.
+pub fn limit(level: Level) -> Text {
+  if level is :four_digits { "" } else { ", with numbers up to {level.max_number}" }
 }
 
 pub fn fault_label(fault: Fault) -> Text {
