@@ -1,4 +1,5 @@
 // A sheet of homework, as the tutor writes it.
+import ./levels { Level }
 import ./methods { Method, muddles }
 import ./subtraction { Problem }
 
@@ -10,6 +11,14 @@ pub type Title = Text
 pub type Problems = List<Problem> where 1 <= it.size <= max_problems, "Set from 1 to 20 problems."
 
 pub data Sheet { title: Title, problems: Problems }
+
+// The problems that a dragon at this level does, in their order.
+pub fn problems_at(level: Level, problems: [Problem]) -> List<Problem> {
+  claim result == problems.filter(problem => problem.top <= level.max_number)
+  claim every problem in result { level.allows(problem) }
+
+  problems.filter(problem => level.allows(problem))
+}
 
 // How many of the problems a dragon with this method gets right, with their working.
 pub fn score(method: Method, problems: [Problem]) -> Int {

@@ -1,19 +1,24 @@
 // A dragon's answers to the homework, marked.
 import icons { Icon }
-import ../../share/sheets { Sheet, score }
+import ../../share/levels { Level }
+import ../../share/sheets { Problems, Sheet, problems_at, score }
 import ../../share/subtraction { Problem }
 import ../../src/homework { ListedSheet }
 import ../../src/summary { Summary }
 import ./sum { DragonSum }
 import ./watch { Watch }
 
+// Key this by the dragon's number, or another dragon would carry on with the problems being watched.
 pub view Answers(dragon: Summary, sheets: List<ListedSheet>) {
   var watching: List<Problem> = []
+  live own_sheets = sheets.filter_map(listed => cut_to_level(listed, dragon.level))
 
   if sheets.is_empty() {
     <p class="empty">"The tutor hasn't set any homework yet."</p>
+  } else if @own_sheets.is_empty() {
+    <p class="empty">"The tutor hasn't set any homework for {dragon.name}'s level yet."</p>
   }
-  for i, listed in sheets {
+  for i, listed in @own_sheets {
     <MarkedSheet
       dragon={dragon}
       sheet={listed.sheet}
@@ -24,6 +29,12 @@ pub view Answers(dragon: Summary, sheets: List<ListedSheet>) {
   if not @watching.is_empty() {
     <Watch dragon={dragon} problems={@watching} on.close={@watching = []}/>
   }
+}
+
+// The sheet with just the problems that are within the level, or none if there aren't any.
+fn cut_to_level(listed: ListedSheet, level: Level) -> ListedSheet? {
+  problems = try Problems.of(problems_at(level, listed.sheet.problems))
+  ListedSheet { ..listed, sheet: Sheet { ..listed.sheet, problems } }
 }
 
 // `on.watch` is given the problem that was chosen, and those after it.

@@ -3,7 +3,7 @@ import fields
 import extra/data_table
 import widgets/relative_time { RelativeTime }
 import ../../share/methods { Method }
-import ../../share/sheets { score }
+import ../../share/sheets { problems_at, score }
 import ../../share/subtraction { Problem }
 import ../../src/classroom { Pupil }
 import ../../src/summary { Summary }
@@ -24,6 +24,7 @@ pub data Row {
   method: Method? = none,
   method_title: Text,
   homework: Int? = none,
+  homework_total: Int = 0,
   accepted: Int? = none,
   sent_back: Int? = none,
   stuck_for: Int? = none,
@@ -32,12 +33,13 @@ pub data Row {
 
 pub Row is fields.Fields
 
-fn Row.new(pupil: Pupil, problems: [Problem]) -> Row {
+fn Row.new(pupil: Pupil, all_problems: [Problem]) -> Row {
   dragon = pupil.dragon else {
     method_title = if pupil.is_invited { "Invited" } else { "Not hatched" }
     return Row { id: pupil.id, child: pupil.name, email: pupil.email, method_title }
   }
 
+  problems = problems_at(dragon.level, all_problems)
   Row {
     id: pupil.id,
     child: pupil.name,
@@ -46,6 +48,7 @@ fn Row.new(pupil: Pupil, problems: [Problem]) -> Row {
     method: dragon.method,
     method_title: wording.title(dragon.method),
     homework: if problems.is_empty() { none } else { score(dragon.method, problems) },
+    homework_total: problems.size,
     accepted: dragon.lesson_count,
     sent_back: dragon.slip_count,
     stuck_for: if is_stuck(dragon) { dragon.tries_since_cure } else { none },
@@ -75,7 +78,7 @@ pub view ClassTable(pupils: List<Pupil>, problems: List<Problem>) {
         </a>
         "child" => <ChildName row={row}/>
         "method" => "{row.method_title}"
-        "homework" => if row.homework is some(right) { "{right} of {problems.size}" }
+        "homework" => if row.homework is some(right) { "{right} of {row.homework_total}" }
         "stuck_for" => if row.stuck_for is some(tries) {
           <span class="badge warning">"{tries} tries"</span>
         }

@@ -35,7 +35,7 @@ view HomeScreen() at "/" in Shell {
     <Den key={dragon.number} dragon={dragon}/>
     <div class="homework stack">
       <h2>"{dragon.name}'s homework"</h2>
-      <Answers dragon={dragon} sheets={@sheets}/>
+      <Answers key={dragon.number} dragon={dragon} sheets={@sheets}/>
     </div>
   } else {
     <HatchForm/>

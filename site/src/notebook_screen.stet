@@ -2,7 +2,7 @@
 import widgets/tabs
 import ../../share/levels { Level }
 import ../../share/methods { Method }
-import ../../share/sheets { score }
+import ../../share/sheets { problems_at, score }
 import ../../src/classroom
 import ../../src/homework { ListedSheet }
 import ../../src/notebook { Notebook }
@@ -56,7 +56,7 @@ view Diagnosis(method: Method, level: Level) {
 
 view Cover(book: Notebook, child: Str, sheets: List<ListedSheet>, address: Href) {
   live dragon = book.dragon
-  live problems = sheets.flat_map(listed => listed.sheet.problems)
+  live problems = problems_at(@dragon.level, sheets.flat_map(listed => listed.sheet.problems))
 
   <title>"{@dragon.name}'s notebook"</title>
   <div class="cover">
@@ -121,7 +121,7 @@ view Chapters(book: Notebook, sheets: List<ListedSheet>, is_for_tutor: Bool) {
         total={book.dragon.slip_count}
         is_for_tutor={is_for_tutor}
       />
-      :homework => <Answers dragon={book.dragon} sheets={sheets}/>
+      :homework => <Answers key={book.dragon.number} dragon={book.dragon} sheets={sheets}/>
       :muddles => <MuddleBook dragon={book.dragon} shows_all={is_for_tutor}/>
     }
   </tabs.Panel>
