@@ -37,14 +37,44 @@ pub fn muddles_shown(problems: [Problem]) -> List<Method> {
   muddles.filter(muddle => score(muddle, problems) < problems.size)
 }
 
-// Between them, these show every muddle.
-pub const suggested_problems: List<Problem> = [
-  Problem { top: 86, bottom: 32 },
-  Problem { top: 73, bottom: 28 },
-  Problem { top: 468, bottom: 35 },
-  Problem { top: 621, bottom: 347 },
-  Problem { top: 784, bottom: 250 },
-  Problem { top: 602, bottom: 238 },
-]
+// The level's muddles that would get full marks on the problems that it's given.
+pub fn muddles_missed(level: Level, problems: [Problem]) -> List<Method> {
+  claim every method: Method {
+    result.has(method)
+      == (method is not :correct
+        and level.has(method)
+        and every problem in problems { not level.allows(problem) or method.solves(problem) })
+  }
 
-expect muddles_shown(suggested_problems) == muddles
+  shown = muddles_shown(problems_at(level, problems))
+  level.muddles().filter(muddle => not shown.has(muddle))
+}
+
+// These are within the level, and between them they show every muddle on its list.
+pub fn suggested_problems(level: Level) -> List<Problem> {
+  claim every problem in result { level.allows(problem) }
+  claim every method: Method {
+    method is :correct
+      or not level.has(method)
+      or any problem in result { not method.solves(problem) }
+  }
+
+  match level {
+    :two_digits => [
+      Problem { top: 86, bottom: 32 },
+      Problem { top: 73, bottom: 28 },
+      Problem { top: 68, bottom: 5 },
+      Problem { top: 74, bottom: 50 },
+    ]
+    :three_digits | :four_digits => [
+      Problem { top: 86, bottom: 32 },
+      Problem { top: 73, bottom: 28 },
+      Problem { top: 468, bottom: 35 },
+      Problem { top: 621, bottom: 347 },
+      Problem { top: 784, bottom: 250 },
+      Problem { top: 602, bottom: 238 },
+    ]
+  }
+}
+
+expect Level.all.all(level => muddles_shown(suggested_problems(level)) == level.muddles())

@@ -1,5 +1,5 @@
-// The tutor's homework. Every dragon does every sheet with the method that it has now, so no
-// answers are saved, and none can be out of date.
+// The tutor's homework. Every dragon does the problems within its level with the method that it has
+// now, so no answers are saved, and none can be out of date.
 import calls { Edit, Seen }
 import server/backend { Staff, Tx, User }
 import ../share/sheets { Sheet }

@@ -81,3 +81,43 @@ test "a new dragon doesn't carry on with the problem that the last one was being
     expect not tab.screen().contains("621")
   })
 }
+
+fn coverage(tab: BrowserTab) -> List<Text> { tab.texts(css(".coverage li")) }
+
+test "the editor says how many problems each level gets, and which of its muddles they miss" {
+  play(() => {
+    set_mixed_and_big()
+    tab = signed_in("admin").open_tab("/homework")
+    (listed, warning) = (coverage(tab), "These muddles would still get full marks:")
+    tab.click("Edit Mixed")
+    expect coverage(tab) == [
+      "2 digits gets 2 problems. {warning} Early Nap, Hungry Zero.",
+      "3 digits gets 3 problems. {warning} One and Done, Hungry Zero, Magic Nine.",
+      "4 digits gets 4 problems. {warning} Hungry Zero.",
+    ]
+    expect listed[3..] == coverage(tab)[..]
+
+    tab.back()
+    tab.click("Edit Big")
+    expect coverage(tab)[0] == "2 digits gets none. Its dragons leave this sheet out."
+    expect coverage(tab)[1].starts_with("3 digits gets 1 problem. ")
+  })
+}
+
+test "the problems suggested for a level are within it, and catch all of its muddles" {
+  (level, most, count) =
+    each((Level.two_digits, 99, 4), (:three_digits, 999, 6), (:four_digits, 9_999, 6))
+  play(() => {
+    tutor = signed_in("admin")
+    tab = tutor.open_tab("/homework/new")
+    tab.type("Title", "Week 1")
+    tab.type("Level for suggestions", level.label)
+    tab.click("Suggest problems")
+    expect coverage(tab)[Int(level)]
+      == "{level.label} gets {count} problems. Only a fully grown dragon can get full marks."
+    tab.click("Save")
+    problems = tutor.send(Server.homework.list())[0].sheet.problems
+    expect problems.size == count and problems.all(problem => problem.top <= most)
+    expect not tab.screen().contains("may not have been saved")
+  })
+}

@@ -8,7 +8,8 @@ import ../../src/summary { Summary }
 import ./sum { DragonSum }
 import ./watch { Watch }
 
-// Key this by the dragon's number, or another dragon would carry on with the problems being watched.
+// Key this by the dragon's number, or another dragon would carry on with the problems being
+// watched.
 pub view Answers(dragon: Summary, sheets: List<ListedSheet>) {
   var watching: List<Problem> = []
   live own_sheets = sheets.filter_map(listed => cut_to_level(listed, dragon.level))

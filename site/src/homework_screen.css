@@ -9,4 +9,5 @@
   font-weight: 600;
 }
 
-.coverage { max-width: none; margin: 0; font-size: 0.9rem }
+.coverage { display: grid; gap: 0.25rem; margin: 0; padding: 0; font-size: 0.9rem; list-style: none }
+.coverage li { max-width: none; margin: 0 }

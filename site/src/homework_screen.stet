@@ -3,8 +3,8 @@ import calls
 import icons { Icon }
 import widgets/dialog
 import widgets/relative_time { RelativeTime }
-import ../../share/methods { muddles }
-import ../../share/sheets { muddles_shown }
+import ../../share/levels { Level }
+import ../../share/sheets { muddles_missed, problems_at }
 import ../../share/subtraction { Problem }
 import ../../src/homework { ListedSheet }
 import ./layout { TutorShell }
@@ -17,7 +17,9 @@ view HomeworkScreen() at "/homework" in TutorShell {
   <header>
     <hgroup>
       <h1>"Homework"</h1>
-      <p>"Every dragon does every sheet, and does it again whenever it learns something."</p>
+      <p>
+        "Every dragon does the problems within its level, and does them again whenever it learns something."
+      </p>
     </hgroup>
     <a class="button primary" href="/homework/new"><Icon name={icons.plus}/>"Set homework"</a>
   </header>
@@ -59,16 +61,27 @@ view SheetCard(listed: ListedSheet) {
   </article>
 }
 
-// Warns of any muddle that could get full marks on these problems.
+// Says how many of these problems each level gets, and warns of any muddle that could get full
+// marks.
 pub view Coverage(problems: List<Problem>) {
-  live shown = muddles_shown(problems)
-  live hidden = muddles.filter(muddle => not @shown.has(muddle))
-
-  if @hidden.is_empty() {
-    <p class="coverage success">"Only a fully grown dragon can get full marks."</p>
-  } else {
-    <p class="coverage warning">
-      "These muddles would still get full marks: {@hidden.map(wording.title).join(", ")}."
-    </p>
-  }
+  <ul class="coverage">
+    for level in Level.all key level {
+      count = problems_at(level, problems).size
+      missed = muddles_missed(level, problems)
+      <li>
+        <b>
+          "{level.label} gets {if count == 0 { "none" } else { count.with_noun("problem", "problems") }}. "
+        </b>
+        if count == 0 {
+          <span class="muted">"Its dragons leave this sheet out."</span>
+        } else if missed.is_empty() {
+          <span class="success">"Only a fully grown dragon can get full marks."</span>
+        } else {
+          <span class="warning">
+            "These muddles would still get full marks: {missed.map(wording.title).join(", ")}."
+          </span>
+        }
+      </li>
+    }
+  </ul>
 }

@@ -3,6 +3,7 @@ import drafts
 import editing { Draft }
 import icons { Icon }
 import router
+import ../../share/levels { Level, default_level }
 import ../../share/sheets { Sheet, max_problems, muddles_shown, suggested_problems }
 import ../../share/subtraction { Problem }
 import ../../src/homework
@@ -51,12 +52,13 @@ view EditSheet(id: Text) at "/homework/{id}" in TutorShell {
 }
 
 view SheetFields(edit sheet: Draft<Sheet>) {
+  var level = default_level  // This is only for the suggestions, and isn't saved.
   live problems = @sheet.problems.filter_map(row => row.value())
 
   // Blank rows make way for the suggestions, and the rest stay.
   fn suggest() {
     @sheet.problems.retain(row => not (row.top.text().is_blank() and row.bottom.text().is_blank()))
-    for problem in suggested_problems {
+    for problem in suggested_problems(@level) {
       if @sheet.problems.size < max_problems and not @problems.has(problem) {
         @sheet.problems.add().set(problem)
       }
@@ -79,9 +81,17 @@ view SheetFields(edit sheet: Draft<Sheet>) {
     >
       <Icon name={icons.plus}/>"Add a problem"
     </button>
-    <button type="button" on.click={suggest()}>
-      <Icon name={icons.lightbulb}/>"Suggest problems"
-    </button>
+    <div class="row">
+      <button type="button" on.click={suggest()}>
+        <Icon name={icons.lightbulb}/>"Suggest problems"
+      </button>
+      <span class="suggested-level">
+        "for"
+        <select aria-label="Level for suggestions" value={edit @level}>
+          for choice in Level.all key choice { <option value={choice}>{choice.label}</option> }
+        </select>
+      </span>
+    </div>
   </div>
   if not @problems.is_empty() { <Coverage problems={@problems}/> }
   <footer>
