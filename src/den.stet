@@ -3,6 +3,7 @@ import calls
 import server/backend { Tx, User }
 import server/private_rows { Private }
 import ../share/colors { Color }
+import ../share/eggs { max_dragons }
 import ../share/levels { Level }
 import ../share/subtraction { Example }
 import ./access
@@ -14,9 +15,6 @@ import ./summary { Summary }
 pub type DragonName = dragon.DragonName
 
 pub type Outcome = dragon.Outcome
-
-// This keeps one child from filling the server.
-const max_dragons = 25
 
 // This is none until the child has hatched an egg.
 export query mine(user: User, db: State) -> Summary? {

@@ -1,7 +1,7 @@
 // A tutor sets each child's level, and a dragon takes it when it hatches.
 import tasks
-import test_tabs
-import server/scenarios { TestClient, anonymous, wait }
+import test_tabs { BrowserTab, css }
+import server/scenarios { TestClient, anonymous, becomes_true, kill, start, wait }
 import ../share/levels { Level }
 import ../share/subtraction { Number, written }
 import ./account { signed_in }
@@ -26,7 +26,7 @@ fn levels_in_class(tutor: TestClient) -> List<(Text, Level)> {
   tutor.send(Server.classroom.pupils()).map(pupil => (pupil.name, pupil.level))
 }
 
-fn invite_by_form(office: test_tabs.BrowserTab, name: Str) {
+fn invite_by_form(office: BrowserTab, name: Str) {
   office.type("Their name", name)
   office.type("Their email", "{name}@example.com")
   office.click("Invite")
@@ -128,6 +128,40 @@ test "a change of level gives no 26th egg" {
     }
 
     expect ann.send(Server.den.hatch(:sky, "Zog")) fails e and e.message.contains("no eggs left")
-    expect dragon_of(ann).number == 25
+    expect dragon_of(ann).number == 25 and not ann.open_tab("/").screen().contains("egg")
+  })
+}
+
+pub fn hatch_new_egg(tab: BrowserTab, name: Str) {
+  tab.click("New egg")
+  tab.type("Your dragon's name", name)
+  tab.click("Hatch my egg")
+}
+
+test "a child is offered an egg while their level isn't their dragon's, and the notebook keeps both" {
+  play(() => {
+    bo = with_dragon("bo", "Zog", five_cures)
+    (tab, zog) = (bo.open_tab("/"), bo.send(Server.notebook.read(none, 1)))
+    expect not tab.is_visible("New egg")
+    set_level("bo", :two_digits)
+    expect becomes_true(15s, () => tab.is_visible("New egg"))
+    expect tab.has_text(css(".offer"), "numbers up to 99. You can hatch it, or carry on with Zog.")
+    expect tab.is_visible("Clue") and bo.send(Server.notebook.read(none, 1)) == zog
+
+    set_level("bo", :four_digits)
+    expect becomes_true(15s, () => not tab.is_visible("New egg") and tab.count(css(".offer")) == 0)
+    expect bo.send(Server.den.hatch(:sky, "Rex")) fails e and e.message.contains("already have Zog")
+
+    set_level("bo", :two_digits)
+    expect becomes_true(15s, () => tab.is_visible("New egg"))
+    hatch_new_egg(tab, "Rex")
+    expect tab.is_visible("0 of 5 muddles beaten") and not tab.is_visible("New egg")
+
+    kill()
+    start([])
+    tab.visit("/notebook")
+    expect tab.texts(css(".level")) == ["2 digits"] and tab.texts(css(".stats dd"))[0] == "0 of 5"
+    tab.click("1. Zog")
+    expect tab.texts(css(".level")) == ["4 digits"] and tab.texts(css(".stats dd"))[0] == "4 of 7"
   })
 }

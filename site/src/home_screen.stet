@@ -1,5 +1,6 @@
 // The first screen, where a child teaches their dragon, or hatches it.
 import router
+import ../../share/levels { Level }
 import ../../share/subtraction { Fault, Problem }
 import ../../src/account
 import ../../src/den
@@ -19,6 +20,7 @@ view HomeScreen() at "/" in Shell {
   live is_tutor = await Server.account.is_tutor()
   live name = await Server.account.my_name()
   live mine = await Server.den.mine()
+  live level = await Server.den.my_level()
   live sheets = await Server.homework.list()
   live note = await Server.notes.mine()
 
@@ -32,7 +34,7 @@ view HomeScreen() at "/" in Shell {
   <NotYou name={@name}/>
   if @mine is some(dragon) {
     <PinnedNote text={@note}/>
-    <Den key={dragon.number} dragon={dragon}/>
+    <Den key={dragon.number} dragon={dragon} childs_level={@level}/>
     <div class="homework stack">
       <h2>"{dragon.name}'s homework"</h2>
       <Answers key={dragon.number} dragon={dragon} sheets={@sheets}/>
@@ -50,7 +52,7 @@ view EggScreen() at "/egg" in Shell {
   <HatchForm/>
 }
 
-view Den(dragon: Summary) {
+view Den(dragon: Summary, childs_level: Level) {
   var cue: Cue = :arrival
   var asked: Problem? = none
 
@@ -59,7 +61,7 @@ view Den(dragon: Summary) {
 
   <title>"Teach {dragon.name}"</title>
   <div class="den">
-    <Meadow dragon={dragon} cue={edit @cue} fault={@fault}/>
+    <Meadow dragon={dragon} childs_level={childs_level} cue={edit @cue} fault={@fault}/>
     <Slate
       dragon={dragon}
       fault={edit @fault}

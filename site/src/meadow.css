@@ -51,6 +51,8 @@
 }
 
 .caption p { margin: 0; font-size: 0.9rem }
+.caption .offer { margin-top: 0.5rem }
+.offer:last-child { grid-column: 1 / -1 }
 .caption :is(button, .button) { background: var(--card) }
 .caption :global(.trail) { grid-column: 1 / -1 }
 .name { --gap: 0.2rem 0.6rem; grid-column: 1 / -1 }

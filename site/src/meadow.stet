@@ -1,5 +1,7 @@
 // The dragon at home, and what it has to say.
 import icons { Icon }
+import ../../share/eggs { max_dragons }
+import ../../share/levels { Level }
 import ../../share/subtraction { Fault }
 import ../../src/den { Outcome }
 import ../../src/summary { Summary }
@@ -11,7 +13,7 @@ import ./wording
 pub type Cue = arrival | example(Outcome) | first_clue | second_clue | last_clue
 
 // `fault` is the one that's marked on the slate.
-pub view Meadow(dragon: Summary, edit cue: Cue, fault: Fault?) {
+pub view Meadow(dragon: Summary, childs_level: Level, edit cue: Cue, fault: Fault?) {
   <div class="meadow">
     <p id="speech" class="speech" role="status">{speech(dragon, @cue, fault)}</p>
     <div class="portrait">
@@ -28,7 +30,7 @@ pub view Meadow(dragon: Summary, edit cue: Cue, fault: Fault?) {
       </div>
       <p>{progress_text(dragon)}</p>
       if dragon.method is :correct {
-        <a class="button" href="/egg"><Icon name={icons.egg}/>"New egg"</a>
+        <NewEgg/>
       } else {
         <button disabled={@cue is :last_clue} on.click={@cue = next_clue(@cue)}>
           <Icon name={icons.lightbulb}/>
@@ -36,8 +38,18 @@ pub view Meadow(dragon: Summary, edit cue: Cue, fault: Fault?) {
         </button>
       }
       <Trail dragon={dragon}/>
+      if childs_level != dragon.level and dragon.number < max_dragons {
+        <p class="offer">
+          "There's a new egg for you, with numbers up to {childs_level.max_number}. You can hatch it, or carry on with {dragon.name}."
+        </p>
+        if dragon.method is not :correct { <NewEgg/> }
+      }
     </div>
   </div>
+}
+
+view NewEgg() {
+  <a class="button" href="/egg"><Icon name={icons.egg}/>"New egg"</a>
 }
 
 fn next_clue(cue: Cue) -> Cue {
