@@ -25,10 +25,10 @@ test "the tutor sees where every dragon is, and which child is stuck" {
     expect tab.texts(css(".rung.flips .pupil")) == ["bo", "ann"]
     expect tab.texts(css(".rung.correct .pupil")) == ["di"] and tab.count(css(".pupil")) == 3
     expect tab.texts(css("tbody tr")) == [
-      "ann Pip Flip-Flop 1 of 3 3 0 2 hours ago",
-      "bo Zog Flip-Flop 1 of 3 3 1 3 tries 2 hours ago",
-      "cy Not hatched",
-      "di Ash Fully grown 3 of 3 4 0 2 hours ago",
+      "ann 4 digits Pip Flip-Flop 1 of 3 3 0 2 hours ago",
+      "bo 4 digits Zog Flip-Flop 1 of 3 3 1 3 tries 2 hours ago",
+      "cy 4 digits Not hatched",
+      "di 4 digits Ash Fully grown 3 of 3 4 0 2 hours ago",
     ]
 
     // Methods sort in the order that they're met, and not by their titles.
@@ -48,7 +48,7 @@ test "the class table counts every example that was sent back" {
     for _ in 0..2 { _ = ann.send(Server.den.teach(1, written(52, 17, "45"))) }
     wait(2h)
     tab = signed_in("admin").open_tab("/class")
-    expect tab.texts(css("tbody tr")) == ["ann Pip Flip-Flop 1 2 2 hours ago"]
+    expect tab.texts(css("tbody tr")) == ["ann 4 digits Pip Flip-Flop 1 2 2 hours ago"]
   })
 }
 
@@ -71,7 +71,7 @@ test "an invitation says what the game is, and its row follows the child until t
     office.type("Their email", "ann@example.com")
     office.click("Invite")
     office.click("Class")
-    expect office.texts(css("tbody tr")) == ["Ann Invited"]
+    expect office.texts(css("tbody tr")) == ["Ann 4 digits Invited"]
 
     code = mailed_code("ann", since)
     mail = last_as_reply(since.outgoing_calls("MAIL ann@example.com"))
@@ -83,7 +83,7 @@ test "an invitation says what the game is, and its row follows the child until t
     tab = open_tab("/reset#{code}")
     tab.type("Password", "a-password")
     tab.click("Set password")
-    expect becomes_true(15s, () => office.texts(css("tbody tr")) == ["Ann Not hatched"])
+    expect becomes_true(15s, () => office.texts(css("tbody tr")) == ["Ann 4 digits Not hatched"])
 
     tab.click("Sign in with it")
     sign_in_by_form(tab, "ann", "a-password")
@@ -91,7 +91,7 @@ test "an invitation says what the game is, and its row follows the child until t
     tab.click("Hatch my egg")
     expect becomes_true(
       15s,
-      () => office.texts(css("tbody td"))[..3] == ["Ann", "Pip", "Plus Muddle"],
+      () => office.texts(css("tbody td"))[..4] == ["Ann", "4 digits", "Pip", "Plus Muddle"],
     )
   })
 }

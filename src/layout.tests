@@ -10,6 +10,7 @@ import ./namesakes { pupil }
 import ./notes
 import ./people { id_of, invited }
 import ./reset
+import ./setting_levels { five_cures, set_level }
 import ./teaching { fill_slate }
 
 with scenarios, test_tabs
@@ -37,7 +38,9 @@ test "a long name doesn't push Sign out off the screen" {
 fn expect_fit(tab: BrowserTab) {
   for width in [320, 390, 768, 900, 1_280] {
     tab.resize(width, 800)
-    spilling = ["html", ".slate", ".paper", ".cover", ".advice", "dialog"].filter(part => {
+    spilling = [
+      "html", ".slate", ".paper", ".cover", ".advice", ".meadow", ".coverage", "dialog",
+    ].filter(part => {
       tab.is_visible(css(part)) and tab.overflows_horizontally(css(part))
     })
 
@@ -51,6 +54,7 @@ test "every screen fits a phone, a tablet and a laptop, with the longest words a
     (ann, tutor) = (child_with_longest_names(), signed_in("admin"))
     (ann_id, sheet) = (id_of(tutor, "ann"), set_homework("W".repeat(60), [(5_403, 1_107)]))
     _ = tutor.send(Server.notes.write(ann_id, Edit.of("", "W".repeat(300))))
+    set_level("ann", :three_digits)  // so that she's offered an egg, and her row has both levels
 
     tab = ann.open_tab("/")
     fill_slate(tab, 5_403, 1_107, "42'9'6")
@@ -159,6 +163,25 @@ test "each egg's color is named on one line, inside its own choice" {
         expect name.height < 30.0
         expect choices[i].x <= name.x and name.x + name.width <= choices[i].x + choices[i].width
       }
+    }
+  })
+}
+
+test "a level can be seen and chosen in the class table at every width, without leaving it" {
+  set_time_limit(120s)
+  play(() => {
+    _ = (with_dragon("ann", "Pip", five_cures, :two_digits), set_homework("Week 1", [(52, 17)]))
+    office = signed_in("admin").open_tab("/class")
+    expect_fit(office)
+    for width in [320, 390, 768, 900, 1_280] {
+      office.resize(width, 800)
+      for box in office.bounding_boxes(css(".level select, .level small")) {
+        expect 0.0 <= box.x and box.x + box.width <= F64(width)
+      }
+
+      office.click("Level for ann")  // The row's link covers the rest of it.
+      office.press("escape")
+      expect office.address() == "/class" and office.is_visible("Ready to move up")
     }
   })
 }

@@ -132,7 +132,7 @@ test "a change of level gives no 26th egg" {
   })
 }
 
-pub fn hatch_new_egg(tab: BrowserTab, name: Str) {
+fn hatch_new_egg(tab: BrowserTab, name: Str) {
   tab.click("New egg")
   tab.type("Your dragon's name", name)
   tab.click("Hatch my egg")
@@ -163,5 +163,77 @@ test "a child is offered an egg while their level isn't their dragon's, and the 
     expect tab.texts(css(".level")) == ["2 digits"] and tab.texts(css(".stats dd"))[0] == "0 of 5"
     tab.click("1. Zog")
     expect tab.texts(css(".level")) == ["4 digits"] and tab.texts(css(".stats dd"))[0] == "4 of 7"
+  })
+}
+
+fn level_notes(office: BrowserTab) -> List<Text> { office.texts(css("td .level small")) }
+
+test "a tutor changes a level in the class table, even before the child has accepted or hatched" {
+  play(() => {
+    (_, _, tutor) = (with_dragon("ann", "Pip"), invited("bo"), signed_in("admin"))
+    tutor.send(Server.people.invite("cy", "cy@example.com", :child))
+    (office, other) = (tutor.open_tab("/class"), tutor.open_tab("/class", browser: "phone"))
+    for (name, label) in [("ann", "3 digits"), ("bo", "2 digits"), ("cy", "3 digits")] {
+      office.type("Level for {name}", label)
+    }
+
+    expect becomes_true(15s, () => other.value("Level for cy") == "three_digits")
+    expect levels_in_class(tutor)
+      == [("ann", :three_digits), ("bo", :two_digits), ("cy", :three_digits)]
+    expect office.value("Level for ann") == "three_digits"
+    expect level_notes(office) == ["Dragon: 4 digits"]
+  })
+}
+
+test "a level that couldn't be saved goes back to the one that is" {
+  play(() => {
+    (_, tutor) = (invited("ann"), signed_in("admin"))
+    office = tutor.open_tab("/class")
+    office.set_network(:offline)
+    office.type("Level for ann", "2 digits")
+    wait(1m)
+    expect office.value("Level for ann") == "four_digits"
+  })
+}
+
+test "the Level column sorts by the child's level, and not the dragon's" {
+  play(() => {
+    _ = with_dragon("ann", "Pip", level: :two_digits)
+    _ = (with_dragon("bo", "Zog"), with_dragon("cy", "Rex", level: :three_digits))
+    set_level("ann", :four_digits)
+    set_level("bo", :two_digits)
+    office = signed_in("admin").open_tab("/class")
+    office.click(css("th button", showing: "Level"))
+    expect office.texts(css("tbody .row-link")) == ["bo", "cy", "ann"]
+    expect level_notes(office) == ["Dragon: 4 digits", "Dragon: 2 digits"]
+  })
+}
+
+test "only a grown dragon at its child's level, below 4 digits, reads Ready to move up" {
+  (level, is_grown) = (each(Level.all), each(false, true))
+  play(() => {
+    rest: List<(Number, Number)> = if level is :two_digits { [] } else { [(503, 127)] }
+    _ = with_dragon("ann", "Pip", if is_grown { five_cures + rest } else { five_cures[..4] }, level)
+    office = signed_in("admin").open_tab("/class")
+    expect office.has_text(css("tbody"), "Fully grown") == is_grown
+    expect level_notes(office).join("")
+      == if is_grown and level is not :four_digits { "Ready to move up" } else { "" }
+  })
+}
+
+test "a child who is moved up keeps their grown dragon, and starts the next at the new level" {
+  play(() => {
+    ann = with_dragon("ann", "Pip", five_cures, :two_digits)
+    (tab, office) = (ann.open_tab("/"), signed_in("admin").open_tab("/class"))
+    expect level_notes(office) == ["Ready to move up"]
+      and office.value("Level for ann") == "two_digits"
+    office.type("Level for ann", "3 digits")
+    expect becomes_true(15s, () => level_notes(office) == ["Dragon: 2 digits"])
+    expect becomes_true(15s, () => tab.has_text(css(".meadow"), "numbers up to 999"))
+    expect tab.is_visible("5 of 5 muddles beaten")
+
+    hatch_new_egg(tab, "Zog")
+    expect tab.is_visible("0 of 7 muddles beaten") and tab.texts(css(".level")) == ["3 digits"]
+    expect becomes_true(15s, () => level_notes(office).is_empty())
   })
 }

@@ -1,7 +1,8 @@
-// The class as a table that the tutor can sort and search.
+// The class as a table that the tutor can sort and search, and set each child's level in.
 import fields
 import extra/data_table
 import widgets/relative_time { RelativeTime }
+import ../../share/levels { Level }
 import ../../share/methods { Method }
 import ../../share/sheets { problems_at, score }
 import ../../share/subtraction { Problem }
@@ -15,11 +16,25 @@ pub fn is_stuck(dragon: Summary) -> Bool {
   dragon.method is not :correct and dragon.tries_since_cure >= tries_before_help
 }
 
+// What the Level column says beside the child's own level.
+fn level_note(pupil: Pupil) -> Text {
+  dragon = pupil.dragon else return ""
+  if dragon.level != pupil.level { return "Dragon: {dragon.level.label}" }
+  if dragon.method is :correct and pupil.level is not :four_digits {
+    "Ready to move up"
+  } else {
+    ""
+  }
+}
+
 // The optional figures are none for an egg.
 pub data Row {
   id: Text,
   child: Text,
   email: Text?,
+  level: Level,
+  level_label: Text,
+  level_note: Text,
   dragon: Text = "",
   method: Method? = none,
   method_title: Text,
@@ -34,16 +49,20 @@ pub data Row {
 pub Row is fields.Fields
 
 fn Row.new(pupil: Pupil, all_problems: [Problem]) -> Row {
-  dragon = pupil.dragon else {
-    method_title = if pupil.is_invited { "Invited" } else { "Not hatched" }
-    return Row { id: pupil.id, child: pupil.name, email: pupil.email, method_title }
-  }
-
-  problems = problems_at(dragon.level, all_problems)
-  Row {
+  egg = Row {
     id: pupil.id,
     child: pupil.name,
     email: pupil.email,
+    level: pupil.level,
+    level_label: pupil.level.label,
+    level_note: level_note(pupil),
+    method_title: if pupil.is_invited { "Invited" } else { "Not hatched" },
+  }
+
+  dragon = pupil.dragon else return egg
+  problems = problems_at(dragon.level, all_problems)
+  Row {
+    ..egg,
     dragon: dragon.name,
     method: dragon.method,
     method_title: wording.title(dragon.method),
@@ -60,6 +79,7 @@ pub view ClassTable(pupils: List<Pupil>, problems: List<Problem>) {
   live rows = pupils.map(pupil => Row(pupil, problems))
   live columns = [
     data_table.column("child", "Child", also_shows: ["email"]),
+    data_table.column("level", "Level", also_shows: ["level_label", "level_note"]),
     data_table.column("dragon", "Dragon"),
     data_table.column("method", "Method", also_shows: ["method_title"]),
     data_table.column("homework", "Homework"),
@@ -77,6 +97,7 @@ pub view ClassTable(pupils: List<Pupil>, problems: List<Problem>) {
           <ChildName row={row}/>
         </a>
         "child" => <ChildName row={row}/>
+        "level" => <LevelCell row={row}/>
         "method" => "{row.method_title}"
         "homework" => if row.homework is some(right) { "{right} of {row.homework_total}" }
         "stuck_for" => if row.stuck_for is some(tries) {
@@ -92,4 +113,19 @@ pub view ClassTable(pupils: List<Pupil>, problems: List<Problem>) {
 view ChildName(row: Row) {
   {row.child}
   if row.email is some(email) { <small class="email">{email}</small> }
+}
+
+view LevelCell(row: Row) {
+  live chosen = Server.classroom.set_level.pending_for(row.id)?.level else row.level
+
+  <div class="level">
+    <select
+      aria-label="Level for {wording.child(row.child, row.email)}"
+      value={@chosen}
+      on.change={Server.classroom.set_level(row.id, value)}
+    >
+      for level in Level.all key level { <option value={level}>{level.label}</option> }
+    </select>
+    if not row.level_note.is_empty() { <small>{row.level_note}</small> }
+  </div>
 }
