@@ -145,7 +145,7 @@ test "a child is offered an egg while their level isn't their dragon's, and the 
     expect not tab.is_visible("New egg")
     set_level("bo", :two_digits)
     expect becomes_true(15s, () => tab.is_visible("New egg"))
-    expect tab.has_text(css(".offer"), "numbers up to 99. You can hatch it, or carry on with Zog.")
+    expect tab.is_visible("You may hatch a new egg, with numbers up to 99.")
     expect tab.is_visible("Clue") and bo.send(Server.notebook.read(none, 1)) == zog
 
     set_level("bo", :four_digits)

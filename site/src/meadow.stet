@@ -40,7 +40,7 @@ pub view Meadow(dragon: Summary, childs_level: Level, edit cue: Cue, fault: Faul
       <Trail dragon={dragon}/>
       if childs_level != dragon.level and dragon.number < max_dragons {
         <p class="offer">
-          "There's a new egg for you, with numbers up to {childs_level.max_number}. You can hatch it, or carry on with {dragon.name}."
+          "You may hatch a new egg, with numbers up to {childs_level.max_number}."
         </p>
         if dragon.method is not :correct { <NewEgg/> }
       }
