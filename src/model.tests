@@ -1,5 +1,6 @@
 // Plays runs of actions on the real server and on a plain model, and compares all that's read back.
 import server/scenarios { kill, start, wait }
+import ../share/levels { Level }
 import ../share/methods { Method, muddles }
 import ../share/subtraction { Example, Fault, Number, written }
 import ./account { signed_in }
@@ -17,6 +18,7 @@ type Sum =
   | one_borrow
   | no_borrow
   | short
+  | short_and_small
   | two_borrows
   | zero_below
   | zero_lends
@@ -24,28 +26,32 @@ type Sum =
 
 // These were worked by hand, so that the model shares no arithmetic with the server.
 table Sum.problem(self) -> (Number, Number, Str) {
-  :easy        => (6, 2, "4")
-  :nothing_off => (42, 0, "42")
-  :one_borrow  => (52, 17, "3'5")
-  :no_borrow   => (58, 23, "35")
-  :short       => (345, 21, "324")
-  :two_borrows => (432, 156, "2'7'6")
-  :zero_below  => (57, 20, "37")
-  :zero_lends  => (503, 127, "3'7'6")
-  :clever      => (5_403, 107, "52'9'6")
+  :easy            => (6, 2, "4")
+  :nothing_off     => (42, 0, "42")
+  :one_borrow      => (52, 17, "3'5")
+  :no_borrow       => (58, 23, "35")
+  :short           => (345, 21, "324")
+  :short_and_small => (47, 5, "42")
+  :two_borrows     => (432, 156, "2'7'6")
+  :zero_below      => (57, 20, "37")
+  :zero_lends      => (503, 127, "3'7'6")
+  :clever          => (5_403, 107, "52'9'6")
 }
 
 table Sum.rules_out(self) -> List<Method> {
-  :easy        => [:adds]
-  :nothing_off => [:always_borrows, :stops_early, :zero_gobbles]
-  :one_borrow  => [:adds, :flips]
-  :no_borrow   => [:adds, :always_borrows]
-  :short       => [:adds, :always_borrows, :stops_early]
-  :two_borrows => [:adds, :flips, :borrows_once]
-  :zero_below  => [:adds, :always_borrows, :zero_gobbles]
-  :zero_lends  => [:adds, :flips, :borrows_once, :zero_lends]
-  :clever      => muddles
+  :easy            => [:adds]
+  :nothing_off     => [:always_borrows, :stops_early, :zero_gobbles]
+  :one_borrow      => [:adds, :flips]
+  :no_borrow       => [:adds, :always_borrows]
+  :short           => [:adds, :always_borrows, :stops_early]
+  :short_and_small => [:adds, :always_borrows, :stops_early]
+  :two_borrows     => [:adds, :flips, :borrows_once]
+  :zero_below      => [:adds, :always_borrows, :zero_gobbles]
+  :zero_lends      => [:adds, :flips, :borrows_once, :zero_lends]
+  :clever          => muddles
 }
+
+fn Sum.is_within(self, level: Level) -> Bool { "{@problem().0}".size <= Int(level) + 2 }
 
 fn Sum.example(self) -> Example {
   (top, bottom, answer) = @problem()
@@ -53,15 +59,24 @@ fn Sum.example(self) -> Example {
 }
 
 type Child = ann | bo
-type Action = teach(Child, Sum) | teach_first(Child, Sum) | slip(Child) | hatch(Child) | crash
+
+type Action =
+  | teach(Child, Sum)
+  | teach_first(Child, Sum)
+  | slip(Child)
+  | hatch(Child)
+  | set_level(Child, Level)
+  | crash
+
 type Actions = List<Action> where it.size <= 16
 
 // Each lesson has the muddle that it cured.
-data ModelDragon { lessons: List<(Sum, Method?)> = [], slips: Int = 0 }
+data ModelDragon { level: Level, lessons: List<(Sum, Method?)> = [], slips: Int = 0 }
 
 fn ModelDragon.method(self) -> Method {
-  Method.all.first_where(method => not @lessons.any(((sum, _)) => sum.rules_out().has(method)))
-    else never
+  short_list: List<Method> = [:adds, :flips, :always_borrows, :stops_early, :zero_gobbles, :correct]
+  list = if @level is :two_digits { short_list } else { muddles + [Method.correct] }
+  list.first_where(method => not @lessons.any(((sum, _)) => sum.rules_out().has(method))) else never
 }
 
 fn ModelDragon.teach(edit self, sum: Sum) -> Outcome {
@@ -73,25 +88,32 @@ fn ModelDragon.teach(edit self, sum: Sum) -> Outcome {
 }
 
 fn expect_agreement(book: Notebook, model: ModelDragon) {
-  expect book.dragon.method == model.method()
+  expect book.dragon.method == model.method() and book.dragon.level == model.level
   expect book.dragon.cured == model.lessons.filter_map(((_, cured)) => cured)
   expect book.accepted.reversed().map(entry => (entry.example, entry.cured))
     == model.lessons.map(((sum, cured)) => (sum.example(), cured))
   expect book.sent_back.size == model.slips and book.dragon.slip_count == model.slips
 }
 
-fn play_against_model(actions: [Action]) {
+// Ann starts at `anns_level`, and Bo at 4 digits.
+fn play_against_model(anns_level: Level, actions: [Action]) {
   play(() => {
-    (clients, tutor) = ([with_dragon("ann", "Pip"), with_dragon("bo", "Zog")], signed_in("admin"))
+    clients = [with_dragon("ann", "Pip", level: anns_level), with_dragon("bo", "Zog")]
+    tutor = signed_in("admin")
     ids = [id_of(tutor, "ann"), id_of(tutor, "bo")]
-    var families = List.filled_by(2, _ => List.filled(1, ModelDragon {}))
+    var levels = [anns_level, Level.four_digits]
+    var families = levels.map(level => List.filled(1, ModelDragon { level }))
     for action in actions {
       match action {
         :teach(child, sum) | :teach_first(child, sum) => {
           edit family = families[Int(child)]
           number = if action is :teach_first(_, _) { 1 } else { family.size }
-          expect clients[Int(child)].send(Server.den.teach(number, sum.example()))
-            == family[number - 1].teach(sum)
+          teaching = Server.den.teach(number, sum.example())
+          if sum.is_within(family[number - 1].level) {
+            expect clients[Int(child)].send(teaching) == family[number - 1].teach(sum)
+          } else {
+            expect clients[Int(child)].send(teaching) fails e and e.kind is :invalid
+          }
         }
         :slip(child) => {
           edit family = families[Int(child)]
@@ -101,10 +123,15 @@ fn play_against_model(actions: [Action]) {
         }
         :hatch(child) => {
           edit family = families[Int(child)]
-          is_grown = family[family.size - 1].method() is :correct
+          (newest, level) = (family[family.size - 1], levels[Int(child)])
+          may_hatch = newest.method() is :correct or newest.level != level
           reply = clients[Int(child)].post_call(Server.den.hatch(:gold, "Rex"))
-          expect reply.contains("You already have") == not is_grown
-          if is_grown { family.push(ModelDragon {}) }
+          expect reply.contains("You already have") == not may_hatch
+          if may_hatch { family.push(ModelDragon { level }) }
+        }
+        :set_level(child, level) => {
+          tutor.send(Server.classroom.set_level(ids[Int(child)], level))
+          levels[Int(child)] = level
         }
         :crash => {
           kill()
@@ -127,14 +154,18 @@ fn play_against_model(actions: [Action]) {
         }
 
         expect dragon_of(clients[i]) == summaries.last() and pupils[i].dragon == summaries.last()
+        expect pupils[i].level == levels[i] and clients[i].send(Server.den.my_level()) == levels[i]
       }
     }
   })
 }
 
-test "what children and tutors are told agrees with a plain model" (actions: Actions) {
+test "what children and tutors are told agrees with a plain model" (
+  level: Level,
+  actions: Actions,
+) {
   set_time_limit(120s)
-  play_against_model(actions)
+  play_against_model(level, actions)
 }
 
 test "the model agrees while one child raises three dragons and another raises one" {
@@ -145,5 +176,15 @@ test "the model agrees while one child raises three dragons and another raises o
     actions.extend([:teach(:ann, sum), :teach_first(:bo, sum), :crash])
   }
 
-  play_against_model(actions)
+  play_against_model(each(Level.all), actions)
+}
+
+test "the model agrees while a child moves down and up, and hatches before a dragon is grown" {
+  var actions = List<Action>()
+  for level in [Level.two_digits, :three_digits, :four_digits] {
+    actions.extend([:hatch(:ann), :set_level(:ann, level), :teach(:ann, :short), :hatch(:ann)])
+    actions.extend([:teach(:ann, :short), :teach_first(:ann, :clever), :slip(:ann), :crash])
+  }
+
+  play_against_model(:three_digits, actions)
 }
