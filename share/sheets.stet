@@ -46,8 +46,9 @@ pub fn muddles_missed(level: Level, problems: [Problem]) -> List<Method> {
         and every problem in problems { not level.allows(problem) or method.solves(problem) })
   }
 
-  shown = muddles_shown(problems_at(level, problems))
-  level.muddles().filter(muddle => not shown.has(muddle))
+  level.muddles().filter(muddle => {
+    problems.all(problem => not level.allows(problem) or muddle.solves(problem))
+  })
 }
 
 // These are within the level, and between them they show every muddle on its list.
