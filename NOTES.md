@@ -1,7 +1,7 @@
 # Notes
 
 ## Open questions
-- **Should a child who has had 25 dragons get another egg when their level changes?** Not today, since the limit stays. They go on with their last dragon, at its old level.
+- **Should a child who has had 25 dragons get another egg when their level changes?** Not today, since the limit stays. They aren't offered one for the new level, and go on with their last dragon at its old one.
 
 ## Rules that always hold
 Learning

@@ -1,9 +1,9 @@
 # Teach the Little Dragon
 
-A tutoring game in which children teach column subtraction to a dragon. The dragon adopts the first method on a short list that fits the worked examples it has been given. Seven of the eight are *muddles*, such as always taking the smaller digit from the larger.
+A tutoring game in which children teach column subtraction to a dragon. The dragon adopts the first method on a short list that fits the worked examples it has been given. Seven of the eight are *muddles*, such as always taking the smaller digit from the larger. A 2-digit dragon only meets five of them.
 
 - **A child** hatches a dragon, works examples for it on a slate, and watches it do the homework digit by digit. An example that it would have got wrong cures its muddle, and it grows. There are clues for a child who's stuck.
-- **A tutor** sets homework and is told which muddles each problem catches. They see every dragon's progress as it happens, who may need help, and whether a child's own slips look like a muddle. They can leave a child a note.
+- **A tutor** gives each child a level of 2, 3 or 4 digits, which their next dragon takes. They set homework, and are told what it gives each level and which muddles it catches. They see every dragon's progress as it happens, who may need help, and whether a child's own slips look like a muddle. They can leave a child a note.
 
 ## Starting it
 It needs Node 22.15 or later.
@@ -14,7 +14,7 @@ Open http://127.0.0.1:8081, sign in as the tutor, and set some homework. To play
 
 Nobody can create their own account. Tutors invite children, and can disable them. Admins are tutors who also give roles, and can demote or disable each other.
 
-A classroom's devices are shared, so every sign-in ends after two hours, and a child's screens ask "Not Ann? Sign out". Where children's names match, a tutor sees their email addresses too.
+A classroom's devices are shared, so every sign-in ends after two hours, and a child's screens ask "Not Ann? Sign out". A change of password ends every earlier sign-in, and begins a new one. Where children's names match, a tutor sees their email addresses too.
 
 ## What's proved
 `stet prove` shows these, for every problem up to 9999 and any run of examples.
@@ -24,29 +24,37 @@ A classroom's devices are shared, so every sign-in ends after two hours, and a c
 - The kind of fault is true of the digits on the paper: the column needed a borrow, didn't need one, or has the right borrow and the wrong digit. If the example could have been written on the slate, the fault is in a column that the slate has, and a missing borrow is one that it has a button for. That the page sends only such examples, and takes its advice back when the problem changes, is only tested.
 
 **Learning**
-- A dragon's method reproduces every example that it has accepted, with each digit and borrow, and no earlier method on the list does.
-- A right example is accepted, unless it's a repeat or the dragon already holds 200. One that the dragon would have got wrong is always accepted, and always cures it.
+- A dragon's method reproduces every example that it has accepted, with each digit and borrow, and is the first on its level's list that does.
+- A right example within the dragon's level is accepted, unless it's a repeat or the dragon already holds 200. One that the dragon would have got wrong is always accepted, and always cures it.
 - Each muddle makes the mistake that NOTES.md describes, and has a cure. A cured muddle never comes back, and the last method gets every problem right.
 - Any problem that fits a muddle's second clue cures it. That leaves out Plus Muddle's, which is "almost any subtraction".
+
+**Levels**
+- An example above a dragon's level is refused, right or wrong, and changes nothing that's saved.
+- A dragon hatches with its child's level, and no call changes it afterwards. A child can hatch an egg just when they have no dragon, or their newest is grown or at another level, up to 25 in all.
+- Any dragon can be fully grown within its level. The problem for its last clue is within that level, and teaching it always moves the dragon along its list. That problem also fits the second clue, for all but Plus Muddle.
+- A level's list leaves out only muddles that get every problem at that level right.
+- Setting a level saves it for that child, and touches no other child's and no dragon. That an invitation saves its level is only tested.
+- The problems that are read from the slate, picked from a sheet or suggested for a level are within that level, and the suggested ones catch all of its muddles. That each screen uses these with the right level, and so that a dragon never attempts or suggests a bigger problem, is only tested.
 
 **What people are shown**
 - The steps that a child watches have the digits and borrows of the working that's marked. In the column that's marked wrong, the step is the dragon's own muddle.
 - The count of tries since a cure has every example but a repeat of an accepted one. Showing from it who may need help is only tested.
 - A muddle is listed as cured just when the dragon had it and an example ruled it out. The other beaten ones are skipped. The notebook has every accepted example, with the muddle that it cured.
-- A child and a tutor can always read that child's notebook. What they're sent has the saved dragon's method, examples and counts.
-- A sheet's score counts just the problems that the dragon works rightly, and the tutor is told just which muddles a sheet catches.
+- A child and a tutor can always read that child's notebook. What they're sent has the saved dragon's level, method, examples and counts.
+- A sheet's score counts just the problems that the dragon works rightly, and the tutor is told just which muddles a problem catches, and which of a level's a sheet misses.
 
 **What's saved**
-- A child can always teach their own dragon. The reply and the row that's saved come from one lesson on the example that was sent, so "cured" means that the cure is in that row. Hatching, and a tutor's changes to homework and notes, also leave the row that they report, and touch no other in that table.
-- No call to the server changes someone else's dragon, or makes a dragon forget an example. A tutor's call changes no dragon, and only a tutor's changes homework or a note.
+- A child can always teach their own dragon within its level. The reply and the row that's saved come from one lesson on the example that was sent, so "cured" means that the cure is in that row. Hatching, and a tutor's changes to homework and notes, also leave the row that they report, and touch no other in that table.
+- No call to the server changes someone else's dragon, or makes a dragon forget an example. A tutor's call changes no dragon, and only a tutor's changes homework, a note or a level.
 
 **Who is who**
 - A call to join is always refused, before it mails a code or adds anyone. The compiler checks that no other code calls Stet's functions for signing up with a password, and that only a tutor's invitation and the first admin add an account by `invite` or `add_account`.
 - On a list of names, just those that match another are found. Matching is by Stet's `unicode.name_key`. That it ignores capitals and spaces at the ends, who is on the list, and showing the right address for each, are only tested.
 
 **Privacy**
-- Another child's name, note and dragons, and whether they have any or how many, make no difference to the reply or the refusal that a child gets. That covers reading a name, a dragon, a notebook, a note and the homework, and hatching and teaching, so none of those tells a child of a namesake. src/privacy.stet has the proof.
-- The one function that opens a saved dragon or note for a caller does so just for its own child and for tutors. The compiler checks that no other code that runs opens one, apart from the store's rules.
+- Another child's name, level, note and dragons, and whether they have any or how many, make no difference to the reply or the refusal that a child gets. That covers reading a name, a level, a dragon, a notebook, a note and the homework, and hatching and teaching, so none of those tells a child of a namesake. src/privacy.stet has the proof.
+- The one function that opens a saved dragon, note or level for a caller does so just for its own child and for tutors. The compiler checks that no other code that runs opens one, apart from the store's rules.
 
 ### Where the proofs stop
 - They trust Stet's libraries to say who is calling, to refuse a child an export that takes `Staff`, to send a reply as it was returned, and to write a change to disk before replying. package.stet forbids the calls that would discard a change, or skip its proof.
@@ -60,25 +68,27 @@ A classroom's devices are shared, so every sign-in ends after two hours, and a c
 - A child's dragons are numbered from 1 with no gaps. That's proved of each change, and checked at a start on another build's rows.
 - A sign-in is at most two hours old. Stet checks that at each call, even for one that an earlier build began.
 - An account makes at most 20 calls a second, after a burst of 100.
-- Numbers, names, notes and sheets are within their limits, and a saved example is right. Each is checked as it's read.
+- Numbers, names, notes and sheets are within their limits, and an accepted example is right and within its dragon's level. Each is checked as it's read.
 
 ## What's only tested
 `stet test` covers the rest, mostly with scenes that open the real page against the real server. The ones on layout and double clicks need Chromium.
 - That the running server agrees with a plain model, and saves what a dragon was taught, once, through lost replies, crashes and several devices at a time.
-- That no route at all gives away another child's work, name, note or number of dragons, or that a child has a namesake. These tests find each export by themselves.
+- That no route at all gives away another child's work, name, level, note or number of dragons, or that a child has a namesake. These tests find each export by themselves.
 - That only tutors see the class, who is listed in it and as what, and the names and the list of dragons in a notebook. That a visitor sees nothing, and the rest about accounts and invitations.
 - That an open page hides its work when the sign-in ends, even offline or in the background, and gives it back only to the same person.
+- That no earlier sign-in, or copy of one, works after a change of password, and that the page then keeps the new time.
+- That children and dragons from before there were levels are at 4 digits.
 - That a tutor's edit is saved as they typed it, and doesn't overwrite another's.
-- All that the page draws and sends, including the marks, who may need help, which muddles a slip looks like and the dragon's words.
+- All that the page draws and sends, including the marks, the count of muddles beaten, the offer of an egg, who may need help or is ready to move up, which muddles a slip looks like and the dragon's words.
 - That unsaved work outlasts a link or a reload but not a sign-out, and that each screen fits from 320 pixels up.
 
 ## Finding your way
-- share/ has the arithmetic, which the server and the page both use. Start with subtraction.stet and methods.stet.
+- share/ has the arithmetic, which the server and the page both use. Start with subtraction.stet, methods.stet and levels.stet.
 - src/ is the server. dragon.stet is how a dragon learns, state.stet is what's saved and its rules, and access.stet says who may do what. privacy.stet is only a proof.
 - site/ is the page, which starts in site/src/app.stet.
 - NOTES.md has the open questions and the rules.
 
-The page uses Stet's look, data table, dialogs, tabs, toasts, avatars and icons. It leaves out extra/sortable, since the order of a sheet's problems changes nothing, tooltips, which a child on a tablet can't hover for, and menus, since every choice fits on the screen. Sums are drawn by hand, since they aren't tables of records.
+The page uses Stet's look, data table, dialogs, tabs, toasts, avatars and icons. It leaves out extra/sortable, since the order of a sheet's problems changes nothing, tooltips, which a child on a tablet can't hover for, and menus, since every choice fits on the screen or in a plain select. Sums are drawn by hand, since they aren't tables of records.
 
 After you change a saved type, run `stet accept`.
 
