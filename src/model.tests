@@ -44,7 +44,7 @@ table Sum.rules_out(self) -> List<Method> {
   :one_borrow      => [:adds, :flips]
   :no_borrow       => [:adds, :always_borrows]
   :short           => [:adds, :always_borrows, :stops_early]
-  :short_and_small => [:adds, :always_borrows, :stops_early]
+  :short_and_small => [:always_borrows, :stops_early]  // Adding also writes 42, since 7 + 5 ends in 2.
   :two_borrows     => [:adds, :flips, :borrows_once]
   :zero_below      => [:adds, :always_borrows, :zero_gobbles]
   :zero_lends      => [:adds, :flips, :borrows_once, :zero_lends]
