@@ -1,13 +1,14 @@
 # Notes
 
 ## Open questions
-- **Should a child who has had 25 dragons get another egg when their level changes?** Not today, since the limit stays. They aren't offered one for the new level, and go on with their last dragon at its old one.
+- **Should rubbing out a card make room in a dragon that holds 200 examples?** Not today. The dragon still remembers the example, since it may be all that rules out a later muddle, so it still counts toward the 200.
 
 ## Rules that always hold
 Learning
 - A dragon uses the first method on its level's list that reproduces every example that it has accepted, with each digit and each borrow.
 - A dragon never accepts a wrong example. That comes back with the faulty column marked, and the dragon's method stays as it was. The advice is true of that column, and can be followed on the slate.
-- A dragon never forgets an example, so a muddle that's been cured never comes back.
+- A dragon never forgets an example, even one whose card is rubbed out, so a muddle that's been cured or skipped never comes back.
+- Rubbing out removes just the card that was chosen, and never a cure.
 - Every muddle can be cured, and a right example within its level that the dragon would have got wrong always cures it.
 - A dragon never accepts, attempts or suggests a problem above its level, and can always be fully grown within it. Every clue can be followed within the level.
 - A dragon takes its child's level when it hatches, and keeps that for good. Changing a child's level changes no dragon.
@@ -17,6 +18,7 @@ Learning
 
 Who may do what
 - Only a dragon's own child can teach it. Not even a tutor can.
+- Only a dragon's own child can rub out its cards. Not even a tutor can.
 - Only that child and the tutors see a dragon, its examples and its homework answers. One child can't tell what another is called, or whether they've hatched an egg, or how many.
 - Only a tutor can set, change or remove homework. Everyone who is signed in can read the problems.
 - Only a tutor sees the class.
@@ -39,6 +41,7 @@ Who may do what
 - Whoever changes their password carries on with a new sign-in, and a new two hours.
 - The page keeps a sign-in's time itself too, so it hides the work even if it's offline or in the background.
 - At every width, the screens for hatching and teaching say "Not Ann? Sign out" near the top, with the child's own name. A name that doesn't fit there is cut short.
+- The top bar, with the whole of "Sign out", fits at every width from 320 pixels up. So do "Rub out" and its question.
 - Numbers are whole, and the bigger goes on top. They go from 0 to 99 at the level "2 digits", to 999 at "3 digits" and to 9999 at "4 digits".
 - A tutor chooses a child's level when inviting them, and can change it in the class table, even before they've accepted or hatched. It's 4 digits unless chosen, as it is for children and dragons from before there were levels. Inviting someone again gives them the level on the form, as it does the name.
 - A dragon's screen and notebook show its level. For a number above that, the slate says how big numbers may be, and allows neither teaching nor letting it try. Such an example is refused, right or wrong, and nothing is saved or counted.
@@ -55,10 +58,15 @@ Who may do what
 - Letting a dragon try a problem teaches it nothing, and isn't saved. Nor is asking for a clue, or repeating an example that it has accepted.
 - What's on the slate outlasts a link or a reload in that tab, though its mark doesn't. A tutor's unsaved sheet or note is kept on the device too. Signing out erases them all, and so does someone else signing in.
 - A reload erases unsaved work once the sign-in has ended, so that none stays on a shared device.
-- A dragon holds 200 examples, and after that only takes one that cures it. Its notebook keeps the latest 30 that were sent back, and counts them all.
+- A dragon holds 200 examples, counting those that are rubbed out, and after that only takes one that cures it. Its notebook keeps the latest 30 that were sent back, and counts them all.
+- In a child's own notebook, for any of their dragons, each "Nothing new" card has a "Rub out" button, which asks first and names the problem. The card then goes, for the tutors too, and the others keep their order. The dragon's method and homework answers stay as they were.
+- Every count of accepted examples leaves out those that are rubbed out. With the accepted cards, the notebook says how many those are, as in "2 rubbed out", unless none is.
+- A call to rub out a cure, an example that was sent back or one that was never taught is refused. One for a card that's already gone changes nothing, and shows no error.
+- Teaching a rubbed-out example again, worked rightly, brings its card back in its old place and with its old time, even if the dragon holds 200. The dragon says so. Neither that nor rubbing out is a try, and neither changes "Stuck for" or "Last active".
 - A child may hatch a new egg once their newest dragon is fully grown, or while its level differs from theirs, up to 25 in all. They may carry on with it instead. The class screen shows each child's newest, and the notebook keeps the rest, each with its own level.
+- A child who has had 25 dragons gets no more eggs, even when their level changes. They go on with their last dragon, at its own level.
 - The class table's Level column sorts by the child's level, and also shows the dragon's where that differs. It reads "Ready to move up" for a child at 2 or 3 digits whose newest dragon is at that level and fully grown. Nobody moves up automatically.
 - A child "may need help" after three examples, right or wrong, with no cure since. Repeating an accepted one isn't being stuck, so it doesn't count. One that there's no room for does, though it doesn't change "Last active".
 - A child has one note from the tutors at a time, which stays until a tutor changes or clears it.
 - An account may make 20 calls a second, after a burst of 100. The rest are refused, and nothing is saved for them.
-- A child who is disabled or made a tutor leaves the class screen and can't teach. Their dragons are kept.
+- A child who is disabled or made a tutor leaves the class screen and can't teach or rub out. Their dragons are kept.
