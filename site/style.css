@@ -45,6 +45,10 @@ fieldset[name=code] { display: contents }
 .account { display: flex; align-items: center; gap: 0.5rem; color: inherit; text-decoration: none }
 .account .wide-only { max-width: 10rem; overflow: hidden; text-overflow: ellipsis; white-space: nowrap }
 
+/* A tutor's four links are in the top bar from 48rem up, so their name and the icons wait for room. */
+@media (48rem < width <= 66rem) { .for-tutor .account .wide-only { display: none } }
+@media (48rem < width <= 54rem) { .for-tutor nav svg { display: none } }
+
 .muddle-cards {
   display: grid;
   grid-template-columns: repeat(auto-fill, minmax(min(100%, 22rem), 1fr));

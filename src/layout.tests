@@ -10,6 +10,7 @@ import ./namesakes { pupil }
 import ./notes
 import ./people { id_of, invited }
 import ./reset
+import ./roles { Role }
 import ./setting_levels { five_cures, set_level }
 import ./teaching { fill_slate }
 
@@ -35,8 +36,26 @@ test "a long name doesn't push Sign out off the screen" {
   })
 }
 
+test "the top bar fits at every width, with the whole of Sign out, however long the name is" {
+  set_time_limit(180s)
+  (role, name) = (each(Role.tutor, Role.child), each("Mo", "W".repeat(100)))
+  play(() => {
+    tab = invited("mo", role, called: name).0.open_tab("/account")
+
+    // The bar is tightest just above 768, 864 and 1056, where it begins to show more.
+    for width in [320, 390, 768, 769, 800, 820, 864, 865, 900, 1_024, 1_056, 1_057, 1_280] {
+      tab.resize(width, 800)
+      button = tab.bounding_box("Sign out")
+      expect (width, button.x + button.width <= F64(width - 16)) == (width, true)
+      expect button.height < 30.0 and not tab.overflows_horizontally("Sign out")
+      expect not tab.overflows_horizontally(css(".shell > header"))
+      expect not tab.overflows_horizontally(css(".shell > header nav"))
+    }
+  })
+}
+
 fn expect_fit(tab: BrowserTab) {
-  for width in [320, 390, 768, 900, 1_280] {
+  for width in [320, 390, 768, 800, 900, 1_280] {
     tab.resize(width, 800)
     spilling = [
       "html", ".slate", ".paper", ".cover", ".advice", ".meadow", ".coverage", "dialog",

@@ -36,7 +36,7 @@ pub view Shell(children: view()) in Layout {
   task start_timer { sign_in_timer.start() }
 
   <div class="shell">
-    <header>
+    <header class.for-tutor={@is_tutor}>
       <a class="brand" href="/"><Icon name={icons.flame}/>"Little Dragon"</a>
       <nav>
         if @is_tutor {
