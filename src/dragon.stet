@@ -12,8 +12,10 @@ const max_slips = 30
 pub type DragonName = Text
   where not it.is_blank() and it.char_count() <= 20, "Choose a name of up to 20 letters."
 
-// An example that the dragon accepted.
-pub data Lesson { example: Example, at: Moment } where example.is_right()
+// An example that the dragon accepted. Rubbing out only takes its card from the notebook. The
+// dragon still goes by it, since one that cured nothing may be all that rules out a later muddle.
+pub data Lesson { example: Example, at: Moment, is_rubbed_out: Bool = false }
+  where example.is_right()
 
 // An example that it sent back.
 pub data Slip { example: Example, at: Moment }
@@ -125,9 +127,16 @@ pub fn Dragon.history(self) -> List<Method> {
 
 pub fn Dragon.remembers_all_of(self, earlier: Dragon) -> Bool {
   // The store's rule that a dragon never forgets is only as strong as this.
-  claim result == every index, lesson in earlier.lessons { @lessons.get(index) == lesson }
+  claim result == every index, lesson in earlier.lessons {
+    @lessons.get(index) is some(kept) and kept.example == lesson.example and kept.at == lesson.at
+  }
 
-  earlier.lessons.size <= @lessons.size and @lessons[..earlier.lessons.size] == earlier.lessons[..]
+  if earlier.lessons.size > @lessons.size { return false }
+  for index, lesson in earlier.lessons {
+    if @lessons[index].example != lesson.example or @lessons[index].at != lesson.at { return false }
+  }
+
+  true
 }
 
 pub fn Dragon.last_active(self) -> Moment {
@@ -135,8 +144,8 @@ pub fn Dragon.last_active(self) -> Moment {
 }
 
 // What came of an example. One that's `accepted` is right, but the dragon's method already fits it.
-// `cured` has the muddle that's gone.
-pub type Outcome = sent_back(Fault) | repeated | no_room | accepted | cured(Method)
+// `cured` has the muddle that's gone, and `brought_back` is a repeat of one that was rubbed out.
+pub type Outcome = sent_back(Fault) | repeated | brought_back | no_room | accepted | cured(Method)
 
 pub fn Dragon.teach(edit self, example: Example, now: Moment) -> Outcome {
   require @level.allows(example.problem)
@@ -151,9 +160,15 @@ pub fn Dragon.teach(edit self, example: Example, now: Moment) -> Outcome {
   // An example that's accepted is added to the rest, and any other teaches nothing.
   claim if result is :accepted | :cured(_) {
     @lessons == (old @lessons) + [Lesson { example, at: now }]
+  } else if result is :brought_back {
+    @differs_only_in_card(old self, example, is_rubbed_out: false)
   } else {
     @lessons == old @lessons
   }
+
+  // An example that was rubbed out always gets its card back, however full the notebook is.
+  claim (result is :brought_back)
+    == any lesson in old @lessons { lesson.example == example and lesson.is_rubbed_out }
 
   // A right example is only turned down if it's a repeat, or the notebook is full.
   claim if result is :repeated {
@@ -202,7 +217,12 @@ pub fn Dragon.teach(edit self, example: Example, now: Moment) -> Outcome {
       old @tries_since_cure
     }
 
-  claim if result is not (:repeated | :no_room) { @last_active() >= now }
+  claim if result is :repeated | :brought_back | :no_room {
+    @last_active() == (old self).last_active()
+  } else {
+    @last_active() >= now
+  }
+
   claim (@name, @color, @hatched_at, @level) == old (@name, @color, @hatched_at, @level)
 
   if example.fault() is some(fault) {
@@ -215,6 +235,11 @@ pub fn Dragon.teach(edit self, example: Example, now: Moment) -> Outcome {
     @lessons.push(Lesson { example, at: now })
     @tries_since_cure = 0
     return :cured(method)
+  }
+
+  if @lessons.any(lesson => lesson.example == example and lesson.is_rubbed_out) {
+    @set_card(example, is_rubbed_out: false)
+    return :brought_back
   }
 
   if @lessons.any(lesson => lesson.example == example) { return :repeated }
@@ -242,6 +267,65 @@ pub fn Dragon.grows_by_last_clue(self, now: Moment) -> ProofOnly<Bool> {
   if not @level.allows(clue) { return proof_only(false) }
   (wiser, _) = @taught(clue.solved(), now)
   proof_only(Int(wiser.method()) > Int(@method()))
+}
+
+// Whether it accepted the example, and that cured nothing. Its card may be gone already.
+pub spec fn Dragon.found_nothing_new_in(self, example: Example) -> Bool {
+  (any lesson in @lessons { lesson.example == example })
+    and every index, lesson in @lessons { lesson.example != example or @cure_by(index) is none }
+}
+
+// Whether it's the earlier dragon in every way, but that this example's card is gone or back.
+pub spec fn Dragon.differs_only_in_card(
+  self,
+  earlier: Dragon,
+  example: Example,
+  is_rubbed_out: Bool,
+) -> Bool {
+  (@name, @color, @hatched_at, @level)
+      == (earlier.name, earlier.color, earlier.hatched_at, earlier.level)
+    and @slips == earlier.slips
+    and @slip_count == earlier.slip_count
+    and @tries_since_cure == earlier.tries_since_cure
+    and @lessons.size == earlier.lessons.size
+    and every index, lesson in earlier.lessons {
+      @lessons[index]
+        == if lesson.example == example { Lesson { ..lesson, is_rubbed_out } } else { lesson }
+    }
+}
+
+pub type CantRubOut = not_accepted | cure
+
+// A dragon accepts an example only once, so the example says which card is meant.
+pub fn Dragon.rub_out(edit self, example: Example) {
+  claim never panics
+  claim succeeds == (old self).found_nothing_new_in(example)
+  claim if fails { identical(self, old self) }
+  claim if succeeds {
+    @differs_only_in_card(old self, example, is_rubbed_out: true)
+  }
+
+  // No muddle comes back, and a child loses no cure and no card of one.
+  claim @method() == (old self).method()
+  claim every index in 0..@lessons.size { @cure_by(index) == (old self).cure_by(index) }
+  claim every index, lesson in old @lessons {
+    (old self).cure_by(index) is none or @lessons[index] == lesson
+  }
+
+  // The tutor isn't led to think that the child has been at work.
+  claim @last_active() == (old self).last_active()
+
+  index = @lessons.find_where(lesson => lesson.example == example) else fail CantRubOut.not_accepted
+  if not simplest_method(@level, @lessons[..index]).reproduces(example) { fail CantRubOut.cure }
+  @set_card(example, is_rubbed_out: true)
+}
+
+fn Dragon.set_card(edit self, example: Example, is_rubbed_out: Bool) {
+  claim @differs_only_in_card(old self, example, is_rubbed_out)
+
+  for edit lesson in @lessons {
+    if lesson.example == example { lesson.is_rubbed_out = is_rubbed_out }
+  }
 }
 
 fn Dragon.remember_slip(edit self, slip: Slip) {

@@ -94,3 +94,54 @@ test "a cure starts the count of tries again, and a slip counts as activity" {
   _ = pip.teach(solved(5, 3), Moment.epoch() + 2h)
   expect pip.tries_since_cure == 0 and pip.last_active() == Moment.epoch() + 2h
 }
+
+fn Dragon.rubbed_out(self) -> List<Example> {
+  @lessons.filter(lesson => lesson.is_rubbed_out).map(lesson => lesson.example)
+}
+
+test "only an example that was accepted and cured nothing can be rubbed out" {
+  var pip = hatchling()
+  for example in [solved(6, 2), solved(9, 4), solved(8, 3), written(9, 4, "6"), solved(52, 17)] {
+    _ = pip.show(example)
+  }
+
+  expect pip.rub_out(each(solved(6, 2), solved(52, 17))) fails CantRubOut.cure
+  expect pip.rub_out(each(written(9, 4, "6"), solved(7, 1))) fails CantRubOut.not_accepted
+  expect pip.rubbed_out().is_empty()
+  for _ in 0..2 {
+    pip.rub_out(solved(9, 4))
+    expect pip.rubbed_out() == [solved(9, 4)]
+  }
+}
+
+test "an example that's rubbed out still rules out a later muddle" {
+  is_early = each(true, false)
+  var pip = hatchling()
+  _ = pip.show(solved(6, 2))
+  expect pip.show(solved(58, 23)) is :accepted  // Only this rules out always borrowing.
+  if is_early { pip.rub_out(solved(58, 23)) }
+  expect pip.show(solved(52, 17)) == :cured(:flips)
+  pip.rub_out(solved(58, 23))
+  expect pip.history() == [:adds, :flips, :flips, :stops_early]
+}
+
+test "teaching a rubbed-out example rightly undoes the rubbing out, and does nothing else" {
+  var pip = hatchling()
+  for example in [solved(6, 2), solved(9, 4), solved(8, 3)] { _ = pip.show(example) }
+  untouched = copy pip
+  pip.rub_out(solved(9, 4))
+  expect pip.teach(solved(9, 4), Moment.epoch() + 1h) is :brought_back
+  expect pip == untouched and pip.show(solved(9, 4)) is :repeated
+
+  pip.rub_out(solved(9, 4))
+  expect pip.show(written(9, 4, "6")) is :sent_back(_)
+  expect pip.rubbed_out() == [solved(9, 4)]
+}
+
+test "rubbing out makes no room in a full dragon, which still brings a card back" {
+  var pip = hatchling()
+  for top in 0..200 { _ = pip.show(solved(top, 0)) }
+  pip.rub_out(solved(5, 0))
+  expect pip.show(solved(200, 0)) is :no_room
+  expect pip.show(solved(5, 0)) is :brought_back
+}

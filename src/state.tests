@@ -1,6 +1,6 @@
 // These tests break each rule in `State.rules` on purpose. The mutations never do, so nothing else
 // would notice if a rule were weakened or removed.
-import ./dragon { hatchling, solved }
+import ./dragon { Lesson, hatchling, solved }
 import ./homework { sheet_of }
 
 fn taught(top: Int, bottom: Int) -> Dragon {
@@ -64,6 +64,16 @@ test "a dragon never forgets an example" {
   forgetful = Private("ann", if each(true, false) { hatchling() } else { taught(9, 4) })
   expect not is_allowed("ann", :child, db => db.dragons.put(("ann", 1), forgetful))
   expect not is_allowed("ann", :child, db => db.dragons.remove(("ann", 1)))
+}
+
+test "a dragon may lose an example's card, but keeps when it was taught" {
+  (is_rubbed_out, later) = (each(true, false), each(0s, 1s))
+  var pip = taught(7, 3)
+  pip.lessons[0] = Lesson { ..pip.lessons[0], at: Moment.epoch() + later }
+  _ = pip.teach(solved(9, 4), Moment.epoch())
+  if is_rubbed_out { pip.rub_out(solved(9, 4)) }
+  expect is_allowed("ann", :child, db => db.dragons.put(("ann", 1), Private("ann", pip)))
+    == (later == 0s)
 }
 
 test "a dragon keeps its level" {

@@ -8,16 +8,18 @@ import server/scenarios { anonymous, kill, start }
 import server/store
 import server/verbs { Verbs }
 import ../share/colors { Color }
-import ../share/subtraction { written }
+import ../share/subtraction { Example, written }
 import ./account { signed_in }
 import ./den { dragon_of }
-import ./dragon { DragonName, Lesson, Slip, solved }
+import ./dragon { DragonName, Slip, solved }
 import ./main
 import ./routes
 import ./setting_levels { five_cures }
 import ./state { Assignment, Note, UserName }
 
 // These are the types as that server saved them.
+data Lesson { example: Example, at: Moment } where example.is_right()
+
 data Dragon {
   name: DragonName,
   color: Color,

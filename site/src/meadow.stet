@@ -89,6 +89,7 @@ fn reply(dragon: Summary, outcome: Outcome, fault: Fault?) -> Text {
     :sent_back(_) if fault is some(marked) => "Hmm. {wording.advice(marked)}"
     :sent_back(_) => "Hmm. Your last example wasn't quite right. I've marked it in my notebook."
     :repeated => "You've shown me that one before. Try a different one!"
+    :brought_back => "I remember that one! I've put its card back in my notebook."
     :no_room =>
       "That's right, but my notebook is full. I only have room for one that I'd get wrong."
     :accepted if is_grown => "That's right, and it's just how I'd do it!"
