@@ -52,7 +52,7 @@ pub fn newest_dragon(db: State, user: User, child_id: Str) -> (Int, Dragon)? {
 }
 
 // A child can only name a dragon by its number among their own, so there's no asking for another's.
-pub fn dragon_to_teach(db: State, user: User, number: Int) -> Dragon {
+pub fn dragon_to_change(db: State, user: User, number: Int) -> Dragon {
   check_is_child(user)
   stored = db.dragons.get((user.id, number)) else fail calls.not_found("Hatch your egg first.")
   open(user, user.id, stored) else fail calls.not_found()

@@ -55,6 +55,16 @@ test "another child can't tell what a dragon was taught, or whether that was rig
   })
 }
 
+test "another child can't tell that a card was rubbed out" with scenarios {
+  set_time_limit(5m)
+  two_worlds.run(play, worlds => {
+    (ann, bo) = (with_dragon("ann", "Pip", [(6, 2), (9, 4)]), joined("bo"))
+    rubbing = Server.den.rub_out(1, solved(9, 4))
+    _ = worlds.secretly(owner: ann, outsiders: [bo, anonymous()], () => ann.post_call(rubbing))
+    pry(bo, id_of(signed_in("admin"), "ann"))
+  })
+}
+
 // A row's key and a count of rows can be read without opening any.
 test "another child can't tell whether a child has hatched an egg, or how many" with scenarios {
   set_time_limit(5m)
@@ -148,6 +158,11 @@ fn play_a_little(outsider: TestClient) {
   outsider.send(Server.den.hatch(:sky, "Zog"))
   _ = outsider.send(Server.den.teach(1, solved(52, 17)))
   _ = anonymous().post_call(Server.den.teach(1, solved(52, 17)))
+  _ = outsider.send(Server.den.teach(1, solved(6, 2)))
+  for sender in [outsider, anonymous()] {
+    _ = sender.post_call(Server.den.rub_out(1, solved(6, 2)))
+  }
+
   admin = signed_in("admin")
   writing = Server.notes.write(id_of(admin, "bo"), Edit.of("", "Well done!"))
   for sender in [outsider, anonymous(), admin] { _ = sender.post_call(writing) }
@@ -164,10 +179,11 @@ const only_for_admins = """
 // prints a line to add here, and a release waits for that.
 fn set_up_users(name: Str) -> Customer {
   (user, signed_out, admin) =
-    (with_dragon(name, "Pip-{name}", [(7, 3)]), joined("old-{name}"), signed_in("admin"))
+    (with_dragon(name, "Pip-{name}", [(7, 3), (9, 4)]), joined("old-{name}"), signed_in("admin"))
   expect signed_out.post("/_calls/sign_out", "").status() == 204
   ((clerk, _), (leaver, leaver_id)) =
     (invited("clerk-{name}", :tutor), invited("left-{name}", :tutor))
+  user.send(Server.den.rub_out(1, solved(9, 4)))
   _ = set_homework("Sheet-{name}", [(52, 17)])
   _ = user.send(Server.notebook.read(id_of(admin, name), 1))
   _ = admin.send(Server.notes.write(id_of(admin, name), Edit.of("", "Note-{name}")))

@@ -7,7 +7,7 @@ import ../share/eggs { max_dragons }
 import ../share/levels { Level }
 import ../share/subtraction { Example }
 import ./access
-import ./dragon { Dragon }
+import ./dragon { CantRubOut, Dragon }
 import ./roles { Role }
 import ./state { State }
 import ./summary { Summary }
@@ -107,7 +107,7 @@ export mutation teach(
 
   claim db.dragons.differs_only_at((old db).dragons, (tx.user_id, number))
 
-  var pupil = access.dragon_to_teach(db, user, number)
+  var pupil = access.dragon_to_change(db, user, number)
   if not pupil.level.allows(example.problem) {
     fail calls.invalid("{pupil.name}'s numbers only go up to {pupil.level.max_number}.")
   }
@@ -118,4 +118,32 @@ export mutation teach(
   prove identical((pupil, outcome), untaught.taught(example, tx.now))
   db.dragons.put((tx.user_id, number), Private(tx.user_id, pupil))
   outcome
+}
+
+// Takes a "Nothing new" card from the notebook. It isn't refused if the card has gone already.
+export mutation rub_out(user: User, edit db: State, edit tx: Tx, number: Int, example: Example) {
+  // A child can always rub out such a card of their own, and nobody can rub out any other.
+  claim succeeds
+    == (user.role < Role.tutor.rank()
+      and (old db).dragon(user.id, number) is some(own)
+      and own.found_nothing_new_in(example))
+
+  claim if fails { identical(db, old db) }
+  claim if succeeds {
+    (old db).dragon(user.id, number) is some(before)
+      and db.dragon(tx.user_id, number) is some(after)
+      and after.differs_only_in_card(before, example, is_rubbed_out: true)
+  }
+
+  claim db.dragons.differs_only_at((old db).dragons, (tx.user_id, number))
+
+  var pupil = access.dragon_to_change(db, user, number)
+  pupil.rub_out(example) catch refusal {
+    fail calls.invalid(match refusal {
+      CantRubOut.cure => "That one cured a muddle, so it can't be rubbed out."
+      CantRubOut.not_accepted => "Only an example that {pupil.name} accepted can be rubbed out."
+    })
+  }
+
+  db.dragons.put((tx.user_id, number), Private(tx.user_id, pupil))
 }

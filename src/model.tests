@@ -63,6 +63,8 @@ type Child = ann | bo
 type Action =
   | teach(Child, Sum)
   | teach_first(Child, Sum)
+  | rub_out(Child, Sum)
+  | rub_out_first(Child, Sum)
   | slip(Child)
   | hatch(Child)
   | set_level(Child, Level)
@@ -71,7 +73,13 @@ type Action =
 type Actions = List<Action> where it.size <= 16
 
 // Each lesson has the muddle that it cured.
-data ModelDragon { level: Level, lessons: List<(Sum, Method?)> = [], slips: Int = 0 }
+data ModelDragon {
+  level: Level,
+  lessons: List<(Sum, Method?)> = [],
+  rubbed_out: Set<Sum> = Set(),
+  slips: Int = 0,
+  tries: Int = 0,
+}
 
 fn ModelDragon.method(self) -> Method {
   short_list: List<Method> = [:adds, :flips, :always_borrows, :stops_early, :zero_gobbles, :correct]
@@ -80,18 +88,29 @@ fn ModelDragon.method(self) -> Method {
 }
 
 fn ModelDragon.teach(edit self, sum: Sum) -> Outcome {
+  if @rubbed_out.has(sum) {
+    _ = @rubbed_out.swap_remove(sum)
+    return :brought_back
+  }
+
   if @lessons.any(((known, _)) => known == sum) { return :repeated }
   method = @method()
   is_cure = sum.rules_out().has(method)
   @lessons.push((sum, if is_cure { method } else { none }))
+  @tries = if is_cure { 0 } else { @tries + 1 }
   if is_cure { :cured(method) } else { :accepted }
 }
 
 fn expect_agreement(book: Notebook, model: ModelDragon) {
   expect book.dragon.method == model.method() and book.dragon.level == model.level
   expect book.dragon.cured == model.lessons.filter_map(((_, cured)) => cured)
+
+  cards = model.lessons.filter(((sum, _)) => not model.rubbed_out.has(sum))
   expect book.accepted.reversed().map(entry => (entry.example, entry.cured))
-    == model.lessons.map(((sum, cured)) => (sum.example(), cured))
+    == cards.map(((sum, cured)) => (sum.example(), cured))
+  expect book.dragon.lesson_count == cards.size
+  expect book.dragon.rubbed_out_count == model.rubbed_out.size
+  expect book.dragon.tries_since_cure == model.tries
   expect book.sent_back.size == model.slips and book.dragon.slip_count == model.slips
 }
 
@@ -115,11 +134,23 @@ fn play_against_model(anns_level: Level, actions: [Action]) {
             expect clients[Int(child)].send(teaching) fails e and e.kind is :invalid
           }
         }
+        :rub_out(child, sum) | :rub_out_first(child, sum) => {
+          edit family = families[Int(child)]
+          number = if action is :rub_out_first(_, _) { 1 } else { family.size }
+          rubbing = Server.den.rub_out(number, sum.example())
+          if family[number - 1].lessons.has((sum, none)) {
+            clients[Int(child)].send(rubbing)
+            _ = family[number - 1].rubbed_out.add(sum)
+          } else {
+            expect clients[Int(child)].send(rubbing) fails e and e.kind is :invalid
+          }
+        }
         :slip(child) => {
           edit family = families[Int(child)]
           expect clients[Int(child)].send(Server.den.teach(family.size, written(52, 17, "45")))
             == :sent_back(Fault { place: :ones, kind: :missing_borrow })
           family[family.size - 1].slips += 1
+          family[family.size - 1].tries += 1
         }
         :hatch(child) => {
           edit family = families[Int(child)]
@@ -187,4 +218,18 @@ test "the model agrees while a child moves down and up, and hatches before a dra
   }
 
   play_against_model(:three_digits, actions)
+}
+
+test "the model agrees while each card is rubbed out as it's taught, and later taught again" {
+  set_time_limit(120s)
+  var actions: List<Action> = [:teach(:bo, :clever), :hatch(:bo)]
+  sums: [Sum] = if each(true, false) { Sum.all } else { Sum.all.reversed() }
+  for sum in sums {
+    actions.extend([:teach(:ann, sum), :teach_first(:bo, sum), :teach(:bo, sum)])
+    actions.extend([:rub_out(:ann, sum), :rub_out_first(:bo, sum)])
+  }
+
+  actions.push(:crash)
+  for sum in Sum.all { actions.extend([:rub_out(:ann, sum), :teach(:ann, sum)]) }
+  play_against_model(each(Level.two_digits, Level.four_digits), actions)
 }

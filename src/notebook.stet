@@ -16,17 +16,21 @@ pub data Notebook {
   child_name: Text,
   dragon: Summary,
   family: List<Summary>,   // all of the child's dragons, oldest first
-  accepted: List<Entry>,   // newest first
+  accepted: List<Entry>,   // newest first, without those that are rubbed out
   sent_back: List<Entry>,  // newest first
 }
 
-// Whether it has just this dragon's examples, each with what came of it.
+// Whether it has just this dragon's examples that aren't rubbed out, each with what came of it.
 spec fn Notebook.is_about(self, saved: Dragon) -> Bool {
+  shown = range_list(0, saved.lessons.size).filter(i => not saved.lessons[i].is_rubbed_out)
   @dragon.describes(saved)
-    and @accepted.size == saved.lessons.size
-    and every i, lesson in saved.lessons {
-      @accepted[@accepted.size - 1 - i]
-        == Entry { example: lesson.example, at: lesson.at, cured: saved.cure_by(i) }
+    and @accepted.size == shown.size
+    and every place, i in shown {
+      @accepted[@accepted.size - 1 - place] == Entry {
+        example: saved.lessons[i].example,
+        at: saved.lessons[i].at,
+        cured: saved.cure_by(i),
+      }
     }
     and @sent_back.size == saved.slips.size
     and every i, slip in saved.slips {
@@ -58,18 +62,22 @@ export query read(user: User, db: State, child_id: Text?, number: Int?) -> Noteb
 }
 
 fn accepted_entries(pupil: Dragon) -> List<Entry> {
+  spec shown = range_list(0, pupil.lessons.size).filter(i => not pupil.lessons[i].is_rubbed_out)
   claim never panics
-  claim result.size == pupil.lessons.size
-  claim every i in 0..result.size {
-    result[i].example == pupil.lessons[i].example
-      and result[i].at == pupil.lessons[i].at
-      and result[i].cured == pupil.cure_by(i)
+  claim result.size == shown.size
+  claim every place, i in shown {
+    result[place].example == pupil.lessons[i].example
+      and result[place].at == pupil.lessons[i].at
+      and result[place].cured == pupil.cure_by(i)
   }
 
   history = pupil.history()
-  List.filled_by(pupil.lessons.size, i => Entry {
-    example: pupil.lessons[i].example,
-    at: pupil.lessons[i].at,
-    cured: if history[i + 1] != history[i] { history[i] } else { none },
-  })
+  var entries = List<Entry>()
+  for i, lesson in pupil.lessons {
+    if lesson.is_rubbed_out { continue }
+    cured: Method? = if history[i + 1] != history[i] { history[i] } else { none }
+    entries.push(Entry { example: lesson.example, at: lesson.at, cured })
+  }
+
+  entries
 }

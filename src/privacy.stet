@@ -125,6 +125,20 @@ fn after_teaching(
   (outcome, saved.dragons.get((user.id, number)))
 }
 
+fn after_rubbing_out(
+  db: State,
+  user: User,
+  tx: Tx,
+  number: Int,
+  example: Example,
+) -> Private<Dragon>? {
+  var saved = copy db, change = copy tx
+
+  // allow(lost-edit): this only tries the call.
+  den.rub_out(user, edit saved, edit change, number, example)
+  saved.dragons.get((user.id, number))
+}
+
 pub fn hatching_tells_nothing(
   db: State,
   user: User,
@@ -159,5 +173,23 @@ pub fn teaching_tells_nothing(
   other = changed(db, child_id, secret)
   first = reply(() => after_teaching(db, user, tx, number, example))
   second = reply(() => after_teaching(other, user, tx, number, example))
+  proof_only(identical(first, second))
+}
+
+pub fn rubbing_out_tells_nothing(
+  db: State,
+  user: User,
+  child_id: Str,
+  secret: Secret,
+  tx: Tx,
+  number: Int,
+  example: Example,
+) -> ProofOnly<Bool> fails nothing {
+  claim result
+
+  if not is_hidden_from(user, child_id) { return proof_only(true) }
+  other = changed(db, child_id, secret)
+  first = reply(() => after_rubbing_out(db, user, tx, number, example))
+  second = reply(() => after_rubbing_out(other, user, tx, number, example))
   proof_only(identical(first, second))
 }

@@ -13,7 +13,8 @@ pub data Summary {
 
   // The muddles that it had once. It skipped any others on its list that come before its method.
   cured: List<Method>,
-  lesson_count: Int,
+  lesson_count: Int,  // leaves out those that are rubbed out
+  rubbed_out_count: Int,
   slip_count: Int,
   tries_since_cure: Int,
   last_active: Moment,
@@ -26,7 +27,8 @@ pub spec fn Summary.describes(self, dragon: Dragon) -> Bool {
     and @level == dragon.level
     and @method == dragon.method()
     and every muddle: Method { @cured.has(muddle) == dragon.was_cured_of(muddle) }
-    and @lesson_count == dragon.lessons.size
+    and @lesson_count == dragon.lessons.count(lesson => not lesson.is_rubbed_out)
+    and @rubbed_out_count == dragon.lessons.count(lesson => lesson.is_rubbed_out)
     and @slip_count == dragon.slip_count
     and @tries_since_cure == dragon.tries_since_cure
     and @last_active == dragon.last_active()
@@ -65,7 +67,8 @@ pub fn Summary.new(number: Int, dragon: Dragon) -> Summary {
     level: dragon.level,
     method,
     cured: muddles.filter(muddle => muddle != method and history.has(muddle)),
-    lesson_count: dragon.lessons.size,
+    lesson_count: dragon.lessons.count(lesson => not lesson.is_rubbed_out),
+    rubbed_out_count: dragon.lessons.count(lesson => lesson.is_rubbed_out),
     slip_count: dragon.slip_count,
     tries_since_cure: dragon.tries_since_cure,
     last_active: dragon.last_active(),

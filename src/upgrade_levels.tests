@@ -103,6 +103,10 @@ test "a child and a dragon from before levels are at 4 digits, with the same met
     expect ann.send(Server.den.my_level()) is :four_digits and pip.level is :four_digits
     expect pip.method is :borrows_once
     expect (pip.lesson_count, pip.slip_count, pip.tries_since_cure) == (5, 1, 2)
+
+    // No card of theirs is rubbed out, until they do that.
+    ann.send(Server.den.rub_out(1, solved(57, 20)))
+    expect (pip.rubbed_out_count, dragon_of(ann).rubbed_out_count) == (0, 1)
     expect ann.send(Server.den.teach(1, solved(5_403, 107))) == :cured(:borrows_once)
   })
 }
