@@ -3,7 +3,8 @@ import calls { Edit }
 import test_tabs { BrowserTab, css }
 import server/scenarios { TestClient, anonymous, checkpoint, wait }
 import ./account { mailed_code, sign_in_by_form, signed_in }
-import ./den { with_dragon }
+import ./den { dragon_of, with_dragon }
+import ./dragon { solved }
 import ./homework { set_homework }
 import ./main { play }
 import ./namesakes { pupil }
@@ -165,6 +166,51 @@ test "a child sees whose sign-in it is without scrolling, before and after they 
     expect tab.is_visible("Not {name}? Sign out")
       and is_in_view(tab, css(".not-you b"), width, height)
     expect tab.overflows_horizontally(css(".not-you .name")) == (name != "Ann")
+  })
+}
+
+test "Rub out is inside its card, and its question is on the screen, at every width" {
+  set_time_limit(120s)
+  play(() => {
+    ann = child_with_longest_names()
+    for example in [solved(6, 2), solved(9_999, 8_888), solved(9, 4)] {
+      _ = ann.send(Server.den.teach(1, example))
+    }
+
+    (tab, button) = (ann.open_tab("/notebook"), "Rub out 9999 − 8888")
+    for width in [320, 360, 390, 768, 800, 1_280] {
+      tab.resize(width, 568)
+      (box, card) = (tab.bounding_box(button), tab.bounding_boxes(css(".entry"))[1])
+      expect card.x <= box.x and box.x + box.width <= card.x + card.width
+      expect card.x + card.width <= F64(width) and not tab.overflows_horizontally(button)
+
+      tab.click(button)
+      wait(1s)
+      parts = tab.bounding_boxes(css("dialog, dialog h2, dialog p, dialog button"))
+      expect parts.size == 5 and not tab.overflows_horizontally(css("dialog"))
+      for part in parts {
+        expect 0.0 <= part.x and part.x + part.width <= F64(width)
+        expect 0.0 <= part.y and part.y + part.height <= 568.0
+      }
+
+      tab.click("Cancel")
+      wait(1s)
+    }
+  })
+}
+
+test "a question that's open when a sign-in ends is hidden, and rubs nothing out" {
+  set_time_limit(120s)
+  play(() => {
+    ann = with_dragon("ann", "Pip", [(6, 2), (9, 4)])
+    wait(119m)
+    tab = ann.open_tab("/notebook")
+    tab.click("Rub out 9 − 4")
+    wait(2m)
+    expect not tab.overflows_horizontally(css(".sign-in-again"))
+    expect tab.is_visible("Sign in") and not tab.screen().contains("9 − 4")
+    sign_in_by_form(tab, "ann", "a-password")
+    expect dragon_of(signed_in("ann")).lesson_count == 2
   })
 }
 

@@ -95,6 +95,12 @@ test "a full notebook shows every example, and the latest that were sent back" w
     expect tab.count(css(".entry")) == 200
     tab.click("Sent back")
     expect tab.is_visible("These are the latest 30 of 32.")
+
+    // The notebook now looks as if it had room.
+    ann.send(Server.den.rub_out(1, written(9_000, 0, "9000")))
+    tab.visit("/")
+    teach_pip(tab, 9, 0, "9")
+    expect says(tab, "my head is full, as I still remember the ones you rubbed out")
   })
 }
 

@@ -20,3 +20,5 @@
 }
 
 .entry p { display: grid; align-content: start; gap: 0.25rem; margin: 0; font-size: 0.9rem }
+.entry button { justify-self: center; margin-block: 0.25rem }
+.one-line { white-space: nowrap }

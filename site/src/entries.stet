@@ -1,22 +1,63 @@
 // The examples in a notebook.
+import icons { Icon }
+import widgets/dialog
 import widgets/relative_time { RelativeTime }
+import ../../share/subtraction { Example }
+import ../../src/den
 import ../../src/notebook { Entry }
+import ../../src/summary { Summary }
 import ./sum { Sum }
 import ./wording
 
-pub view AcceptedEntries(entries: List<Entry>) {
-  if entries.is_empty() { <p class="empty">"No examples have been accepted yet."</p> }
-  <ul class="entries">
-    for i, entry in entries key i {
+pub view AcceptedEntries(dragon: Summary, entries: List<Entry>, can_rub_out: Bool) {
+  var chosen: Example? = none
+
+  fn rub_out() {
+    example = @chosen else return
+    @chosen = none
+    await Server.den.rub_out(dragon.number, example)
+  }
+
+  if dragon.rubbed_out_count > 0 {
+    <p class="muted">"{dragon.rubbed_out_count} rubbed out"</p>
+  } else if entries.is_empty() {
+    <p class="empty">"No examples have been accepted yet."</p>
+  }
+  <ul class="entries" tabindex="-1">
+    for entry in entries key entry.example.problem.text() {
       <EntryCard entry={entry}>
-        if entry.cured is some(muddle) {
-          <span class="success">"Cured {wording.title(muddle)}"</span>
-        } else {
-          <span class="muted">"Nothing new"</span>
+        <p>
+          if entry.cured is some(muddle) {
+            <span class="success">"Cured {wording.title(muddle)}"</span>
+          } else {
+            <span class="muted">"Nothing new"</span>
+          }
+        </p>
+        if can_rub_out and entry.cured is none {
+          <button
+            class="small"
+            aria-label="Rub out {entry.example.problem.text()}"
+            on.click={@chosen = entry.example}
+          >
+            <Icon name={icons.eraser}/>"Rub out"
+          </button>
         }
       </EntryCard>
     }
   </ul>
+
+  // This isn't dialog.confirm, which complains if another device rubs out the card first.
+  if @chosen is some(example) {
+    problem = example.problem.text()
+    <dialog.AlertDialog class="confirm" aria-label="Rub out {problem}?" on.close={@chosen = none}>
+      <h2>"Rub out " <span class="one-line">"{problem}?"</span></h2>
+      <p>"{dragon.name} will still remember it. Teach it again to bring the card back."</p>
+      <div class="confirm-buttons">
+        <button on.click={@chosen = none}>"Cancel"</button>
+        <button class="danger" on.click={await rub_out()}>"Rub out"</button>
+      </div>
+    </dialog.AlertDialog>
+  }
 }
 
 pub view SentBackEntries(entries: List<Entry>, total: Int, is_for_tutor: Bool) {
@@ -27,10 +68,12 @@ pub view SentBackEntries(entries: List<Entry>, total: Int, is_for_tutor: Bool) {
   <ul class="entries">
     for i, entry in entries key i {
       <EntryCard entry={entry}>
-        if entry.example.fault() is some(fault) { <span>{wording.fault_label(fault)}</span> }
-        if is_for_tutor and wording.resemblance(entry.example) is some(hint) {
-          <span class="warning">{hint}</span>
-        }
+        <p>
+          if entry.example.fault() is some(fault) { <span>{wording.fault_label(fault)}</span> }
+          if is_for_tutor and wording.resemblance(entry.example) is some(hint) {
+            <span class="warning">{hint}</span>
+          }
+        </p>
       </EntryCard>
     }
   </ul>
@@ -39,7 +82,7 @@ pub view SentBackEntries(entries: List<Entry>, total: Int, is_for_tutor: Bool) {
 view EntryCard(entry: Entry, children: view()) {
   <li class="entry">
     <Sum example={entry.example}/>
-    <p>children()</p>
+    children()
     <small class="muted"><RelativeTime at={entry.at} is_past={true}/></small>
   </li>
 }

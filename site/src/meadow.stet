@@ -76,7 +76,7 @@ fn greeting(dragon: Summary) -> Text {
     return "I can do any subtraction now{wording.limit(dragon.level)}. Thank you, teacher!"
   }
 
-  if dragon.lesson_count == 0 {
+  if dragon.lesson_count == 0 and dragon.rubbed_out_count == 0 {
     return "Hello! I've never seen a subtraction. Will you show me one?"
   }
 
@@ -90,6 +90,7 @@ fn reply(dragon: Summary, outcome: Outcome, fault: Fault?) -> Text {
     :sent_back(_) => "Hmm. Your last example wasn't quite right. I've marked it in my notebook."
     :repeated => "You've shown me that one before. Try a different one!"
     :brought_back => "I remember that one! I've put its card back in my notebook."
+    :no_room if dragon.rubbed_out_count > 0 => "That's right, but my head is full, as I still remember the ones you rubbed out. I only have room for one that I'd get wrong."
     :no_room =>
       "That's right, but my notebook is full. I only have room for one that I'd get wrong."
     :accepted if is_grown => "That's right, and it's just how I'd do it!"

@@ -3,6 +3,7 @@ import widgets/tabs
 import ../../share/levels { Level }
 import ../../share/methods { Method }
 import ../../share/sheets { problems_at, score }
+import ../../src/account
 import ../../src/classroom
 import ../../src/homework { ListedSheet }
 import ../../src/notebook { Notebook }
@@ -20,8 +21,11 @@ view MyNotebook(dragon: Int? = none) at "/notebook" in Shell {
   live book = await Server.notebook.read(none, dragon)
   live sheets = await Server.homework.list()
 
+  // A child who's made a tutor keeps their dragons.
+  live is_tutor = await Server.account.is_tutor()
+
   <Cover book={@book} child={@book.child_name} sheets={@sheets} address="/notebook"/>
-  <Chapters book={@book} sheets={@sheets} is_for_tutor={false}/>
+  <Chapters book={@book} sheets={@sheets} is_for_tutor={false} can_rub_out={not @is_tutor}/>
 }
 
 view ChildsNotebook(id: Text, dragon: Int? = none) at "/class/{id}" in TutorShell {
@@ -36,7 +40,7 @@ view ChildsNotebook(id: Text, dragon: Int? = none) at "/class/{id}" in TutorShel
     <Diagnosis method={@book.dragon.method} level={@book.dragon.level}/>
     <NoteForm child_id={id} child_name={@child} saved={@note}/>
   </div>
-  <Chapters book={@book} sheets={@sheets} is_for_tutor={true}/>
+  <Chapters book={@book} sheets={@sheets} is_for_tutor={true} can_rub_out={false}/>
 }
 
 view Diagnosis(method: Method, level: Level) {
@@ -101,7 +105,7 @@ table Chapter | title: Str {
   muddles     | "Muddles"
 }
 
-view Chapters(book: Notebook, sheets: List<ListedSheet>, is_for_tutor: Bool) {
+view Chapters(book: Notebook, sheets: List<ListedSheet>, is_for_tutor: Bool, can_rub_out: Bool) {
   var chapter = Chapter.accepted
 
   <tabs.Tabs
@@ -115,7 +119,12 @@ view Chapters(book: Notebook, sheets: List<ListedSheet>, is_for_tutor: Bool) {
   </tabs.Tabs>
   <tabs.Panel id="chapters" class="stack">
     match @chapter {
-      :accepted => <AcceptedEntries entries={book.accepted}/>
+      :accepted => <AcceptedEntries
+        key={book.dragon.number}
+        dragon={book.dragon}
+        entries={book.accepted}
+        can_rub_out={can_rub_out}
+      />
       :sent_back => <SentBackEntries
         entries={book.sent_back}
         total={book.dragon.slip_count}
