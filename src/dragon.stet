@@ -139,6 +139,31 @@ pub fn Dragon.remembers_all_of(self, earlier: Dragon) -> Bool {
   true
 }
 
+fn Dragon.is_cure(self, index: Int) -> Bool {
+  require 0 <= index < @lessons.size
+
+  claim result == (@cure_by(index) is not none)
+
+  not simplest_method(@level, @lessons[..index]).reproduces(@lessons[index].example)
+}
+
+// Whether each card that has been rubbed out since then cured nothing.
+pub fn Dragon.keeps_cure_cards_of(self, earlier: Dragon) -> Bool {
+  // The store's rule that a cure is never rubbed out is only as strong as this.
+  claim result == every index, lesson in @lessons {
+    if lesson.is_rubbed_out and earlier.lessons.get(index)?.is_rubbed_out != true {
+      @cure_by(index) is none
+    }
+  }
+
+  for index, lesson in @lessons {
+    is_newly_gone = lesson.is_rubbed_out and earlier.lessons.get(index)?.is_rubbed_out != true
+    if is_newly_gone and @is_cure(index) { return false }
+  }
+
+  true
+}
+
 pub fn Dragon.last_active(self) -> Moment {
   max(@lessons.last()?.at else @hatched_at, @slips.last()?.at else @hatched_at)
 }
@@ -316,8 +341,22 @@ pub fn Dragon.rub_out(edit self, example: Example) {
   claim @last_active() == (old self).last_active()
 
   index = @lessons.find_where(lesson => lesson.example == example) else fail CantRubOut.not_accepted
-  if not simplest_method(@level, @lessons[..index]).reproduces(example) { fail CantRubOut.cure }
+  if @is_cure(index) { fail CantRubOut.cure }
+  spec earlier = self
   @set_card(example, is_rubbed_out: true)
+  prove every count in 0..=@lessons.size {
+    @method_after(count) == earlier.method_after(count)
+  } by {
+    @goes_by_examples_alone(earlier, count)
+  }
+}
+
+// What a dragon has learned doesn't depend on which cards its notebook shows.
+proof fn Dragon.goes_by_examples_alone(self, other: Dragon, count: Int) {
+  require @level == other.level and 0 <= count <= @lessons.size and count <= other.lessons.size
+  require every index in 0..count { @lessons[index].example == other.lessons[index].example }
+
+  claim @method_after(count) == other.method_after(count)
 }
 
 fn Dragon.set_card(edit self, example: Example, is_rubbed_out: Bool) {

@@ -102,9 +102,11 @@ pub State is saved_state.Stored {
         and later.read(private_rows.read_as(later.owner)) is some(new_dragon)
         and new_dragon.level == old_dragon.level
         and new_dragon.remembers_all_of(old_dragon)
+        and new_dragon.keeps_cure_cards_of(old_dragon)
     })
 
-    kept_examples = tx.keeps_rule("a dragon keeps its level and its examples", remembers)
+    kept_examples =
+      tx.keeps_rule("a dragon keeps its level, its examples and its cures' cards", remembers)
     proved require kept_examples
 
     is_tutors_homework = homework.all_changes(before.homework, (_, _, _) => is_tutor)

@@ -76,6 +76,15 @@ test "a dragon may lose an example's card, but keeps when it was taught" {
     == (later == 0s)
 }
 
+test "a cure's card is never rubbed out, whether it's an old one or a new one" {
+  var pip = taught(7, 3)
+  for example in [solved(9, 4), solved(52, 17)] { _ = pip.teach(example, Moment.epoch()) }
+  index = each(0..3)
+  pip.lessons[index].is_rubbed_out = true
+  expect is_allowed("ann", :child, db => db.dragons.put(("ann", 1), Private("ann", pip)))
+    == (index == 1)
+}
+
 test "a dragon keeps its level" {
   level = each(Level.all)
   moved = Private("ann", Dragon { ..taught(7, 3), level })
