@@ -58,7 +58,7 @@ Who may do what
 - Letting a dragon try a problem teaches it nothing, and isn't saved. Nor is asking for a clue, or repeating an example that it has accepted.
 - What's on the slate outlasts a link or a reload in that tab, though its mark doesn't. A tutor's unsaved sheet or note is kept on the device too. Signing out erases them all, and so does someone else signing in.
 - A reload erases unsaved work once the sign-in has ended, so that none stays on a shared device.
-- A dragon holds 200 examples, counting those that are rubbed out, and after that only takes one that cures it. Its notebook keeps the latest 30 that were sent back, and counts them all.
+- A dragon holds 200 examples, counting those that are rubbed out, and after that only takes one that cures it. If any are rubbed out, it then says that it still remembers them. Its notebook keeps the latest 30 that were sent back, and counts them all.
 - In a child's own notebook, for any of their dragons, each "Nothing new" card has a "Rub out" button, which asks first and names the problem. The card then goes, for the tutors too, and the others keep their order. The dragon's method and homework answers stay as they were.
 - Every count of accepted examples leaves out those that are rubbed out. With the accepted cards, the notebook says how many those are, as in "2 rubbed out", unless none is.
 - A call to rub out a cure, an example that was sent back or one that was never taught is refused. One for a card that's already gone changes nothing, and shows no error.

@@ -2,7 +2,7 @@
 
 A tutoring game in which children teach column subtraction to a dragon. The dragon adopts the first method on a short list that fits the worked examples it has been given. Seven of the eight are *muddles*, such as always taking the smaller digit from the larger. A 2-digit dragon only meets five of them.
 
-- **A child** hatches a dragon, works examples for it on a slate, and watches it do the homework digit by digit. An example that it would have got wrong cures its muddle, and it grows. There are clues for a child who's stuck.
+- **A child** hatches a dragon, works examples for it on a slate, and watches it do the homework digit by digit. An example that it would have got wrong cures its muddle, and it grows. There are clues for a child who's stuck. They can rub out the notebook's "Nothing new" cards, though the dragon still remembers those examples.
 - **A tutor** gives each child a level of 2, 3 or 4 digits, which their next dragon takes. They set homework, and are told what it gives each level and which muddles it catches. They see every dragon's progress as it happens, who may need help, and whether a child's own slips look like a muddle. They can leave a child a note.
 
 ## Starting it
@@ -24,8 +24,8 @@ A classroom's devices are shared, so every sign-in ends after two hours, and a c
 - The kind of fault is true of the digits on the paper: the column needed a borrow, didn't need one, or has the right borrow and the wrong digit. If the example could have been written on the slate, the fault is in a column that the slate has, and a missing borrow is one that it has a button for. That the page sends only such examples, and takes its advice back when the problem changes, is only tested.
 
 **Learning**
-- A dragon's method reproduces every example that it has accepted, with each digit and borrow, and is the first on its level's list that does.
-- A right example within the dragon's level is accepted, unless it's a repeat or the dragon already holds 200. One that the dragon would have got wrong is always accepted, and always cures it.
+- A dragon's method reproduces every example that it has accepted, rubbed out or not, with each digit and borrow, and is the first on its level's list that does.
+- A right example within the dragon's level is accepted, unless it's a repeat or the dragon already holds 200, counting those that are rubbed out. One that the dragon would have got wrong is always accepted, and always cures it.
 - Each muddle makes the mistake that NOTES.md describes, and has a cure. A cured muddle never comes back, and the last method gets every problem right.
 - Any problem that fits a muddle's second clue cures it. That leaves out Plus Muddle's, which is "almost any subtraction".
 
@@ -37,11 +37,17 @@ A classroom's devices are shared, so every sign-in ends after two hours, and a c
 - Setting a level saves it for that child, and touches no other child's and no dragon. That an invitation saves its level is only tested.
 - The problems that are read from the slate, picked from a sheet or suggested for a level are within that level, and the suggested ones catch all of its muddles. That each screen uses these with the right level, and so that a dragon never attempts or suggests a bigger problem, is only tested.
 
+**Rubbing out**
+- A child can always rub out an example that their own dragon accepted and that cured nothing, even if it's gone already. Any other call to rub out, a tutor's too, is refused and changes nothing that's saved.
+- It marks that example in that dragon, and changes nothing else about any dragon: not another card, the method, the cures, the count of tries or when it was last active. That the page sends the card that was chosen is only tested.
+- No call to the server rubs out a cure of a dragon that's saved.
+- Teaching a rubbed-out example again always brings its card back, in its place, and changes nothing else about the dragon.
+
 **What people are shown**
 - The steps that a child watches have the digits and borrows of the working that's marked. In the column that's marked wrong, the step is the dragon's own muddle.
 - The count of tries since a cure has every example but a repeat of an accepted one. Showing from it who may need help is only tested.
-- A muddle is listed as cured just when the dragon had it and an example ruled it out. The other beaten ones are skipped. The notebook has every accepted example, with the muddle that it cured.
-- A child and a tutor can always read that child's notebook. What they're sent has the saved dragon's level, method, examples and counts.
+- A muddle is listed as cured just when the dragon had it and an example ruled it out. The other beaten ones are skipped. The notebook has just the accepted examples that aren't rubbed out, in order, each with the muddle that it cured.
+- A child and a tutor can always read that child's notebook. What they're sent has the saved dragon's level, method, examples and counts. The count of accepted examples leaves out those that are rubbed out, which are counted apart.
 - A sheet's score counts just the problems that the dragon works rightly, and the tutor is told just which muddles a problem catches, and which of a level's a sheet misses.
 
 **What's saved**
@@ -53,13 +59,13 @@ A classroom's devices are shared, so every sign-in ends after two hours, and a c
 - On a list of names, just those that match another are found. Matching is by Stet's `unicode.name_key`. That it ignores capitals and spaces at the ends, who is on the list, and showing the right address for each, are only tested.
 
 **Privacy**
-- Another child's name, level, note and dragons, and whether they have any or how many, make no difference to the reply or the refusal that a child gets. That covers reading a name, a level, a dragon, a notebook, a note and the homework, and hatching and teaching, so none of those tells a child of a namesake. src/privacy.stet has the proof.
+- Another child's name, level, note and dragons, and whether they have any or how many, make no difference to the reply or the refusal that a child gets. That covers reading a name, a level, a dragon, a notebook, a note and the homework, and hatching, teaching and rubbing out, so none of those tells a child of a namesake. src/privacy.stet has the proof.
 - The one function that opens a saved dragon, note or level for a caller does so just for its own child and for tutors. The compiler checks that no other code that runs opens one, apart from the store's rules.
 
 ### Where the proofs stop
 - They trust Stet's libraries to say who is calling, to refuse a child an export that takes `Staff`, to send a reply as it was returned, and to write a change to disk before replying. package.stet forbids the calls that would discard a change, or skip its proof.
 - The privacy proof covers only the exports that it names, and not the ones for accounts. It says nothing of timing.
-- They're about calls that return. Marking, working a problem, a dragon's lesson and its summary are also proved not to panic, unless a count overflows 64 bits.
+- They're about calls that return. Marking, working a problem, a dragon's lesson, its rubbing out and its summary are also proved not to panic, unless a count overflows 64 bits.
 - They stop at the values that the page is given or works out, and don't cover its markup or its words. The claims on moves and clues say what those words mean, and only a reader can tell that they agree.
 - The store's rules are about this build's changes, and not rows that another build saved.
 
@@ -77,10 +83,10 @@ A classroom's devices are shared, so every sign-in ends after two hours, and a c
 - That only tutors see the class, who is listed in it and as what, and the names and the list of dragons in a notebook. That a visitor sees nothing, and the rest about accounts and invitations.
 - That an open page hides its work when the sign-in ends, even offline or in the background, and gives it back only to the same person.
 - That no earlier sign-in, or copy of one, works after a change of password, and that the page then keeps the new time.
-- That children and dragons from before there were levels are at 4 digits.
+- That children and dragons from before there were levels are at 4 digits, and have no card rubbed out.
 - That a tutor's edit is saved as they typed it, and doesn't overwrite another's.
-- All that the page draws and sends, including the marks, the count of muddles beaten, the offer of an egg, who may need help or is ready to move up, which muddles a slip looks like and the dragon's words.
-- That unsaved work outlasts a link or a reload but not a sign-out, and that each screen fits from 320 pixels up.
+- All that the page draws and sends, including the marks, the count of muddles beaten, the offer of an egg, which cards have "Rub out" and the question that it asks, who may need help or is ready to move up, which muddles a slip looks like and the dragon's words.
+- That unsaved work outlasts a link or a reload but not a sign-out, and that each screen and the top bar fit from 320 pixels up.
 
 ## Finding your way
 - share/ has the arithmetic, which the server and the page both use. Start with subtraction.stet, methods.stet and levels.stet.
@@ -88,7 +94,7 @@ A classroom's devices are shared, so every sign-in ends after two hours, and a c
 - site/ is the page, which starts in site/src/app.stet.
 - NOTES.md has the open questions and the rules.
 
-The page uses Stet's look, data table, dialogs, tabs, toasts, avatars and icons. It leaves out extra/sortable, since the order of a sheet's problems changes nothing, tooltips, which a child on a tablet can't hover for, and menus, since every choice fits on the screen or in a plain select. Sums are drawn by hand, since they aren't tables of records.
+The page uses Stet's look, data table, dialogs, tabs, toasts, avatars and icons. It leaves out extra/sortable, since the order of a sheet's problems changes nothing, tooltips, which a child on a tablet can't hover for, and menus, since every choice fits on the screen or in a plain select. "Rub out" asks with an AlertDialog, since `dialog.confirm` complains if another device rubs out the card first. Sums are drawn by hand, since they aren't tables of records.
 
 After you change a saved type, run `stet accept`.
 
