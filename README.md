@@ -17,46 +17,50 @@ Nobody can create their own account. Tutors invite children, and can disable the
 A classroom's devices are shared, so every sign-in ends after two hours, and a child's screens ask "Not Ann? Sign out". A change of password ends every earlier sign-in, and begins a new one. Where children's names match, a tutor sees their email addresses too.
 
 ## What's proved
-`stet prove` shows these, for every problem up to 9999 and any run of examples.
+`stet prove` shows these, for every problem up to 9999 and any run of examples. They're about the server, and the arithmetic that the page uses. Which dragon, level and problem a screen picks, and what it draws and says, are only tested. REVIEWS.md has the bugs that were found there.
 
 **Marking**
-- Exactly the wrong examples are sent back, and they teach nothing. The marked column is the first that's wrong.
-- The kind of fault is true of the digits on the paper: the column needed a borrow, didn't need one, or has the right borrow and the wrong digit. If the example could have been written on the slate, the fault is in a column that the slate has, and a missing borrow is one that it has a button for. That the page sends only such examples, and takes its advice back when the problem changes, is only tested.
+- Within a dragon's level, every wrong example is sent back and teaches nothing, and no right one is sent back. The marked column is the first that's wrong.
+- The reason that's given is true of that column: it needed a borrow, didn't need one, or has the right borrow and the wrong digit.
+- For an example that fits on the slate, the marked column is on the slate too, and a missing borrow has a Borrow button.
 
 **Learning**
 - A dragon's method reproduces every example that it has accepted, rubbed out or not, with each digit and borrow, and is the first on its level's list that does.
 - A right example within the dragon's level is accepted, unless it's a repeat or the dragon already holds 200, counting those that are rubbed out. One that the dragon would have got wrong is always accepted, and always cures it.
 - Each muddle makes the mistake that NOTES.md describes, and has a cure. A cured muddle never comes back, and the last method gets every problem right.
-- Any problem that fits a muddle's second clue cures it. That leaves out Plus Muddle's, which is "almost any subtraction".
+- A muddle's second clue names a kind of problem, and any problem of that kind cures it. That leaves out Plus Muddle's clue, "almost any subtraction".
 
 **Levels**
 - An example above a dragon's level is refused, right or wrong, and changes nothing that's saved.
 - A dragon hatches with its child's level, and no call changes it afterwards. A child can hatch an egg just when they have no dragon, or their newest is grown or at another level, up to 25 in all.
-- Any dragon can be fully grown within its level. The problem for its last clue is within that level, and teaching it always moves the dragon along its list. That problem also fits the second clue, for all but Plus Muddle.
+- Any dragon can be fully grown within its level. Its last clue names a problem within that level, and teaching that always cures its muddle. That problem also fits the second clue, for all but Plus Muddle.
 - A level's list leaves out only muddles that get every problem at that level right.
-- Setting a level saves it for that child, and touches no other child's and no dragon. That an invitation saves its level is only tested.
-- The problems that are read from the slate, picked from a sheet or suggested for a level are within that level, and the suggested ones catch all of its muddles. That each screen uses these with the right level, and so that a dragon never attempts or suggests a bigger problem, is only tested.
+- When the server accepts a change of level, it saves that for the child, and changes no other child's level and no dragon. That an invitation saves its level is only tested.
+- Given a level, the slate, the homework and "Suggest problems" keep within it, and the suggested problems catch all of its muddles.
 
 **Rubbing out**
 - A child can always rub out an example that their own dragon accepted and that cured nothing, even if it's gone already. Any other call to rub out, a tutor's too, is refused and changes nothing that's saved.
-- It marks that example in that dragon, and changes nothing else about any dragon: not another card, the method, the cures, the count of tries or when it was last active. That the page sends the card that was chosen is only tested.
-- No call to the server rubs out a cure of a dragon that's saved.
-- Teaching a rubbed-out example again always brings its card back, in its place, and changes nothing else about the dragon.
+- Rubbing out takes just that example's card. It changes no other card or dragon, and not the method, the cures, the count of tries or when the dragon was last active.
+- No call to the server rubs out a cure from a saved dragon.
+- Teaching a rubbed-out example to the same dragon again brings its card back, in its place, and changes nothing else. But the page only lets a child teach their newest dragon, so they can't get an earlier one's card back.
 
 **What people are shown**
-- The steps that a child watches have the digits and borrows of the working that's marked. In the column that's marked wrong, the step is the dragon's own muddle.
-- The count of tries since a cure has every example but a repeat of an accepted one. Showing from it who may need help is only tested.
+- The steps that a child watches have the same digits and borrows as the answer that's marked. In the column that's marked wrong, the step shows the dragon's own muddle.
+- Every example since the last cure counts as a try, unless it repeats an accepted one or is above the dragon's level.
 - A muddle is listed as cured just when the dragon had it and an example ruled it out. The other beaten ones are skipped. The notebook has just the accepted examples that aren't rubbed out, in order, each with the muddle that it cured.
 - A child and a tutor can always read that child's notebook. What they're sent has the saved dragon's level, method, examples and counts. The count of accepted examples leaves out those that are rubbed out, which are counted apart.
-- A sheet's score counts just the problems that the dragon works rightly, and the tutor is told just which muddles a problem catches, and which of a level's a sheet misses.
+- A sheet's score counts just the problems that the dragon works rightly.
+- The muddles that a problem catches are just those that get it wrong. The ones that a sheet misses at a level are just those on that level's list that would get full marks.
 
 **What's saved**
-- A child can always teach their own dragon within its level. The reply and the row that's saved come from one lesson on the example that was sent, so "cured" means that the cure is in that row. Hatching, and a tutor's changes to homework and notes, also leave the row that they report, and touch no other in that table.
-- No call to the server changes someone else's dragon, or makes a dragon forget an example. A tutor's call changes no dragon, and only a tutor's changes homework, a note or a level.
+- The server lets a child teach any dragon of their own, within its level. Its reply agrees with what it saves, so a child is only told of a cure that's saved.
+- Hatching saves the dragon that was asked for, and changes no other.
+- When the server accepts a change to a sheet or a note, it saves what it tells the tutor, and changes no other sheet or note.
+- No call to the server changes someone else's dragon, or makes a dragon forget an example that it has accepted. A tutor can't change a dragon, and only a tutor can change homework, a note or a level.
 
 **Who is who**
-- A call to join is always refused, before it mails a code or adds anyone. The compiler checks that no other code calls Stet's functions for signing up with a password, and that only a tutor's invitation and the first admin add an account by `invite` or `add_account`.
-- On a list of names, just those that match another are found. Matching is by Stet's `unicode.name_key`. That it ignores capitals and spaces at the ends, who is on the list, and showing the right address for each, are only tested.
+- A call to join is always refused, before it mails a code or adds anyone. The compiler checks that nothing else uses Stet's sign-up with a password, and that only a tutor's invitation or the first admin's setup adds such an account.
+- Given a list of names, the server finds just those that match another. That matching ignores capitals and spaces at the ends, that the list has the right children, and that each gets the right address, are only tested.
 
 **Privacy**
 - Another child's name, level, note and dragons, and whether they have any or how many, make no difference to the reply or the refusal that a child gets. That covers reading a name, a level, a dragon, a notebook, a note and the homework, and hatching, teaching and rubbing out, so none of those tells a child of a namesake. src/privacy.stet has the proof.
@@ -66,7 +70,8 @@ A classroom's devices are shared, so every sign-in ends after two hours, and a c
 - They trust Stet's libraries to say who is calling, to refuse a child an export that takes `Staff`, to send a reply as it was returned, and to write a change to disk before replying. package.stet forbids the calls that would discard a change, or skip its proof.
 - The privacy proof covers only the exports that it names, and not the ones for accounts. It says nothing of timing.
 - They're about calls that return. Marking, working a problem, a dragon's lesson, its rubbing out and its summary are also proved not to panic, unless a count overflows 64 bits.
-- They stop at the values that the page is given or works out, and don't cover its markup or its words. The claims on moves and clues say what those words mean, and only a reader can tell that they agree.
+- They don't say that the server ever accepts a tutor's note, change of level, or edit or removal of a sheet. That's only tested.
+- The claims on a dragon's steps and clues restate its words as arithmetic, and only a reader can tell that the two agree.
 - The store's rules are about this build's changes, and not rows that another build saved.
 
 ## What's checked as it runs
