@@ -30,3 +30,37 @@ I found no wrong marking or learning, and no reply that gives away another child
 - **Should a grown 25th dragon still show "New egg"?** It does. The child chooses a color and a name, and only then hears that there are no eggs left.
 - **Should an unsaved note outlast a tutor's role?** A tutor who is made a child while typing one is still shown "A note for ann" and their text, under "This page is only for tutors."
 - **NOTES.md's open question on room** still stands. A dragon that holds 200 takes no new example but a cure, however many are rubbed out.
+
+## 2027-01-09, a second look, at 3ca934f
+The code hasn't changed since the review above, so its three bugs still stand.
+
+### What I tried
+- **Accounts and mail, on the built server:** odd addresses, inviting one that's taken or outranks the tutor, two admins demoting each other at once, a changed ADMIN_EMAIL, and a mail relay that refuses an address or is down across a kill.
+- **Running it:** plain HTTP under a local name, and an upgrade from a real build of 53cb20b with a child's page open. Going back to that build was refused, since it would lose data. `stet release` passed, but this machine lacks the tools for `--verify` and `stet deploy docker`, so backups are untried.
+- **The page, in Chromium:** sorting and searching a class of 30, three tutor's tabs while all 30 teach, Back after signing out, dark mode, short screens, and typing on the slate while a reply is slow.
+- **The page, in scenes:** nearly full sheets, odd numbers, notes that are edited during a save, and changes of level that are late, lost or repeated.
+
+I found no wrong marking, no saved work lost, and nothing more that gives away a child's work. The three new bugs are all small, and on the page.
+
+### Bugs, worst first
+**1. On a phone that's held sideways, a child can't see the sum that their dragon is working.**
+- Input: in a window of 844 × 390 or 667 × 375, Ann types 52 − 17 and presses "Let Pip try it". Watching a homework problem opens the same dialog.
+- Right: she sees the sum as it's worked. SPEC.md has the dragon do problems "digit by digit", and README.md says that each screen fits.
+- Seen: the dialog opens scrolled to its foot, with one line of words, a blank space and "Next column". The sum, the dragon, the title and Close are all off the top. If she scrolls up to the sum, the button is out of sight. At 1024 × 500 the top of the sum is cut off. Upright phones are fine.
+
+**2. "Suggest problems" can fill a sheet and leave a muddle uncaught, though there was room to catch it.**
+- Input: a tutor edits a sheet of these 15: 95 − 41, 52 − 17, 58 − 23, 345 − 21, 432 − 156, 57 − 20, 64 − 38, 81 − 46, 97 − 52, 756 − 42, 843 − 267, 915 − 478, 689 − 340, 72 − 35 and 534 − 129. The editor says that at 4 digits only Magic Nine would get full marks. They press "Suggest problems" for 4 digits.
+- Right: Magic Nine is then caught. NOTES.md says that the problems "catch all of its muddles, as far as the sheet has room". There was room for five, and adding 602 − 238 alone does it.
+- Seen: it adds five problems, and none catches a 4-digit muddle that wasn't caught already. The sheet is full, and the warning about Magic Nine stays.
+
+**3. Asking for a clue takes away the advice on a wrong example.**
+- Input: Ann teaches a new dragon 52 − 17 = 45. The ones are marked, and Pip says "The ones column doesn't have enough on top. Try its Borrow button!" She presses "Clue".
+- Right: the advice is still there. NOTES.md says "The mark and the advice stay until the child changes the problem or teaches it again."
+- Seen: the ones stay red, but the advice is gone. Pip now says "Here's my way. When I see two digits in a column, I add them up.", which a stuck child could take as the reason for the mark.
+
+### For the owner to decide
+- **Should a tutor be told when an invitation can't work?** If the relay refuses the address, only the server's log says so. If an invited child is disabled and enabled again, their link is dead, and "Get a new link" mails nothing. Either way the row still reads "Invited". In the second case, inviting them again mends it.
+- **Should the slate take typing while an example is on its way?** With a reply that takes 3 seconds, it looks frozen. A child who types 352 − 117 meanwhile is left with only the 117, and "The form was busy, so it didn't take what you typed: “352”". A press on Borrow is dropped with no notice. A digit that's put right meanwhile appears along with the mark that says it's wrong.
+- **Should children whose names only look the same get an address too?** Among the dragons by method, Alexandra Smith and Alexandra Jones both read "Alexand…". "Sam Lee" with one space and with two look alike, and neither gets an address. NOTES.md's rule on matching names allows both.
+- **Should the class table's Homework column sort by the share that's right?** It goes by the count, so with mixed levels "5 of 5" ranks below "6 of 11".
+- **Should searching the class for a level find just that level?** "3 digits" also finds children at 2 and 4 digits who have a 3 elsewhere in their row.
