@@ -13,9 +13,9 @@ import ./unsaved { Form, entries, fill_in, is_stored }
 
 with scenarios, test_tabs
 
-fn wait_until(began: Moment, after: Duration) { wait(began + after - Clock.now()) }
+pub fn wait_until(began: Moment, after: Duration) { wait(began + after - Clock.now()) }
 
-fn expect_only_sign_in(tab: BrowserTab) {
+pub fn expect_only_sign_in(tab: BrowserTab) {
   expect tab.title() == "Sign in again"
 
   // Stet adds that notice if a call has been refused.
@@ -31,7 +31,7 @@ fn expect_only_sign_in(tab: BrowserTab) {
   ]
 }
 
-fn shows_any(tab: BrowserTab, words: [Str]) -> Bool {
+pub fn shows_any(tab: BrowserTab, words: [Str]) -> Bool {
   words.any(word => tab.screen().contains(word))
 }
 
