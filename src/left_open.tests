@@ -1,9 +1,12 @@
 // A page that's left open shows only the way in once its sign-in ends, whatever the network does.
+import test_server { NetworkMode }
 import test_tabs { BrowserTab }
 import server/scenarios { becomes_true, wait }
 import ./account { sign_in_by_form, signed_in }
 import ./den { dragon_of, with_dragon }
+import ./homework { set_homework }
 import ./main { play }
+import ./people { id_of }
 import ./shared_devices { expect_only_sign_in, shows_any, wait_until }
 import ./teaching { fill_slate, teach_pip }
 import ./unsaved { entries }
@@ -47,5 +50,75 @@ test "a child whose page only loses a request can teach as usual, and signs in a
     expect_only_sign_in(tab)
     sign_in_by_form(tab, "ann", "a-password")
     expect tab.value("Top number") == "352" and entries(tab) == slate
+  })
+}
+
+// Every screen that needs a sign-in, with who can open it and the calls that it makes as it opens.
+const screens: [(Str, Str, Str)] = [
+  ("ann", "/", "account/my_name account/is_tutor den/mine den/my_level homework/list notes/mine"),
+  ("ann", "/egg", "account/my_name"),
+  ("ann", "/notebook", "notebook/read"),
+  ("ann", "/account", "account/my_name"),
+  ("admin", "/class", "account/my_name account/is_tutor check_is_tutor pupils homework/list"),
+  ("admin", "/class/ANN", "notebook/read notes/for_child namesake_email"),
+  ("admin", "/homework", "homework/list"),
+  ("admin", "/homework/new", "check_is_tutor"),
+  ("admin", "/homework/SHEET", "homework/one"),
+  ("admin", "/muddles", "check_is_tutor"),
+  ("admin", "/people", "people/list account/is_admin"),
+]
+
+// The lines of the screen that aren't part of the way in.
+fn left_showing(tab: BrowserTab) -> List<Text> {
+  way_in: [Str] = [
+    "(dialog: Sign in again)",
+    "Welcome back",
+    "Email <Email: \"\">",
+    "Password <Password: \"\">",
+    "[Sign in] [Forgot your password?]",
+    "New here? A tutor has to invite you by email.",
+    "Your session has ended.",
+    "This page can't reach the server.",
+    "[Continue as a visitor]",
+    "Please sign in. [Dismiss]",
+    "This page couldn't be brought up to date. It will keep trying. [Dismiss]",
+  ]
+  tab.screen().lines()[1..].filter(line => not way_in.has(line)).map(line => Text(line))
+}
+
+test "every screen shows only the way in a minute after its sign-in ends, whichever call went astray" {
+  set_time_limit(300s)
+  (name, pattern, own_calls) = each(screens)
+  play(() => {
+    _ = with_dragon("ann", "Pip")
+    path = pattern
+      .replace("ANN", id_of(signed_in("admin"), "ann"))
+      .replace("SHEET", set_homework("Week 1", [(52, 17)]).id)
+    (client, began) = (signed_in(name), Clock.now())
+    wait_until(began, 119m)
+
+    var mishaps: List<(NetworkMode, Text)> = [
+      (:lost_request(1), time_left),
+      (:lost_reply(1), time_left),
+      (:late_reply(5m), time_left),
+      (:lost_request(1), "/_calls/live"),
+    ]
+    for call in own_calls.words() { mishaps.push((:lost_request(1), call)) }
+
+    // Each has a device of its own, whose network drops once the page has opened.
+    tabs = mishaps.map(((mode, call)) => {
+      tab = client.open_tab("/account", browser: "{mode} {call}")
+      tab.set_network(mode, only: call)
+      tab.visit(path)
+      tab.set_network(:offline)
+      wait(1s)
+      tab
+    })
+
+    wait_until(began, 121m)
+    for i, tab in tabs {
+      expect (mishaps[i], left_showing(tab)) == (mishaps[i], [])
+      expect tab.is_visible("Sign in") and tab.title() == "Sign in again"
+    }
   })
 }
