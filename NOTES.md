@@ -28,6 +28,7 @@ Who may do what
 - Nobody gets an account unless a tutor invited them, apart from the admin that the server is started with.
 - No child is ever shown another child's name or address, or can tell that they have a namesake.
 - A sign-in that's more than two hours old can't see or change anything.
+- By a minute after a sign-in ends, an open page shows nothing of anyone's name, work or typing, whatever the network has done.
 - No earlier sign-in, or copy of one, works after a change of password.
 
 ## Other rules
@@ -39,7 +40,8 @@ Who may do what
 - Where children on the class screen have matching names, a tutor sees each one's whole email address with the name: in the class table, among the dragons by method, on the notebook and on the note's form. Anyone else is shown by name alone. Invited children count as namesakes, and tutors and disabled children don't.
 - Every sign-in, a tutor's too, ends two hours after it began, whether it's in use or not. A page that's open then hides the work within a minute, and asks for a sign-in. If the same person signs in there, their slate or unsaved sheet or note is as they left it. Anyone else sees none of it.
 - Whoever changes their password carries on with a new sign-in, and a new two hours.
-- The page keeps a sign-in's time itself too, so it hides the work even if it's offline or in the background.
+- The page keeps a sign-in's time itself too, so it hides the work even if it's offline or in the background. If a sign-in is ended early from elsewhere, as by a change of password, a page only learns that from the server, and until then goes by the two hours.
+- A page shows no work until it has heard how long its sign-in has left. If it can't find out, it shows the way in with "This page can't reach the server.", and carries on by itself once it can. If its script is lost, it only offers a reload.
 - At every width, the screens for hatching and teaching say "Not Ann? Sign out" near the top, with the child's own name. A name that doesn't fit there is cut short.
 - The top bar, with the whole of "Sign out", fits at every width from 320 pixels up. So do "Rub out" and its question.
 - Numbers are whole, and the bigger goes on top. They go from 0 to 99 at the level "2 digits", to 999 at "3 digits" and to 9999 at "4 digits".

@@ -1,6 +1,6 @@
 // A page that's left open shows only the way in once its sign-in ends, whatever the network does.
 import test_server { NetworkMode }
-import test_tabs { BrowserTab }
+import test_tabs { BrowserTab, css, open_tab }
 import server/scenarios { becomes_true, wait }
 import ./account { sign_in_by_form, signed_in }
 import ./den { dragon_of, with_dragon }
@@ -50,6 +50,50 @@ test "a child whose page only loses a request can teach as usual, and signs in a
     expect_only_sign_in(tab)
     sign_in_by_form(tab, "ann", "a-password")
     expect tab.value("Top number") == "352" and entries(tab) == slate
+  })
+}
+
+test "a page that's cut off as it opens says so, and carries on once the server answers" {
+  set_time_limit(120s)
+  (has_ended, is_prompt) = (each(false, true), each(false, true))
+  play(() => {
+    ann = with_dragon("ann", "Pip")
+    wait(118m)
+    tab = ann.open_tab("/")
+    fill_slate(tab, 352, 117, "23'5")
+    tab.set_network(:lost_request(1), only: time_left)
+    tab.reload()
+    expect not shows_any(tab, ["ann", "Pip", "352"]) and tab.title() == "Teach the Little Dragon"
+    tab.set_network(:offline)
+    wait(if has_ended { 3m } else { 10s })
+    expect tab.is_visible("This page can't reach the server.")
+
+    tab.set_network(:ok)
+    if not is_prompt {
+      wait(15s)
+      if has_ended { expect_only_sign_in(tab) }
+    }
+
+    if has_ended or is_prompt { sign_in_by_form(tab, "ann", "a-password") }
+    expect becomes_true(10s, () => tab.is_visible("Teach Pip") and not tab.is_visible("Sign in"))
+    expect tab.value("Top number") == "352"
+  })
+}
+
+test "a visitor who's cut off as a page opens gets it once the server answers, and keeps it" {
+  (path, heading) =
+    each(("/", "Teach the Little Dragon"), ("/nowhere", "There's nothing at this address."))
+  play(() => {
+    tab = open_tab(path)
+    tab.set_network(:lost_request(1), only: "/_calls/")
+    tab.reload()
+    tab.set_network(:offline)
+    wait(1m)
+    tab.set_network(:ok)
+    wait(15s)
+    tab.set_network(:offline)
+    wait(1m)
+    expect tab.texts(css("h1")) == [heading] and not tab.is_visible(css("dialog"))
   })
 }
 

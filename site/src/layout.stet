@@ -35,7 +35,8 @@ pub view Shell(children: view()) in Layout {
   task live { await Server.follow_changes() }
   task start_timer { sign_in_timer.start() }
 
-  <div class="shell">
+  // The server draws this hidden too, so it stays hidden if the page's script is lost.
+  <div class="shell" class.signed-out={not sign_in_timer.knows_the_end}>
     <header class.for-tutor={@is_tutor}>
       <a class="brand" href="/"><Icon name={icons.flame}/>"Little Dragon"</a>
       <nav>
@@ -64,6 +65,7 @@ pub view Shell(children: view()) in Layout {
   </div>
   <dialog.ConfirmDialog/>
   <toasts.ToastList/>
+  if not sign_in_timer.knows_the_end { <title>"Teach the Little Dragon"</title> }
 }
 
 view NavLink(to: Href, children: view()) {

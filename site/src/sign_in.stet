@@ -3,6 +3,7 @@ import calls
 import ../../share/joining { anyone_may_join }
 import ../../src/account
 import ./layout { Field }
+import ./sign_in_timer
 
 pub view SignInForm() {
   var is_joining = false
@@ -79,7 +80,8 @@ view JoinForm() {
   </form>
 }
 
-// For a session that ends while a screen is open. The same member signs in with no reload.
+// For a session that ends, or may have, under an open screen. The same member signs in with no
+// reload.
 pub view SignInAgain() {
   // Escape does nothing, since there's no screen to go back to.
   <dialog aria-label="Sign in again" class="sign-in-again" on.cancel={}>
@@ -87,7 +89,11 @@ pub view SignInAgain() {
 
     // This follows the form so that it doesn't get the focus, where a typed space would press it.
     <div class="row">
-      <p>"Your session has ended."</p>
+      if sign_in_timer.is_cut_off {
+        <p>"This page can't reach the server."</p>
+      } else {
+        <p>"Your session has ended."</p>
+      }
       <button class="end" on.click={Nav.reload()}>"Continue as a visitor"</button>
     </div>
   </dialog>

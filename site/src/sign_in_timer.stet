@@ -6,10 +6,17 @@ var is_started = false
 var renewals = 0
 var ends_at: Moment? = none
 var is_time_up = false
+var is_unanswered = false
 
-pub live is_over = Server.session_ended or @is_time_up
+// Until this is true, the page couldn't hide the work on time, so it mustn't show any.
+pub live knows_the_end = @ends_at is not none
 
-// Call this once the page shows something that needs a sign-in.
+// The page has tried to find out, and can't. Its sign-in may end at any moment.
+pub live is_cut_off = @is_unanswered and not @knows_the_end and not Server.session_ended
+
+pub live is_over = Server.session_ended or @is_time_up or @is_cut_off
+
+// Call this on any screen that may have a sign-in.
 pub fn start() { @is_started = true }
 
 // Call this when the page has been given a new sign-in in place of one that hadn't ended.
@@ -21,13 +28,16 @@ task ask_time_left {
 
   // This asks again from just before the end, to hear of a new sign-in that another tab began.
   loop {
-    left = await Server.account.time_left() catch _ {
+    asked_at = Clock.now()
+    left = await Server.account.time_left() catch error {
+      @is_unanswered = error.kind is not :signed_out
+      if not @is_unanswered and not @knows_the_end { return }  // It's a visitor's page.
       await sleep(5s)
       continue
     }
 
-    // A device's clock may be set wrong, so it only measures.
-    deadline = Clock.now() + left
+    // A device's clock may be set wrong, so it only measures. A late answer gives no more time.
+    deadline = asked_at + left
     @ends_at = deadline
     await sleep(5s)
     await sleep_until(deadline - 30s)
