@@ -1,7 +1,7 @@
 // A page that's left open shows only the way in once its sign-in ends, whatever the network does.
 import test_server { NetworkMode }
 import test_tabs { BrowserTab, css, open_tab }
-import server/scenarios { becomes_true, wait }
+import server/scenarios { becomes_true, kill, start, wait }
 import ./account { sign_in_by_form, signed_in }
 import ./den { dragon_of, with_dragon }
 import ./homework { set_homework }
@@ -164,5 +164,26 @@ test "every screen shows only the way in a minute after its sign-in ends, whiche
       expect (mishaps[i], left_showing(tab)) == (mishaps[i], [])
       expect tab.is_visible("Sign in") and tab.title() == "Sign in again"
     }
+  })
+}
+
+test "an invitation that's quoted after a reload isn't left under the sign-in form" {
+  set_time_limit(120s)
+  (goes_on, is_server_down) = (each(false, true), each(false, true))
+  play(() => {
+    (tab, began) = (signed_in("admin").open_tab("/people"), Clock.now())
+    tab.type("Their name", "Annabel Smith")
+    tab.type("Their email", "annabel@example.com")
+    tab.reload()
+    if goes_on { tab.click("Class") }
+    expect shows_any(tab, ["You had typed: “Annabel Smith”"])
+    if is_server_down { kill() } else { tab.set_network(:offline) }
+    wait_until(began, 121m)
+    expect not shows_any(tab, ["Annabel", "annabel@"]) and tab.is_visible("Sign in")
+
+    // It's still theirs to read.
+    if is_server_down { start([]) } else { tab.set_network(:ok) }
+    sign_in_by_form(tab, "admin", "a-password")
+    expect becomes_true(10s, () => shows_any(tab, ["You had typed: “Annabel Smith”"]))
   })
 }
