@@ -1,8 +1,8 @@
 // A page that's left open shows only the way in once its sign-in ends, whatever the network does.
-import test_server { NetworkMode }
+import test_server { NetworkMode, every_time }
 import test_tabs { BrowserTab, css, open_tab }
 import server/scenarios { becomes_true, kill, start, wait }
-import ./account { sign_in_by_form, signed_in }
+import ./account { joined, sign_in_by_form, signed_in }
 import ./den { dragon_of, with_dragon }
 import ./homework { set_homework }
 import ./main { play }
@@ -112,6 +112,14 @@ const screens: [(Str, Str, Str)] = [
   ("admin", "/people", "people/list account/is_admin"),
 ]
 
+// Returns the address that `pattern` stands for in that class.
+fn set_up_class(pattern: Str) -> Text {
+  _ = (with_dragon("ann", "Pip"), joined("bo"))
+  pattern
+    .replace("ANN", id_of(signed_in("admin"), "ann"))
+    .replace("SHEET", set_homework("Week 1", [(52, 17)]).id)
+}
+
 // The lines of the screen that aren't part of the way in.
 fn left_showing(tab: BrowserTab) -> List<Text> {
   way_in: [Str] = [
@@ -124,8 +132,6 @@ fn left_showing(tab: BrowserTab) -> List<Text> {
     "Your session has ended.",
     "This page can't reach the server.",
     "[Continue as a visitor]",
-    "Please sign in. [Dismiss]",
-    "This page couldn't be brought up to date. It will keep trying. [Dismiss]",
   ]
   tab.screen().lines()[1..].filter(line => not way_in.has(line)).map(line => Text(line))
 }
@@ -134,10 +140,7 @@ test "every screen shows only the way in a minute after its sign-in ends, whiche
   set_time_limit(300s)
   (name, pattern, own_calls) = each(screens)
   play(() => {
-    _ = with_dragon("ann", "Pip")
-    path = pattern
-      .replace("ANN", id_of(signed_in("admin"), "ann"))
-      .replace("SHEET", set_homework("Week 1", [(52, 17)]).id)
+    path = set_up_class(pattern)
     (client, began) = (signed_in(name), Clock.now())
     wait_until(began, 119m)
 
@@ -185,5 +188,70 @@ test "an invitation that's quoted after a reload isn't left under the sign-in fo
     if is_server_down { start([]) } else { tab.set_network(:ok) }
     sign_in_by_form(tab, "admin", "a-password")
     expect becomes_true(10s, () => shows_any(tab, ["You had typed: “Annabel Smith”"]))
+  })
+}
+
+// Every form: who fills it in, where, its fields and its button.
+const forms: [(Str, Str, Str, Str)] = [
+  ("bo", "/", "Your dragon's name=Zog", "Hatch my egg"),
+  ("ann", "/", "Top number=9,Bottom number=4,Answer in the ones=5", "Teach Pip"),
+  ("ann", "/account", "Current password=a-wrong-one,New password=a-better-one", "Change password"),
+  ("ann", "/forgot-password", "Email=ann@example.com", "Send a link"),
+  ("ann", "/reset#a-code", "Password=a-better-one", "Set password"),
+  ("admin", "/class/ANN", "A note for ann=Look at the ones", "Save note"),
+  ("admin", "/homework/new", "Title=For Ann,Top number 1=9,Bottom number 1=4", "Save"),
+  ("admin", "/homework/SHEET", "Title=For Ann", "Save"),
+  ("admin", "/people", "Their name=Annabel,Their email=annabel@example.com", "Invite"),
+]
+
+fn fill_fields(tab: BrowserTab, fields: Str) {
+  for field in fields.split(',') { tab.type(field.cut('=').0, field.cut('=').1 else "") }
+}
+
+// What came between the typing and the loss of the network. Stet has a notice for most of these.
+type Sequel =
+  | nothing
+  | reload
+  | reload_cut_short
+  | away_and_back
+  | lost_save
+  | lost_save_and_reload
+  | save
+
+test "nothing that was typed in any form is left showing, whatever became of it" {
+  set_time_limit(300s)
+  (name, pattern, fields, button) = each(forms)
+  play(() => {
+    path = set_up_class(pattern)
+    (client, began) = (signed_in(name), Clock.now())
+    wait_until(began, 119m)
+
+    // The last one's save is news to the others, which may take their form away.
+    tabs = Sequel.all.map(sequel => {
+      tab = client.open_tab(path, browser: sequel.name)
+      fill_fields(tab, fields)
+      wait(1s)
+      if sequel is :lost_save | :lost_save_and_reload { tab.set_network(:lost_request(every_time)) }
+      if sequel is :lost_save | :lost_save_and_reload | :save { tab.click(button) }
+      if sequel is :reload_cut_short {
+        tab.set_network(:lost_request(every_time), only: "/_calls/")
+      }
+
+      if sequel is :reload | :reload_cut_short | :lost_save_and_reload { tab.reload() }
+      if sequel is :away_and_back {
+        tab.visit("/nowhere")
+        tab.visit(path)
+      }
+
+      tab
+    })
+
+    wait(10s)
+    for tab in tabs { tab.set_network(:offline) }
+    wait_until(began, 121m)
+    for i, tab in tabs {
+      expect (Sequel.all[i], left_showing(tab)) == (Sequel.all[i], [])
+      expect tab.is_visible("Sign in") and tab.title() == "Sign in again"
+    }
   })
 }
