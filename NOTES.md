@@ -41,6 +41,7 @@ Who may do what
 - Every sign-in, a tutor's too, ends two hours after it began, whether it's in use or not. A page that's open then hides the work within a minute, and asks for a sign-in. If the same person signs in there, their slate or unsaved sheet or note is as they left it. Anyone else sees none of it.
 - Whoever changes their password carries on with a new sign-in, and a new two hours.
 - The page keeps a sign-in's time itself too, so it hides the work even if it's offline or in the background. If a sign-in is ended early from elsewhere, as by a change of password, a page only learns that from the server, and until then goes by the two hours.
+- Notices are hidden with the work, since they may quote what was typed, and come back with it. The screens for a forgotten password are hidden too, if they were opened with a sign-in.
 - A page shows no work until it has heard how long its sign-in has left. If it can't find out, it shows the way in with "This page can't reach the server.", and carries on by itself once it can. If its script is lost, it only offers a reload.
 - At every width, the screens for hatching and teaching say "Not Ann? Sign out" near the top, with the child's own name. A name that doesn't fit there is cut short.
 - The top bar, with the whole of "Sign out", fits at every width from 320 pixels up. So do "Rub out" and its question.

@@ -255,3 +255,24 @@ test "nothing that was typed in any form is left showing, whatever became of it"
     }
   })
 }
+
+test "the way in still says why a sign-in failed, and leads to a forgotten password's form" {
+  set_time_limit(120s)
+  play(() => {
+    ann = with_dragon("ann", "Pip")
+    wait(119m)
+    tab = ann.open_tab("/")
+    tab.set_network(:offline)
+    wait(2m)
+    sign_in_by_form(tab, "ann", "a-password")
+    wait(1m)
+    expect tab.is_visible("The server can't be reached. Please try again.")
+    tab.set_network(:ok)
+    sign_in_by_form(tab, "ann", "a-wrong-one")
+    expect tab.is_visible("Those details don't match an account.")
+
+    tab.click("Forgot your password?")
+    wait(1m)
+    expect tab.is_visible("Send a link") and not tab.is_visible(css("dialog"))
+  })
+}

@@ -17,9 +17,7 @@ pub fn wait_until(began: Moment, after: Duration) { wait(began + after - Clock.n
 
 pub fn expect_only_sign_in(tab: BrowserTab) {
   expect tab.title() == "Sign in again"
-
-  // Stet adds that notice if a call has been refused.
-  expect tab.screen().lines()[1..].filter(line => line != "Please sign in. [Dismiss]") == [
+  expect tab.screen().lines()[1..] == [
     "(dialog: Sign in again)",
     "Welcome back",
     "Email <Email: \"\">",

@@ -23,6 +23,9 @@ pub view Layout(children: view()) {
 
 // Goes around the screens that a visitor can reach.
 pub view Porch(children: view()) in Layout {
+  // Someone who is signed in can reach them too, and leave their typing there.
+  task start_timer { sign_in_timer.start() }
+
   <main class="flow narrow">children()</main>
 }
 
