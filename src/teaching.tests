@@ -269,3 +269,27 @@ test "the dragon's advice doesn't carry over to another problem" {
     expect says(tab, "Your last example wasn't quite right. I've marked it in my notebook.")
   })
 }
+
+test "the advice stays with its mark through every clue, and the clue stays when they go" {
+  play(() => {
+    ann = with_dragon("ann", "Pip")
+    tab = ann.open_tab("/")
+    teach_pip(tab, 52, 17, "45")
+    advice = "The ones column doesn't have enough on top. Try its Borrow button!"
+    for (button, clue) in [
+      ("Clue", "When I see two digits in a column, I add them up."),
+      ("Bigger clue", "Try showing me almost any subtraction."),
+      ("Bigger clue", "How would you do"),
+    ] {
+      tab.click(button)
+      expect tab.texts(css(".slate .marked .place-name")) == ["ones"]
+      expect says(tab, advice) and says(tab, clue)
+      expect tab.texts(css("#speech p", showing: advice)) == ["Hmm. {advice}"]
+    }
+
+    tab.type("Top number", "53")
+    expect tab.count(css(".slate .marked")) == 0 and not says(tab, "ones column")
+    expect says(tab, "How would you do") and tab.is_disabled("Bigger clue")
+    expect (dragon_of(ann).slip_count, dragon_of(ann).lesson_count) == (1, 0)
+  })
+}
