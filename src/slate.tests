@@ -1,8 +1,9 @@
 // Whatever a child does at the slate, it agrees with what the dragon says.
 import test_tabs { BrowserTab, css }
-import server/scenarios
+import server/scenarios { TestClient, becomes_true }
 import ../share/subtraction { Number, Place }
 import ./den { with_dragon }
+import ./dragon { solved }
 import ./main { play }
 import ./teaching { fill_slate, says }
 
@@ -17,10 +18,19 @@ table Attempt.writing(self) -> (Number, Number, Str) {
   :wrong_digit     => (5_803, 2_127, "46'7'6")
 }
 
-type Move = teach(Attempt) | write(Attempt) | rub_out_top | ask_for_clue
+type Move =
+  | teach(Attempt)
+  | write(Attempt)
+  | rub_out_top
+  | ask_for_clue
+  | ask_for_all_clues
+  | borrow
+  | watch
+  | grow_elsewhere
 
 fn all_moves() -> List<Move> {
-  Attempt.all.flat_map(it => [Move.teach(it), :write(it)]) + [:rub_out_top, :ask_for_clue]
+  Attempt.all.flat_map(it => [Move.teach(it), :write(it)])
+    + [:rub_out_top, :ask_for_clue, :ask_for_all_clues, :borrow, :watch, :grow_elsewhere]
 }
 
 fn write_out(tab: BrowserTab, attempt: Attempt) {
@@ -28,7 +38,7 @@ fn write_out(tab: BrowserTab, attempt: Attempt) {
   fill_slate(tab, top, bottom, answer)
 }
 
-fn make_move(tab: BrowserTab, move: Move) {
+fn make_move(ann: TestClient, tab: BrowserTab, move: Move) {
   match move {
     :teach(attempt) => {
       write_out(tab, attempt)
@@ -37,25 +47,39 @@ fn make_move(tab: BrowserTab, move: Move) {
     :write(attempt) => write_out(tab, attempt)
     :rub_out_top => tab.type("Top number", "")
     :ask_for_clue => if tab.is_visible("Clue") { tab.click("Clue") }
+    :ask_for_all_clues => for button in ["Clue", "Bigger clue", "Bigger clue"] {
+      if tab.is_visible(button) { tab.click(button) }
+    }
+    :borrow => if tab.is_visible("Borrow for the ones") { tab.click("Borrow for the ones") }
+    :watch => if tab.is_enabled("Let Pip try it") {
+      for button in ["Let Pip try it", "Close"] { tab.click(button) }
+    }
+    :grow_elsewhere => {
+      make_move(ann, tab, :ask_for_clue)
+      _ = ann.send(Server.den.teach(1, solved(5_403, 107)))
+      expect becomes_true(15s, () => tab.is_visible("New egg"))
+    }
   }
 }
 
 fn expect_advice_fits_slate(tab: BrowserTab) {
   for place in Place.all {
-    if not says(tab, "{place.name} column") { continue }
-    expect tab.texts(css(".slate .marked .place-name")) == [place.name]
+    is_marked = tab.texts(css(".slate .marked .place-name")) == [place.name]
+    expect says(tab, "{place.name} column") == is_marked
+    if not is_marked { continue }
     if says(tab, "Borrow button") { expect tab.is_visible("Borrow for the {place.name}") }
   }
 }
 
-test "the dragon only ever speaks of a column that's marked on the slate" {
+test "the dragon gives advice on a column just while it's marked on the slate" {
   set_time_limit(120s)
   attempt = each(Attempt.all)
   play(() => {
-    tab = with_dragon("ann", "Pip").open_tab("/")
+    ann = with_dragon("ann", "Pip")
+    tab = ann.open_tab("/")
     for next in all_moves() {
       for move in [Move.teach(attempt), next] {
-        make_move(tab, move)
+        make_move(ann, tab, move)
         expect_advice_fits_slate(tab)
       }
     }
