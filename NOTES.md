@@ -7,6 +7,7 @@
 Learning
 - A dragon uses the first method on its level's list that reproduces every example that it has accepted, with each digit and each borrow.
 - A dragon never accepts a wrong example. That comes back with the faulty column marked, and the dragon's method stays as it was. The advice is true of that column, and can be followed on the slate.
+- While a column is marked on the slate, the advice on it is shown too.
 - A dragon never forgets an example, even one whose card is rubbed out, so a muddle that's been cured or skipped never comes back.
 - Rubbing out removes just the card that was chosen, and never a cure.
 - Every muddle can be cured, and a right example within its level that the dragon would have got wrong always cures it.
@@ -50,7 +51,7 @@ Who may do what
 - A dragon's screen and notebook show its level. For a number above that, the slate says how big numbers may be, and allows neither teaching nor letting it try. Such an example is refused, right or wrong, and nothing is saved or counted.
 - Borrows are part of the working. A right answer with a missing or needless borrow is wrong, whether a child or a dragon wrote it. Borrowing is by regrouping, where the top digit to the left goes down by one.
 - Only the first faulty column is marked, counting from the ones, and the right digit isn't given away. Zeros at the front of an answer may be left blank.
-- The mark and the advice stay until the child changes the problem or teaches it again. After a change of problem, the dragon sends them to the notebook instead.
+- The mark and the advice stay until the child changes the problem or teaches it again. A clue that's asked for meanwhile shows in a bubble of its own, headed "A clue about my own muddle". After a change of problem the clue stays, and if there's none, the dragon sends them to the notebook instead.
 - The methods, in order: adds; takes the smaller digit from the larger; always borrows; stops when the bottom number runs out; borrows only once; gets 0 when it takes away 0; turns a 0 that lends into 9 without borrowing; and the right way.
 - A 2-digit dragon's list leaves out One and Done (borrows only once) and Magic Nine (turns a 0 into 9), so it has five muddles. Progress, the trail, the dragon's size and the notebook go by its own list.
 - A muddle that an earlier example rules out is skipped, and counts as beaten. A child's notebook only names the muddles that are beaten, but that's a game and not a secret.

@@ -9,20 +9,31 @@
 }
 
 .speech {
-  position: relative;
   display: grid;
-  align-content: center;
+  gap: 0.5rem;
   width: 100%;
   min-height: 6.5rem;
-  padding: 0.75rem 1.1rem;
-  border-radius: 1.25rem;
-  background: var(--card);
   font-size: 1.1rem;
   text-align: center;
   scroll-margin-top: 5rem;
 }
 
-.speech::after {
+.speech p {
+  position: relative;
+  display: grid;
+  align-content: center;
+  margin: 0;
+  padding: 0.75rem 1.1rem;
+  border-radius: 1.25rem;
+  background: var(--card);
+}
+
+.speech small { font-weight: 600; color: var(--primary-text) }
+
+/* Beside a clue, the advice takes the colors of the mark that it's about. */
+.speech .correction:not(:last-child) { background: var(--wrong-wash); box-shadow: inset 0 0 0 2px var(--wrong) }
+
+.speech p:last-child::after {
   content: "";
   position: absolute;
   top: 100%;
@@ -67,9 +78,10 @@ h1 { margin: 0; font-size: 1.5rem }
   }
 
   .portrait { grid-area: 1 / 1; margin-bottom: -1rem }
-  .speech { font-size: 0.95rem; text-align: start; padding-inline: 0.8rem }
+  .speech { font-size: 0.95rem; text-align: start }
+  .speech p { padding-inline: 0.8rem }
 
-  .speech::after {
+  .speech p:last-child::after {
     top: calc(50% - 0.7rem);
     left: -1.4rem;
     border-color: transparent var(--card) transparent transparent;

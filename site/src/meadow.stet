@@ -15,7 +15,16 @@ pub type Cue = arrival | example(Outcome) | first_clue | second_clue | last_clue
 // `fault` is the one that's marked on the slate.
 pub view Meadow(dragon: Summary, childs_level: Level, edit cue: Cue, fault: Fault?) {
   <div class="meadow">
-    <p id="speech" class="speech" role="status">{speech(dragon, @cue, fault)}</p>
+    <div id="speech" class="speech" role="status">
+      if fault is some(marked) {
+        <p class="correction">"Hmm. {wording.advice(marked)}"</p>
+        if clue(dragon, @cue) is some(words) {
+          <p><small>"A clue about my own muddle: "</small>{words}</p>
+        }
+      } else {
+        <p>{speech(dragon, @cue)}</p>
+      }
+    </div>
     <div class="portrait">
       <DragonPicture
         color={dragon.color}
@@ -60,11 +69,16 @@ fn next_clue(cue: Cue) -> Cue {
   }
 }
 
-fn speech(dragon: Summary, cue: Cue, fault: Fault?) -> Text {
+// What the dragon says while no column is marked.
+fn speech(dragon: Summary, cue: Cue) -> Text {
+  if cue is :example(outcome) { return reply(dragon, outcome) }
+  clue(dragon, cue) else greeting(dragon)
+}
+
+fn clue(dragon: Summary, cue: Cue) -> Text? {
+  if dragon.method is :correct { return none }
   match cue {
-    :example(outcome) => reply(dragon, outcome, fault)
-    :arrival => greeting(dragon)
-    _ if dragon.method is :correct => greeting(dragon)
+    :arrival | :example(_) => none
     :first_clue => "Here's my way. {wording.belief(dragon.method)}"
     :second_clue => "Try showing me {wording.remedy(dragon.method)}."
     :last_clue => "How would you do {dragon.level.telltale(dragon.method).text()}?"
@@ -83,10 +97,9 @@ fn greeting(dragon: Summary) -> Text {
   "I have a way that fits all your examples. Can you find a problem that I'd get wrong?"
 }
 
-fn reply(dragon: Summary, outcome: Outcome, fault: Fault?) -> Text {
+fn reply(dragon: Summary, outcome: Outcome) -> Text {
   is_grown = dragon.method is :correct
   match outcome {
-    :sent_back(_) if fault is some(marked) => "Hmm. {wording.advice(marked)}"
     :sent_back(_) => "Hmm. Your last example wasn't quite right. I've marked it in my notebook."
     :repeated => "You've shown me that one before. Try a different one!"
     :brought_back => "I remember that one! I've put its card back in my notebook."
