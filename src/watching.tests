@@ -1,7 +1,9 @@
 // A child can follow their dragon's working without scrolling. These run in Chromium.
 import test_tabs { BoundingBox, BrowserTab, css }
 import server/scenarios { wait }
-import ./den { with_dragon }
+import ../share/methods { Method }
+import ../share/subtraction { Number }
+import ./den { dragon_of, with_dragon }
 import ./homework { set_homework }
 import ./main { play }
 
@@ -62,6 +64,47 @@ test "on a phone held sideways, the sum, the latest words and the buttons are in
         tab.click("Close")
         wait(1s)
       }
+    }
+  })
+}
+
+fn lessons_for(method: Method) -> List<(Number, Number)> {
+  match method {
+    :adds => []
+    :flips => [(6, 2)]
+    :always_borrows => [(52, 17)]
+    :stops_early => [(52, 17), (58, 23)]
+    :borrows_once => [(52, 17), (345, 21)]
+    :zero_gobbles => [(432, 156), (345, 21)]
+    :zero_lends => [(432, 156), (345, 20)]
+    :correct => [(5_403, 107)]
+  }
+}
+
+// The smallest and the flattest, each side of where the layout changes, and a tablet and a laptop.
+const windows: [(Int, Int)] = [
+  (667, 375), (844, 390), (1_024, 500), (1_920, 375), (667, 703), (667, 704), (1_280, 704),
+  (768, 1_024), (1_280, 800),
+]
+
+test "every step of any dragon's working is in sight in any window, however much it has to say" {
+  set_time_limit(300s)
+  method = each(Method.all)
+  play(() => {
+    // The last two have a dragon lend and borrow in every column, and across zeros.
+    _ = set_homework("Week 1", [(52, 17), (5_403, 107), (9_111, 1_999), (9_000, 1_009)])
+    ann = with_dragon("ann", "W".repeat(20), lessons_for(method))
+    expect dragon_of(ann).method == method
+    tab = ann.open_tab("/")
+    tab.click(css(".tile:first-child"))
+    wait(1s)
+    while tab.is_visible(css("dialog")) {
+      for (width, height) in windows {
+        tab.resize(width, height)
+        expect (width, height, out_of_sight(tab, width, height)) == (width, height, [])
+      }
+
+      tab.click(css("dialog .primary"))
     }
   })
 }
