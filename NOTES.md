@@ -46,6 +46,7 @@ Who may do what
 - A page shows no work until it has heard how long its sign-in has left. If it can't find out, it shows the way in with "This page can't reach the server.", and carries on by itself once it can. If its script is lost, it only offers a reload.
 - At every width, the screens for hatching and teaching say "Not Ann? Sign out" near the top, with the child's own name. A name that doesn't fit there is cut short.
 - The top bar, with the whole of "Sign out", fits at every width from 320 pixels up. So do "Rub out" and its question.
+- While a dragon works a problem, the whole sum, the latest words, Close and the button to go on are in sight together, in any window from 667 × 375 up. In a short one the words are beside the sum, and earlier ones may have to be scrolled back to.
 - Numbers are whole, and the bigger goes on top. They go from 0 to 99 at the level "2 digits", to 999 at "3 digits" and to 9999 at "4 digits".
 - A tutor chooses a child's level when inviting them, and can change it in the class table, even before they've accepted or hatched. It's 4 digits unless chosen, as it is for children and dragons from before there were levels. Inviting someone again gives them the level on the form, as it does the name.
 - A dragon's screen and notebook show its level. For a number above that, the slate says how big numbers may be, and allows neither teaching nor letting it try. Such an example is refused, right or wrong, and nothing is saved or counted.

@@ -81,10 +81,10 @@ fn lessons_for(method: Method) -> List<(Number, Number)> {
   }
 }
 
-// The smallest and the flattest, each side of where the layout changes, and a tablet and a laptop.
+// The smallest, the flattest, each side of where the layout changes, and three that are common.
 const windows: [(Int, Int)] = [
   (667, 375), (844, 390), (1_024, 500), (1_920, 375), (667, 703), (667, 704), (1_280, 704),
-  (768, 1_024), (1_280, 800),
+  (768, 1_024), (1_280, 800), (390, 844),
 ]
 
 test "every step of any dragon's working is in sight in any window, however much it has to say" {
@@ -106,5 +106,24 @@ test "every step of any dragon's working is in sight in any window, however much
 
       tab.click(css("dialog .primary"))
     }
+  })
+}
+
+test "a child can scroll back to the earlier words, and the next press shows the latest again" {
+  set_time_limit(120s)
+  play(() => {
+    _ = set_homework("Week 1", [(9_000, 1_009)])
+    tab = with_dragon("ann", "Pip", lessons_for(:zero_gobbles)).open_tab("/")
+    tab.resize(667, 375)
+    tab.click(css(".tile"))
+    wait(1s)
+    for _ in 0..3 { tab.click("Next column") }
+    (log, first) = (tab.bounding_box(css("[role=log]")), css(".thought:first-child"))
+    expect not holds(log, tab.bounding_box(first))
+    tab.scroll_by(css("[role=log]"), 0.0, -500.0)
+    wait(1s)
+    expect holds(log, tab.bounding_box(first))
+    tab.click("Is it right?")
+    expect out_of_sight(tab, 667, 375) == []
   })
 }

@@ -15,6 +15,8 @@ pub view Watch(dragon: Summary, problems: List<Problem>, on.close) {
   var presses = 0
 
   fn go_on(columns: Int) {
+    // They may have scrolled back. The log is reversed, so 0 is its foot.
+    Window.scroll("thoughts", 0, 0)
     if @presses < columns {
       @presses += 1
     } else if @position + 1 < problems.size {
@@ -45,16 +47,18 @@ pub view Watch(dragon: Summary, problems: List<Problem>, on.close) {
       />
       <DragonSum method={dragon.method} problem={problem} through={active}/>
     </div>
-    <div class="thoughts" role="log">
-      for i, step in steps if i <= @presses key i {
-        <p class="thought" class.current={i == @presses}>
-          <b>"{step.place.name}: "</b>
-          {thought(step)}
-        </p>
-      }
-      if active is none {
-        <p class="verdict" class.right={attempt.is_right()}>{verdict(attempt)}</p>
-      }
+    <div id="thoughts" class="log" role="log">
+      <div class="thoughts">
+        for i, step in steps if i <= @presses key i {
+          <p class="thought" class.current={i == @presses}>
+            <b>"{step.place.name}: "</b>
+            {thought(step)}
+          </p>
+        }
+        if active is none {
+          <p class="verdict" class.right={attempt.is_right()}>{verdict(attempt)}</p>
+        }
+      </div>
     </div>
     <button class="primary big" autofocus on.click={go_on(steps.size)}>
       if @presses + 1 < steps.size {
