@@ -10,7 +10,8 @@ import ./homework { sums }
 import ./main { play }
 import ./notebook
 import ./people { id_of }
-import ./teaching { says, teach_pip }
+import ./setting_levels { set_level }
+import ./teaching { fill_slate, says, teach_pip }
 
 with scenarios
 
@@ -293,5 +294,57 @@ test "a card goes even if the reply is lost, or the child turns the page before 
     tab.click("Accepted")
     expect cards(tab) == ["52 − 17", "8 − 3", "6 − 2"]
     expect tab.screen().lines()[1..] == ann.open_tab("/notebook").screen().lines()[1..]
+  })
+}
+
+// Presses "Rub out" on 9 − 4, and returns what the question says of it.
+fn question(tab: BrowserTab) -> Text {
+  tab.click("Rub out 9 − 4")
+  tab.texts(css("dialog p")).join("|")
+}
+
+fn teach_again(tab: BrowserTab) {
+  tab.click("Teach")
+  fill_slate(tab, 9, 4, "5")
+  tab.click(css(".slate .primary"))
+}
+
+test "a way back is only promised for the newest dragon's card" with test_tabs {
+  play(() => {
+    cy = with_dragon(
+      "cy",
+      "Pip",
+      [(6, 2), (9, 4), (52, 17), (58, 23), (47, 5), (57, 20)],
+      :two_digits,
+    )
+    tab = cy.open_tab("/notebook")
+    expect question(tab) == "Pip will still remember it. Teach it again to bring the card back."
+    tab.click("Cancel")
+    cy.send(Server.den.hatch(:sky, "Zog"))
+    for example in [solved(6, 2), solved(9, 4)] { _ = cy.send(Server.den.teach(2, example)) }
+
+    tab.reload()
+    tab.click("1. Pip")
+    expect question(tab) == "Pip will still remember it, but you can't get this card back."
+    tab.click(css("dialog button", text: "Rub out"))
+    expect cards(tab).size == 5 and tab.is_visible("1 rubbed out")
+
+    tab.click("2. Zog")
+    expect question(tab) == "Zog will still remember it. Teach it again to bring the card back."
+    tab.click(css("dialog button", text: "Rub out"))
+    expect saved_cards(cy) == ["6 − 2"]
+    teach_again(tab)
+    expect saved_cards(cy) == ["9 − 4", "6 − 2"]
+  })
+}
+
+test "no way back is promised for a dragon that was left at a change of level" with test_tabs {
+  play(() => {
+    di = with_dragon("di", "Ash", [(6, 2), (9, 4)])
+    set_level("di", :two_digits)
+    di.send(Server.den.hatch(:sky, "Rex"))
+    tab = di.open_tab("/notebook")
+    tab.click("1. Ash")
+    expect question(tab) == "Ash will still remember it, but you can't get this card back."
   })
 }
