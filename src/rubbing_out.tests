@@ -348,3 +348,58 @@ test "no way back is promised for a dragon that was left at a change of level" w
     expect question(tab) == "Ash will still remember it, but you can't get this card back."
   })
 }
+
+type Turn = nothing | grow | change_level | hatch_when_grown | hatch_at_new_level
+
+// Does it to the child's newest dragon. Any that's hatched gets a "Nothing new" card for 9 − 4.
+fn take_turn(ann: TestClient, turn: Turn) {
+  newest = dragon_of(ann)
+  if turn is :grow | :hatch_when_grown {
+    while dragon_of(ann).method is not :correct {
+      _ = ann.send(
+        Server.den.teach(newest.number, newest.level.telltale(dragon_of(ann).method).solved())
+      )
+    }
+  }
+
+  if turn is :change_level | :hatch_at_new_level {
+    set_level("ann", if newest.level is :two_digits { :three_digits } else { :two_digits })
+  }
+
+  if turn is :hatch_when_grown | :hatch_at_new_level {
+    ann.send(Server.den.hatch(:sky, "Zog"))
+    for example in [solved(6, 2), solved(9, 4)] {
+      _ = ann.send(Server.den.teach(newest.number + 1, example))
+    }
+  }
+}
+
+test "the question says that a card can come back just if following it brings the card back"
+    with test_tabs {
+  set_time_limit(120s)
+  (first, second) = (each(Turn.all), each(Turn.all))
+  play(() => {
+    ann = with_dragon("ann", "Pip", [(6, 2), (9, 4)])
+    take_turn(ann, first)
+
+    // The second turn is taken on another device, while the first dragon's question is open.
+    tab = ann.open_tab("/notebook?dragon=1")
+    _ = question(tab)
+    take_turn(ann, second)
+    wait(15s)
+    for number in 1..=dragon_of(ann).number {
+      if number > 1 {
+        tab.visit("/notebook?dragon={number}")
+        _ = question(tab)
+      }
+
+      is_promised = tab.has_text(css("dialog"), "Teach it again to bring the card back.")
+      is_warned = tab.has_text(css("dialog"), "you can't get this card back.")
+      tab.click(css("dialog button", text: "Rub out"))
+      expect tab.is_visible("1 rubbed out")
+      teach_again(tab)
+      is_back = ann.send(Server.notebook.read(none, number)).dragon.rubbed_out_count == 0
+      expect (is_promised, is_warned) == (is_back, not is_back)
+    }
+  })
+}
