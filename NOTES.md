@@ -10,6 +10,7 @@ Learning
 - While a column is marked on the slate, the advice on it is shown too.
 - A dragon never forgets an example, even one whose card is rubbed out, so a muddle that's been cured or skipped never comes back.
 - Rubbing out removes just the card that was chosen, and never a cure.
+- A child is only told that a card can be brought back if they can do that from the page.
 - Every muddle can be cured, and a right example within its level that the dragon would have got wrong always cures it.
 - A dragon never accepts, attempts or suggests a problem above its level, and can always be fully grown within it. Every clue can be followed within the level.
 - A dragon takes its child's level when it hatches, and keeps that for good. Changing a child's level changes no dragon.
@@ -64,10 +65,10 @@ Who may do what
 - What's on the slate outlasts a link or a reload in that tab, though its mark doesn't. A tutor's unsaved sheet or note is kept on the device too. Signing out erases them all, and so does someone else signing in.
 - A reload erases unsaved work once the sign-in has ended, so that none stays on a shared device.
 - A dragon holds 200 examples, counting those that are rubbed out, and after that only takes one that cures it. If any are rubbed out, it then says that it still remembers them. Its notebook keeps the latest 30 that were sent back, and counts them all.
-- In a child's own notebook, for any of their dragons, each "Nothing new" card has a "Rub out" button, which asks first and names the problem. The card then goes, for the tutors too, and the others keep their order. The dragon's method and homework answers stay as they were.
+- In a child's own notebook, for any of their dragons, each "Nothing new" card has a "Rub out" button, which asks first and names the problem. The page only teaches their newest dragon, so for any other the question says "Pip will still remember it, but you can't get this card back." The card then goes, for the tutors too, and the others keep their order. The dragon's method and homework answers stay as they were.
 - Every count of accepted examples leaves out those that are rubbed out. With the accepted cards, the notebook says how many those are, as in "2 rubbed out", unless none is.
 - A call to rub out a cure, an example that was sent back or one that was never taught is refused. One for a card that's already gone changes nothing, and shows no error.
-- Teaching a rubbed-out example again, worked rightly, brings its card back in its old place and with its old time, even if the dragon holds 200. The dragon says so. Neither that nor rubbing out is a try, and neither changes "Stuck for" or "Last active".
+- Teaching the same dragon a rubbed-out example again, worked rightly, brings its card back in its old place and with its old time, even if the dragon holds 200. The dragon says so. Neither that nor rubbing out is a try, and neither changes "Stuck for" or "Last active".
 - A child may hatch a new egg once their newest dragon is fully grown, or while its level differs from theirs, up to 25 in all. They may carry on with it instead. The class screen shows each child's newest, and the notebook keeps the rest, each with its own level.
 - A child who has had 25 dragons gets no more eggs, even when their level changes. They go on with their last dragon, at its own level.
 - The class table's Level column sorts by the child's level, and also shows the dragon's where that differs. It reads "Ready to move up" for a child at 2 or 3 digits whose newest dragon is at that level and fully grown. Nobody moves up automatically.

@@ -9,7 +9,8 @@ import ../../src/summary { Summary }
 import ./sum { Sum }
 import ./wording
 
-pub view AcceptedEntries(dragon: Summary, entries: List<Entry>, can_rub_out: Bool) {
+// A child can only teach their newest dragon, so only that one's cards can be brought back.
+pub view AcceptedEntries(dragon: Summary, entries: List<Entry>, can_rub_out: Bool, is_newest: Bool) {
   var chosen: Example? = none
 
   fn rub_out() {
@@ -51,7 +52,11 @@ pub view AcceptedEntries(dragon: Summary, entries: List<Entry>, can_rub_out: Boo
     problem = example.problem.text()
     <dialog.AlertDialog class="confirm" aria-label="Rub out {problem}?" on.close={@chosen = none}>
       <h2>"Rub out " <span class="one-line">"{problem}?"</span></h2>
-      <p>"{dragon.name} will still remember it. Teach it again to bring the card back."</p>
+      if is_newest {
+        <p>"{dragon.name} will still remember it. Teach it again to bring the card back."</p>
+      } else {
+        <p>"{dragon.name} will still remember it, but you can't get this card back."</p>
+      }
       <div class="confirm-buttons">
         <button on.click={@chosen = none}>"Cancel"</button>
         <button class="danger" on.click={await rub_out()}>"Rub out"</button>

@@ -124,6 +124,7 @@ view Chapters(book: Notebook, sheets: List<ListedSheet>, is_for_tutor: Bool, can
         dragon={book.dragon}
         entries={book.accepted}
         can_rub_out={can_rub_out}
+        is_newest={book.family.last()?.number == book.dragon.number}
       />
       :sent_back => <SentBackEntries
         entries={book.sent_back}
