@@ -1,7 +1,7 @@
 # Notes
 
 ## Open questions
-- **Should rubbing out a card make room in a dragon that holds 200 examples?** Not today. The dragon still remembers the example, since it may be all that rules out a later muddle, so it still counts toward the 200.
+None.
 
 ## Rules that always hold
 Learning
@@ -59,12 +59,13 @@ Who may do what
 - A muddle that an earlier example rules out is skipped, and counts as beaten. A child's notebook only names the muddles that are beaten, but that's a game and not a secret.
 - Homework is never handed in, and has no due date. Every dragon's answers come from the method that it has now. A sheet has 1 to 20 problems.
 - A sheet is set for the whole class. A dragon does just the problems within its level, in their order, and only those are shown with it, watched and scored, for the child and the tutor alike. A sheet with none is left out for that dragon.
-- The editor and the list of sheets say, for each level, how many problems it gets, and which of its muddles they fail to catch. "Suggest problems" adds problems within the chosen level that catch all of its muddles, as far as the sheet has room.
+- The editor and the list of sheets say, for each level, how many problems it gets, and which of its muddles they fail to catch.
+- "Suggest problems" has problems within the chosen level that between them catch all of its muddles. It adds those that the sheet lacks in a fixed order, until the sheet is full. So a sheet that runs out of room may still miss a muddle, and the editor then names it.
 - A child may teach a homework problem itself, since they still have to work it out.
 - Letting a dragon try a problem teaches it nothing, and isn't saved. Nor is asking for a clue, or repeating an example that it has accepted.
 - What's on the slate outlasts a link or a reload in that tab, though its mark doesn't. A tutor's unsaved sheet or note is kept on the device too. Signing out erases them all, and so does someone else signing in.
 - A reload erases unsaved work once the sign-in has ended, so that none stays on a shared device.
-- A dragon holds 200 examples, counting those that are rubbed out, and after that only takes one that cures it. If any are rubbed out, it then says that it still remembers them. Its notebook keeps the latest 30 that were sent back, and counts them all.
+- A dragon holds 200 examples, counting those that are rubbed out, and after that only takes one that cures it. So rubbing out makes no room. If any are rubbed out, it then says that it still remembers them. Its notebook keeps the latest 30 that were sent back, and counts them all.
 - In a child's own notebook, for any of their dragons, each "Nothing new" card has a "Rub out" button, which asks first and names the problem. The page only teaches their newest dragon, so for any other the question says "Pip will still remember it, but you can't get this card back." The card then goes, for the tutors too, and the others keep their order. The dragon's method and homework answers stay as they were.
 - Every count of accepted examples leaves out those that are rubbed out. With the accepted cards, the notebook says how many those are, as in "2 rubbed out", unless none is.
 - A call to rub out a cure, an example that was sent back or one that was never taught is refused. One for a card that's already gone changes nothing, and shows no error.
@@ -73,6 +74,7 @@ Who may do what
 - A child who has had 25 dragons gets no more eggs, even when their level changes. They go on with their last dragon, at its own level.
 - The class table's Level column sorts by the child's level, and also shows the dragon's where that differs. It reads "Ready to move up" for a child at 2 or 3 digits whose newest dragon is at that level and fully grown. Nobody moves up automatically.
 - A child "may need help" after three examples, right or wrong, with no cure since. Repeating an accepted one isn't being stuck, so it doesn't count. One that there's no room for does, though it doesn't change "Last active".
+- A child whose newest dragon is fully grown is never "stuck", and isn't counted under "May need help".
 - A child has one note from the tutors at a time, which stays until a tutor changes or clears it.
 - An account may make 20 calls a second, after a burst of 100. The rest are refused, and nothing is saved for them.
 - A child who is disabled or made a tutor leaves the class screen and can't teach or rub out. Their dragons are kept.

@@ -61,6 +61,24 @@ test "suggestions fill out a sheet, and aren't added twice" with test_tabs {
   })
 }
 
+test "suggestions go in a fixed order until the sheet is full, and what's still missed is named"
+    with test_tabs {
+  play(() => {
+    _ = set_homework("Week 1", [
+      (95, 41), (52, 17), (58, 23), (345, 21), (432, 156), (57, 20), (64, 38), (81, 46), (97, 52),
+      (756, 42), (843, 267), (915, 478), (689, 340), (72, 35), (534, 129),
+    ])
+    tab = signed_in("admin").open_tab("/homework")
+    tab.click("Edit Week 1")
+    tab.click("Suggest problems")
+    expect tab.texts(css(".coverage li")).last()
+      == "4 digits gets 20 problems. These muddles would still get full marks: Magic Nine."
+    tab.click("Save")
+    expect tab.texts(css(".problems li"))[15..]
+      == ["86 − 32", "73 − 28", "468 − 35", "621 − 347", "784 − 250"]
+  })
+}
+
 test "a sheet that can't be done is refused, with the reason" with test_tabs {
   play(() => {
     tab = signed_in("admin").open_tab("/homework/new")
