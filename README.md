@@ -17,7 +17,7 @@ Nobody can create their own account. Tutors invite children, and can disable the
 A classroom's devices are shared, so every sign-in ends after two hours, and a child's screens ask "Not Ann? Sign out". A change of password ends every earlier sign-in, and begins a new one. Where children's names match, a tutor sees their email addresses too.
 
 ## What's proved
-`stet prove` shows these, for every problem up to 9999 and any run of examples. They're about the server, and the arithmetic that the page uses. Which dragon, level and problem a screen picks, and what it draws and says, are only tested. REVIEWS.md has the bugs that were found there.
+`stet prove` shows these, for every problem up to 9999 and any run of examples. They're about the server, and the arithmetic that the page uses. Which dragon, level and problem a screen picks, and what it draws and says, are only tested. REVIEWS.md has what reviewers found there.
 
 **Marking**
 - Within a dragon's level, every wrong example is sent back and teaches nothing, and no right one is sent back. The marked column is the first that's wrong.
@@ -36,7 +36,7 @@ A classroom's devices are shared, so every sign-in ends after two hours, and a c
 - Any dragon can be fully grown within its level. Its last clue names a problem within that level, and teaching that always cures its muddle. That problem also fits the second clue, for all but Plus Muddle.
 - A level's list leaves out only muddles that get every problem at that level right.
 - When the server accepts a change of level, it saves that for the child, and changes no other child's level and no dragon. That an invitation saves its level is only tested.
-- Given a level, the slate, the homework and "Suggest problems" keep within it, and the suggested problems catch all of its muddles.
+- Given a level, the slate, the homework and "Suggest problems" keep within it, and the suggested problems together catch all of its muddles. A sheet may not have room for them all, and adding them is only tested.
 
 **Rubbing out**
 - A child can always rub out an example that their own dragon accepted and that cured nothing, even if it's gone already. Any other call to rub out, a tutor's too, is refused and changes nothing that's saved.
@@ -82,22 +82,24 @@ A classroom's devices are shared, so every sign-in ends after two hours, and a c
 - Numbers, names, notes and sheets are within their limits, and an accepted example is right and within its dragon's level. Each is checked as it's read.
 
 ## What's only tested
-`stet test` covers the rest, mostly with scenes that open the real page against the real server. The ones on layout and double clicks need Chromium.
+`stet test` covers the rest, mostly with scenes that open the real page against the real server. The ones on layout and double clicks need Chromium, and so does test/lost_script.py, which also needs Python.
 - That the running server agrees with a plain model, and saves what a dragon was taught, once, through lost replies, crashes and several devices at a time.
 - That no route at all gives away another child's work, name, level, note or number of dragons, or that a child has a namesake. These tests find each export by themselves.
 - That only tutors see the class, who is listed in it and as what, and the names and the list of dragons in a notebook. That a visitor sees nothing, and the rest about accounts and invitations.
-- That an open page hides its work when the sign-in ends, even offline or in the background, and gives it back only to the same person.
+- That an open page hides its work, typing and notices when the two hours end, even offline, in the background or after a lost request, and gives them back only to the same person. That a page whose script is lost shows no work.
+- That a marked column always has its advice, and that "Rub out" only promises a card back if the page can bring it back.
 - That no earlier sign-in, or copy of one, works after a change of password, and that the page then keeps the new time.
 - That children and dragons from before there were levels are at 4 digits, and have no card rubbed out.
 - That a tutor's edit is saved as they typed it, and doesn't overwrite another's.
 - All that the page draws and sends, including the marks, the count of muddles beaten, the offer of an egg, which cards have "Rub out" and the question that it asks, who may need help or is ready to move up, which muddles a slip looks like and the dragon's words.
 - That unsaved work outlasts a link or a reload but not a sign-out, and that each screen and the top bar fit from 320 pixels up.
+- That a dragon's sum, its latest words and the buttons are in sight together, in windows from 667 × 375 up.
 
 ## Finding your way
 - share/ has the arithmetic, which the server and the page both use. Start with subtraction.stet, methods.stet and levels.stet.
 - src/ is the server. dragon.stet is how a dragon learns, state.stet is what's saved and its rules, and access.stet says who may do what. privacy.stet is only a proof.
 - site/ is the page, which starts in site/src/app.stet.
-- NOTES.md has the open questions and the rules.
+- NOTES.md has the rules, and any open question.
 
 The page uses Stet's look, data table, dialogs, tabs, toasts, avatars and icons. It leaves out extra/sortable, since the order of a sheet's problems changes nothing, tooltips, which a child on a tablet can't hover for, and menus, since every choice fits on the screen or in a plain select. "Rub out" asks with an AlertDialog, since `dialog.confirm` complains if another device rubs out the card first. Sums are drawn by hand, since they aren't tables of records.
 

@@ -1,5 +1,7 @@
 # Reviews
 
+Five of the six bugs below have since been fixed. The owner has ruled that the sixth, on "Suggest problems", stays as it is, and has settled the questions on room and on a grown dragon's child. NOTES.md has those rules.
+
 ## 2027-01-09, at 7ad9388
 
 ### What I tried

@@ -276,3 +276,17 @@ test "the way in still says why a sign-in failed, and leads to a forgotten passw
     expect tab.is_visible("Send a link") and not tab.is_visible(css("dialog"))
   })
 }
+
+test "a sign-in that's ended from elsewhere is hidden in time, even if the page's live line is dead" {
+  set_time_limit(120s)
+  mode = each(NetworkMode.lost_request(every_time), :lost_reply(every_time), :late_reply(5m))
+  play(() => {
+    tab = with_dragon("ann", "Pip").open_tab("/")
+    tab.set_network(mode, only: "/_calls/live")
+    wait(1m)
+    expect tab.is_visible("Teach Pip")
+    signed_in("ann").send(Server.account.change_password("a-password", "another-password"))
+    wait(1m)
+    expect_only_sign_in(tab)
+  })
+}

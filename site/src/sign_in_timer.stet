@@ -31,7 +31,7 @@ task ask_time_left {
     asked_at = Clock.now()
     left = await Server.account.time_left() catch error {
       @is_unanswered = error.kind is not :signed_out
-      if not @is_unanswered and not @knows_the_end { return }  // It's a visitor's page.
+      if error.kind is :signed_out and not @knows_the_end { return }  // It's a visitor's page.
       await sleep(5s)
       continue
     }
