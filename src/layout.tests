@@ -250,3 +250,23 @@ test "a level can be seen and chosen in the class table at every width, without 
     }
   })
 }
+
+test "a notice that quotes typing is hidden when a sign-in ends, with or without a dialog open" {
+  set_time_limit(120s)
+  is_asking = each(false, true)
+  play(() => {
+    _ = invited("ann")
+    tutor = signed_in("admin")
+    wait(119m)
+    tab = tutor.open_tab("/people")
+    tab.type("Their name", "Annabel Smith")
+    tab.type("Their email", "annabel@example.com")
+    tab.reload()
+    if is_asking { tab.click("Make ann@example.com tutor") }
+    expect tab.screen().contains("Annabel")
+    tab.set_network(:offline)
+    wait(2m)
+    expect not tab.overflows_horizontally(css(".sign-in-again"))
+    expect tab.is_visible("Sign in") and not tab.screen().contains("Annabel")
+  })
+}

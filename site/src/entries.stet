@@ -10,7 +10,12 @@ import ./sum { Sum }
 import ./wording
 
 // A child can only teach their newest dragon, so only that one's cards can be brought back.
-pub view AcceptedEntries(dragon: Summary, entries: List<Entry>, can_rub_out: Bool, is_newest: Bool) {
+pub view AcceptedEntries(
+  dragon: Summary,
+  entries: List<Entry>,
+  can_rub_out: Bool,
+  is_newest: Bool,
+) {
   var chosen: Example? = none
 
   fn rub_out() {
