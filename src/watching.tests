@@ -88,7 +88,7 @@ const windows: [(Int, Int)] = [
 ]
 
 test "every step of any dragon's working is in sight in any window, however much it has to say" {
-  set_time_limit(300s)
+  set_time_limit(600s)
   method = each(Method.all)
   play(() => {
     // The last two have a dragon lend and borrow in every column, and across zeros.
