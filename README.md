@@ -17,7 +17,7 @@ Nobody can create their own account. Tutors invite children, and can disable the
 A classroom's devices are shared, so every sign-in ends after two hours, and a child's screens ask "Not Ann? Sign out". A change of password ends every earlier sign-in, and begins a new one. Where children's names match, a tutor sees their email addresses too.
 
 ## What's proved
-`stet prove` shows these, for every problem up to 9999 and any run of examples. They're about the server, and the arithmetic that the page uses. Which dragon, level and problem a screen picks, and what it draws and says, are only tested. REVIEWS.md has what reviewers found there.
+`stet prove` shows these, for every problem up to 9999 and any run of examples. They're about the server, and the arithmetic that the page uses. Which dragon, level and problem a screen picks, and what it draws and says, are only tested.
 
 **Marking**
 - Within a dragon's level, every wrong example is sent back and teaches nothing, and no right one is sent back. The marked column is the first that's wrong.
