@@ -96,6 +96,15 @@ test "an invitation says what the game is, and its row follows the child until t
   })
 }
 
+test "a second invitation to an address that hasn't accepted replaces the first" {
+  play(() => {
+    tutor = signed_in("admin")
+    tutor.send(Server.people.invite("Ann", "parent@example.com", :child, level: :two_digits))
+    tutor.send(Server.people.invite("Cy", "parent@example.com", :child, level: :three_digits))
+    expect tutor.open_tab("/class").texts(css("tbody tr")) == ["Cy 3 digits Invited"]
+  })
+}
+
 test "a child who has left is off the list, and comes back with their dragon" {
   play(() => {
     (_, admin) = (with_dragon("ann", "Pip", [(7, 3)]), signed_in("admin"))

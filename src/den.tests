@@ -162,7 +162,7 @@ test "an example from a screen that's out of date goes to the dragon that it sho
   })
 }
 
-test "the eggs run out after 25 dragons" {
+test "the eggs run out after 25 dragons, though the last still shows New egg" with test_tabs {
   play(() => {
     ann = joined("ann")
     for number in 1..=25 {
@@ -171,6 +171,14 @@ test "the eggs run out after 25 dragons" {
     }
 
     expect ann.send(Server.den.hatch(:sky, "Zog")) fails e and e.message.contains("no eggs left")
+
+    tab = ann.open_tab("/")
+    expect tab.count("New egg") == 1
+    tab.click("New egg")
+    tab.type("Your dragon's name", "Rex")
+    tab.click("Hatch my egg")
+    expect tab.is_visible("You've raised 25 dragons, and there are no eggs left!")
+    expect tab.value("Your dragon's name") == "Rex"
   })
 }
 

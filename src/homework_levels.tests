@@ -8,7 +8,7 @@ import ./den { with_dragon }
 import ./homework { set_homework, sums }
 import ./main { play }
 import ./people { id_of }
-import ./setting_levels { set_level }
+import ./setting_levels { five_cures, set_level }
 
 with scenarios, test_tabs
 
@@ -40,6 +40,28 @@ test "a child and a tutor see a dragon scored on just the problems within its le
     for book in [tab, office] {
       book.click(role(:tab, "Homework"))
       expect book.texts(css(".stats dd"))[1] == total and scores(book).join(", ") == sheets
+    }
+  })
+}
+
+fn homework_cells(office: BrowserTab) -> List<Text> { office.texts(css("tbody td:nth-child(5)")) }
+
+fn homework_right(book: BrowserTab) -> Text { copy book.texts(css(".stats dd"))[1] }
+
+test "the notebook and the class table agree on a total, and the table sorts by the count" {
+  play(() => {
+    ann = with_dragon("ann", "Pip", five_cures, :two_digits)
+    books = [ann, with_dragon("bo", "Zog", [(6, 2)])].map(child => child.open_tab("/notebook"))
+    office = signed_in("admin").open_tab("/class")
+    expect books.map(homework_right) == ["0 of 0", "0 of 0"]
+    expect homework_cells(office) == ["", ""]
+
+    _ = set_homework("Week 1", [(86, 32), (73, 28), (468, 35), (621, 347), (784, 250), (602, 238)])
+    expect becomes_true(15s, () => books.map(homework_right) == ["2 of 2", "3 of 6"])
+    expect becomes_true(15s, () => homework_cells(office) == ["2 of 2", "3 of 6"])
+    for order in ["ann bo", "bo ann"] {
+      office.click(css("th button", showing: "Homework"))
+      expect office.texts(css("tbody .row-link")).join(" ") == order
     }
   })
 }

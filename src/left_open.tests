@@ -97,6 +97,20 @@ test "a visitor who's cut off as a page opens gets it once the server answers, a
   })
 }
 
+test "an error page that's offline shows only the way in once its sign-in ends" {
+  set_time_limit(120s)
+  play(() => {
+    (ann, began) = (joined("ann"), Clock.now())
+    wait_until(began, 119m)
+    (refused, lost) = (ann.open_tab("/class"), ann.open_tab("/nowhere", browser: "phone"))
+    expect refused.is_visible("This page is only for tutors.")
+    expect lost.is_visible("There's nothing at this address.")
+    for tab in [refused, lost] { tab.set_network(:offline) }
+    wait_until(began, 121m)
+    for tab in [refused, lost] { expect_only_sign_in(tab) }
+  })
+}
+
 // Every screen that needs a sign-in, with who can open it and the calls that it makes as it opens.
 const screens: [(Str, Str, Str)] = [
   ("ann", "/", "account/my_name account/is_tutor den/mine den/my_level homework/list notes/mine"),

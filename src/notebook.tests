@@ -1,4 +1,4 @@
-import test_tabs { css }
+import test_tabs { BrowserTab, css }
 import server/scenarios { TestClient, anonymous }
 import ../share/subtraction { written }
 import ./account { joined, signed_in }
@@ -42,6 +42,52 @@ test "a child's notebook only names the muddles that are beaten" with test_tabs 
       == ["1. Plus Muddle", "2. Flip-Flop", "3. Greedy Borrower"]
     expect tab.texts(css(".standing span:last-child"))[1..5]
       == ["Cured", "Skipped, thanks to an earlier example", "Has it now", "Not met yet"]
+  })
+}
+
+// Pip is cured of Plus Muddle and has Flip-Flop, which Ann's own slip looks like.
+fn ann_with_flip_flop() -> TestClient {
+  ann = with_dragon("ann", "Pip", [(6, 2), (9, 4)])
+  _ = ann.send(Server.den.teach(1, written(61, 28, "47")))
+  ann
+}
+
+fn muddle_titles(book: BrowserTab) -> List<Text> {
+  book.click(test_tabs.role(:tab, "Muddles"))
+  book.texts(css(".muddle h3"))
+}
+
+fn expect_six_secret_muddles(book: BrowserTab) {
+  titles = muddle_titles(book)
+  expect titles.size == 7 and titles[0] == "1. Plus Muddle"
+  expect titles[1..].all(title => title == "A secret muddle")
+}
+
+test "a tutor is shown the muddles that are secret from the child" with test_tabs {
+  play(() => {
+    (ann, tutor) = (ann_with_flip_flop(), signed_in("admin"))
+    book = tutor.open_tab("/class/{id_of(tutor, "ann")}")
+    expect muddle_titles(book) == [
+      "1. Plus Muddle", "2. Flip-Flop", "3. Greedy Borrower", "4. Early Nap", "5. One and Done",
+      "6. Hungry Zero", "7. Magic Nine",
+    ]
+    standings = book.texts(css(".standing span:last-child"))
+    expect standings[..2] == ["Cured", "Has it now"]
+    expect standings.count(standing => standing == "Not met yet") == 5
+    expect_six_secret_muddles(ann.open_tab("/notebook"))
+  })
+}
+
+test "a child who is made a tutor reads their own notebook as before, but can't rub out"
+    with test_tabs {
+  play(() => {
+    (ann, admin) = (ann_with_flip_flop(), signed_in("admin"))
+    admin.send(Server.people.set_role(id_of(admin, "ann"), :tutor))
+    book = ann.open_tab("/notebook")
+    expect book.count(css(".entry")) == 2 and not book.screen().contains("Rub out")
+    book.click("Sent back")
+    expect book.texts(css(".entry p")) == ["The ones had to borrow"]
+    expect_six_secret_muddles(book)
   })
 }
 

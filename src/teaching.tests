@@ -293,3 +293,14 @@ test "the advice stays with its mark through every clue, and the clue stays when
     expect (dragon_of(ann).slip_count, dragon_of(ann).lesson_count) == (1, 0)
   })
 }
+
+test "teaching a marked example again starts the clues again" {
+  play(() => {
+    tab = with_dragon("ann", "Pip").open_tab("/")
+    teach_pip(tab, 52, 17, "45")
+    for button in ["Clue", "Bigger clue", "Borrow for the ones", "Teach Pip"] { tab.click(button) }
+    expect tab.texts(css("#speech p"))
+      == ["Hmm. The digit in the tens column doesn't work out. Can you check it?"]
+    expect tab.texts(css(".meadow button")) == ["Clue"]
+  })
+}

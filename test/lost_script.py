@@ -1,37 +1,20 @@
 #!/usr/bin/env python3
 # The built server draws a visit's first screen, which a scene's doesn't. A page whose script is lost
 # can never hide that, so this opens such pages in Chromium, and expects them to show nobody's work.
-import json, os, re, shutil, subprocess, sys, tempfile, time, urllib.request
+import json, os, re, shutil, subprocess, sys, tempfile
+from built_server import URL, call, running, sign_in, wait_for
 
-URL = os.environ["URL"]
 SCREENS = ["/", "/egg", "/notebook", "/account"]
 PRIVATE = ["Annabel", "Pip"]
 
 
-def wait_for(what, find):
-    deadline = time.monotonic() + 60
-    while not (found := find()):
-        assert time.monotonic() < deadline, f"gave up waiting for {what}"
-        time.sleep(0.1)
-    return found
-
-
-# Returns the cookies that the reply sets.
-def call(path, cookies=(), **arguments):
-    headers = {"content-type": "application/json", "origin": URL, "cookie": "; ".join(cookies)}
-    headers["idempotency-key"] = os.urandom(8).hex()
-    request = urllib.request.Request(f"{URL}/_calls/{path}", json.dumps(arguments).encode(), headers)
-    reply = urllib.request.urlopen(request, timeout=60)
-    return [cookie.split(";")[0] for cookie in reply.headers.get_all("set-cookie", [])]
-
-
+# Returns her cookies.
 def child_with_dragon(log):
-    wait_for("the server", lambda: "listening on" in open(log).read())
-    tutor = call("account/sign_in", email="admin@example.com", password="a-password")
+    tutor = sign_in("admin@example.com")
     call("people/invite", tutor, name="Annabel", email="ann@example.com", role="child")
     link = wait_for("the invitation", lambda: re.search(r'/reset#(\w+)"', open(log).read()))
     call("reset/set_password", code=link[1], password="a-password")
-    child = call("account/sign_in", email="ann@example.com", password="a-password")
+    child = sign_in("ann@example.com")
     call("den/hatch", child, color="moss", name="Pip")
     return child
 
@@ -86,21 +69,15 @@ if not browser:
     open(os.environ["SKIP_FILE"], "w").write("It needs Chromium.")
     sys.exit(0)
 
-with tempfile.TemporaryDirectory(ignore_cleanup_errors=True) as folder:
-    settings = dict(
-        os.environ, DATA=f"{folder}/data", SMTP="log", SITE_URL=URL, MAIL_FROM="app@example.com",
-        ADMIN_EMAIL="admin@example.com", ADMIN_PASSWORD="a-password",
-    )
-    log = open(f"{folder}/log", "w")
-    server = subprocess.Popen([os.environ["PROGRAM"]], env=settings, stdout=log, stderr=log)
+server = running(SMTP="log", SITE_URL=URL, MAIL_FROM="app@example.com")
+with server as log, tempfile.TemporaryDirectory(ignore_cleanup_errors=True) as folder:
     chromium = subprocess.Popen(
         ["sh", "-c", 'exec "$@" 3<&0 4>&1 >/dev/null 2>&1', "sh", browser, "--headless",
          "--no-sandbox", "--remote-debugging-pipe", f"--user-data-dir={folder}/profile"],
         stdin=subprocess.PIPE, stdout=subprocess.PIPE,
     )
     try:
-        check(Tab(chromium), child_with_dragon(log.name))
+        check(Tab(chromium), child_with_dragon(log))
     finally:
-        for process in [chromium, server]:
-            process.terminate()
-            process.wait()
+        chromium.terminate()
+        chromium.wait()
