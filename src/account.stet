@@ -1,10 +1,8 @@
-// Joining, signing in, and a user's own account.
+// Signing in, and a user's own account. Accounts come from the invitations in people.stet.
 import calls
 import time
 import server/backend { Now, Password, Session, User }
-import ../share/joining { anyone_may_join }
 import ./access
-import ./account_mail
 import ./roles { Role }
 import ./state { database, State }
 
@@ -18,12 +16,9 @@ export query is_tutor(user: User) -> Bool { access.is_tutor(user) }
 export query check_is_tutor(user: User) { access.check_is_tutor(user) }
 export query is_admin(user: User) -> Bool { user.role >= Role.admin.rank() }
 
-// The page calls this twice: the first call mails a code, and the second brings it. Without that, a
-// stranger could take someone's address, and be given their records by staff who go by it. The
-// function that's passed last runs in the transaction that adds the user. It can refuse them or
-// save rows.
+// Nobody can create their own account. No screen calls this, and it only tells a caller why not.
 export mutation join(
-  edit session: Session,
+  edit _session: Session,
   name: UserName,
   email: Text,
   password: Password,
@@ -31,14 +26,10 @@ export mutation join(
 ) by anyone {
   safe to repeat
 
-  // Joining is by invitation, so this never gets as far as mailing a code or adding anyone.
   claim fails and backend.sign_up_with_code never called
 
-  if not anyone_may_join { fail calls.forbidden("You need an invitation to join.") }
-  account_mail.check_can_send()
-  backend.sign_up_with_code(edit session, email, password, code, database, (draft, user) => {
-    draft.state.names.insert(user.id, name)
-  })
+  _ = (name, email, password, code)  // These name the call's fields, so they can't begin with _.
+  fail calls.forbidden("You need an invitation to join.")
 }
 
 export mutation sign_in(edit session: Session, email: Text, password: Password) by anyone {

@@ -2,7 +2,7 @@ import tasks
 import test_tabs { css, open_tab }
 import server/scenarios { TestClient, anonymous, kill, start, wait }
 import ../share/subtraction { Fault, Number, written }
-import ./account { join_by_form, joined, signed_in }
+import ./account { joined, sign_in_by_form, signed_in }
 import ./dragon { solved }
 import ./main { play }
 import ./people { id_of, invited }
@@ -31,10 +31,11 @@ pub fn dragon_of(child: TestClient) -> Summary {
   child.send(Server.den.mine()) else panic("they have no dragon")
 }
 
-test "a child joins, and hatches a dragon with the name and color that they chose" with test_tabs {
+test "a child signs in, and hatches a dragon with the name and color that they chose"
+    with test_tabs {
   play(() => {
-    tab = open_tab("/")
-    join_by_form(tab, "ann")
+    (tab, _) = (open_tab("/"), joined("ann"))
+    sign_in_by_form(tab, "ann", "a-password")
     tab.click("Purple")
     tab.type("Your dragon's name", " ")
     tab.click("Hatch my egg")

@@ -17,7 +17,6 @@ import server/password_reset
 import server/private_rows
 import server/saved_state
 import ./access
-import ./account
 import ./people
 import ./privacy
 import ./routes
@@ -27,11 +26,10 @@ import ./state { database }
 // copy of it.
 claim never uses private_rows.read_as except [access.open, state.State.rules]
 
-// Apart from the first admin, an account only comes from a tutor's invitation. `join` always
-// refuses.
+// Apart from the first admin, an account only comes from a tutor's invitation.
 claim never uses members.add_account except [people.add_first_admin, people.Invitation.save]
 claim never uses password_reset.invite except [people.Invitation.save]
-claim never uses backend.sign_up_with_code except [account.join]
+claim never uses backend.sign_up_with_code
 claim never uses members.sign_up_and_log_in
 claim never uses members.sign_up
 
