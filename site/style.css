@@ -35,10 +35,10 @@ td .email { min-width: 11rem; max-width: 18rem }
 button.big { min-height: 3rem; padding-inline: 1.5rem; font-size: 1.1rem }
 
 .sign-in { width: 100%; max-width: 24rem; margin-inline: auto }
-.signed-out { visibility: hidden }
+.curtained { visibility: hidden }
 
 /* Stet's notices may quote what was typed. It draws them after the layout, or in an open dialog. */
-.signed-out ~ #notices, :has(> .signed-out) ~ #notices, .sign-in-again #notices { display: none }
+.curtained ~ #notices, :has(> .curtained) ~ #notices, .sign-in-again #notices { display: none }
 
 .sign-in-again { width: 26rem; border: 0; background: none; box-shadow: none }
 .sign-in-again[open] { display: grid; gap: 1rem }

@@ -97,6 +97,33 @@ test "a visitor who's cut off as a page opens gets it once the server answers, a
   })
 }
 
+test "a visitor's first screen doesn't need to hear how long is left" {
+  play(() => {
+    tab = open_tab("/")
+    tab.set_network(:lost_request(every_time), only: time_left, optional: true)
+    tab.reload()
+    wait(1m)
+    expect tab.is_visible(css(".welcome")) and not tab.is_visible(css("dialog"))
+  })
+}
+
+test "a visitor's page is timed once someone has signed in from another tab" {
+  set_time_limit(120s)
+  play(() => {
+    _ = with_dragon("ann", "Pip")
+    (tab, other) = (open_tab("/nowhere"), open_tab("/"))
+    tab.click("Go home")
+    sign_in_by_form(other, "ann", "a-password")
+    began = Clock.now()
+    tab.back()
+    tab.click("Go home")
+    expect becomes_true(15s, () => tab.is_visible("Teach Pip"))
+    tab.set_network(:offline)
+    wait_until(began, 121m)
+    expect_only_sign_in(tab)
+  })
+}
+
 test "an error page that's offline shows only the way in once its sign-in ends" {
   set_time_limit(120s)
   play(() => {

@@ -13,7 +13,6 @@ import ./notebook_screen
 import ./people_screen
 import ./reset_screens
 import ./sheet_editor
-import ./sign_in_timer
 import ./welcome { Welcome }
 
 // A classroom's devices are shared, and a tutor's draft of a note is private.
@@ -24,12 +23,6 @@ const config = site.Config { erase_unsent_at_sign_out: true }
 view ErrorPage(error: CallError) at else in Layout {
   // If a session has just ended, the layout is already offering a sign-in.
   live is_visitor = error.kind is :signed_out and not Server.session_ended
-
-  task start_timer {
-    run while not @is_visitor
-
-    sign_in_timer.start()
-  }
 
   if @is_visitor {
     <Welcome/>

@@ -9,23 +9,27 @@ import ../../src/account
 import ./sign_in { SignInAgain }
 import ./sign_in_timer
 
-// Goes around every screen.
+// Goes around every screen, and puts the way in over it once a sign-in has ended, or may have.
 pub view Layout(children: view()) {
-  <title>"Teach the Little Dragon"</title>
-  if sign_in_timer.is_over { <SignInAgain/> }
+  live needs_sign_in = sign_in_timer.phase is :cut_off | :ended
 
-  // An invisible screen keeps its typing and its scroll position.
-  <div class.signed-out={sign_in_timer.is_over}>children()</div>
-
-  // The last title wins, and the screen's may be private.
-  if sign_in_timer.is_over { <title>"Sign in again"</title> }
-}
-
-// Goes around the screens that a visitor can reach.
-pub view Porch(children: view()) in Layout {
-  // Someone who is signed in can reach them too, and leave their typing there.
   task start_timer { sign_in_timer.start() }
 
+  <title>"Teach the Little Dragon"</title>
+  if @needs_sign_in { <SignInAgain/> }
+  <Curtain is_closed={@needs_sign_in} closed_title="Sign in again">children()</Curtain>
+}
+
+// While it's closed, what's inside is invisible, but keeps its typing and its scroll position.
+view Curtain(is_closed: Bool, closed_title: Str, children: view(), ...div) {
+  <div class.curtained={is_closed} ...>children()</div>
+
+  // The last title wins, and the screen's may be private.
+  if is_closed { <title>{closed_title}</title> }
+}
+
+// Goes around the screens that need no account. Someone who has one may leave typing there too.
+pub view Porch(children: view()) in Layout {
   <main class="flow narrow">children()</main>
 }
 
@@ -36,10 +40,10 @@ pub view Shell(children: view()) in Layout {
 
   // A child sees new homework, and a tutor sees each lesson, as it happens.
   task live { await Server.follow_changes() }
-  task start_timer { sign_in_timer.start() }
 
-  // The server draws this hidden too, so it stays hidden if the page's script is lost.
-  <div class="shell" class.signed-out={not sign_in_timer.knows_the_end}>
+  // A page that doesn't know when to hide the work mustn't show any. The server draws this closed
+  // too, so it stays closed if the page's script is lost.
+  <Curtain class="shell" is_closed={sign_in_timer.phase is :unknown} closed_title="Teach the Little Dragon">
     <header class.for-tutor={@is_tutor}>
       <a class="brand" href="/"><Icon name={icons.flame}/>"Little Dragon"</a>
       <nav>
@@ -65,10 +69,9 @@ pub view Shell(children: view()) in Layout {
       children()
       <drafts.UnsavedDrafts/>
     </main>
-  </div>
+  </Curtain>
   <dialog.ConfirmDialog/>
   <toasts.ToastList/>
-  if not sign_in_timer.knows_the_end { <title>"Teach the Little Dragon"</title> }
 }
 
 view NavLink(to: Href, children: view()) {

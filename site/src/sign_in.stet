@@ -32,7 +32,7 @@ pub view SignInAgain() {
 
     // This follows the form so that it doesn't get the focus, where a typed space would press it.
     <div class="row">
-      if sign_in_timer.is_cut_off {
+      if sign_in_timer.phase is :cut_off {
         <p>"This page can't reach the server."</p>
       } else {
         <p>"Your session has ended."</p>

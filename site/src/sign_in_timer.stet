@@ -1,60 +1,77 @@
-// Whether the page's sign-in is over. The server only says so when it's asked, and a tab that's
-// hidden or offline doesn't ask, so the page keeps the time too.
+// Where the page stands in its sign-in. The server only says that one is over when it's asked, and a
+// tab that's hidden or offline doesn't ask, so the page keeps the time too.
 import ../../src/account
 
-var is_started = false
-var renewals = 0
-var ends_at: Moment? = none
-var is_time_up = false
-var is_unanswered = false
+// A page begins at `unknown`. An answer from the server can take it from any phase to `signed_in`.
+pub type Phase =
+  | unknown    // It hasn't heard how long is left. A visitor's page stays here.
+  | cut_off    // It has asked and got no answer, so its sign-in may end at any moment.
+  | signed_in  // It knows when its sign-in ends, and that's still to come.
+  | ended      // The time is up, or the server has said that the sign-in is over.
 
-// Until this is true, the page couldn't hide the work on time, so it mustn't show any.
-pub live knows_the_end = @ends_at is not none
+pub live phase: Phase = match @timer {
+  _ if Server.session_ended => :ended
+  :idle | :unneeded | :unset => :unknown
+  :unanswered => :cut_off
+  :running(_) => :signed_in
+  :run_out => :ended
+}
 
-// The page has tried to find out, and can't. Its sign-in may end at any moment.
-pub live is_cut_off = @is_unanswered and not @knows_the_end and not Server.session_ended
+type Timer = idle | unneeded | unset | unanswered | running(until: Moment) | run_out
 
-pub live is_over = Server.session_ended or @is_time_up or @is_cut_off
+var timer = Timer.idle
 
-// Call this on any screen that may have a sign-in.
-pub fn start() { @is_started = true }
+const tick = 5s
+
+pub fn start() {
+  if @timer is :idle { @timer = :unset }
+}
 
 // Call this when the page has been given a new sign-in in place of one that hadn't ended.
-pub fn start_again() { @renewals += 1 }
+pub fn start_again() { ask_time_left.restart() }
+
+// Call this once the server has said that the page is a visitor's, so that it has nothing to ask or
+// hide. That's for good, since a sign-in loads the page afresh.
+pub fn stand_down() { @timer = :unneeded }
 
 task ask_time_left {
-  run while @is_started and not Server.session_ended
-  restart on @renewals
+  run while @timer is not (:idle | :unneeded) and not Server.session_ended
 
-  // This asks again from just before the end, to hear of a new sign-in that another tab began.
   loop {
     asked_at = Clock.now()
     left = await Server.account.time_left() catch error {
-      @is_unanswered = error.kind is not :signed_out
-      if error.kind is :signed_out and not @knows_the_end { return }  // It's a visitor's page.
-      await sleep(5s)
+      // A page that has been told a time goes on by that.
+      if @timer is :unset | :unanswered {
+        is_visitor = error.kind is :signed_out
+        @timer = if is_visitor { :unset } else { :unanswered }
+        if is_visitor { return }
+      }
+
+      await sleep(tick)
       continue
     }
 
     // A device's clock may be set wrong, so it only measures. A late answer gives no more time.
     deadline = asked_at + left
-    @ends_at = deadline
-    await sleep(5s)
+    @timer = if Clock.now() < deadline { :running(deadline) } else { :run_out }
+
+    // This asks again from just before the end, to hear of a new sign-in that another tab began.
+    // The second wait is then over at once, so the first keeps it from flooding the server.
+    await sleep(tick)
     await sleep_until(deadline - 30s)
   }
 }
 
 // This is a task of its own, so that it never waits for the server.
 task keep_time {
-  restart on @ends_at
+  restart on @timer
 
-  deadline = @ends_at else return
-  @is_time_up = false
+  :running(deadline) = @timer else return
   await sleep_until(deadline)
-  @is_time_up = true
+  @timer = :run_out
 }
 
 // One long sleep would stand still while the device slept.
 fn sleep_until(moment: Moment) {
-  while Clock.now() < moment { await sleep(5s) }
+  while Clock.now() < moment { await sleep(tick) }
 }

@@ -2,9 +2,12 @@
 import ../../share/subtraction { Problem }
 import ./dragon_picture { DragonPicture }
 import ./sign_in { SignInForm }
+import ./sign_in_timer
 import ./sum { DragonSum }
 
 pub view Welcome() {
+  task stand_down_timer { sign_in_timer.stand_down() }
+
   <main class="welcome">
     <div class="pitch">
       <h1>"Teach the Little Dragon"</h1>
