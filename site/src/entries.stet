@@ -6,16 +6,11 @@ import ../../share/subtraction { Example }
 import ../../src/den
 import ../../src/notebook { Entry }
 import ../../src/summary { Summary }
+import ./reader { Reader }
 import ./sum { Sum }
 import ./wording
 
-// A child can only teach their newest dragon, so only that one's cards can be brought back.
-pub view AcceptedEntries(
-  dragon: Summary,
-  entries: List<Entry>,
-  can_rub_out: Bool,
-  is_newest: Bool,
-) {
+pub view AcceptedEntries(dragon: Summary, entries: List<Entry>, reader: Reader) {
   var chosen: Example? = none
 
   fn rub_out() {
@@ -39,7 +34,7 @@ pub view AcceptedEntries(
             <span class="muted">"Nothing new"</span>
           }
         </p>
-        if can_rub_out and entry.cured is none {
+        if reader.can_rub_out() and entry.cured is none {
           <button
             class="small"
             aria-label="Rub out {entry.example.problem.text()}"
@@ -57,7 +52,8 @@ pub view AcceptedEntries(
     problem = example.problem.text()
     <dialog.AlertDialog class="confirm" aria-label="Rub out {problem}?" on.close={@chosen = none}>
       <h2>"Rub out " <span class="one-line">"{problem}?"</span></h2>
-      if is_newest {
+      // The page only teaches the newest dragon, so only that one's cards can be brought back.
+      if reader is :child_of_newest {
         <p>"{dragon.name} will still remember it. Teach it again to bring the card back."</p>
       } else {
         <p>"{dragon.name} will still remember it, but you can't get this card back."</p>
@@ -70,7 +66,7 @@ pub view AcceptedEntries(
   }
 }
 
-pub view SentBackEntries(entries: List<Entry>, total: Int, is_for_tutor: Bool) {
+pub view SentBackEntries(entries: List<Entry>, total: Int, reader: Reader) {
   if entries.is_empty() { <p class="empty">"No examples have been sent back."</p> }
   if total > entries.size {
     <p class="muted">"These are the latest {entries.size} of {total}."</p>
@@ -80,7 +76,7 @@ pub view SentBackEntries(entries: List<Entry>, total: Int, is_for_tutor: Bool) {
       <EntryCard entry={entry}>
         <p>
           if entry.example.fault() is some(fault) { <span>{wording.fault_label(fault)}</span> }
-          if is_for_tutor and wording.resemblance(entry.example) is some(hint) {
+          if reader is :tutor and wording.resemblance(entry.example) is some(hint) {
             <span class="warning">{hint}</span>
           }
         </p>

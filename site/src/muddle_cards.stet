@@ -2,16 +2,17 @@
 import ../../share/levels { Level }
 import ../../share/methods { Method }
 import ../../src/summary { Summary }
+import ./reader { Reader }
 import ./sum { DragonSum }
 import ./trail { Standing, Stone, standing }
 import ./wording
 
 // A child only sees the muddles that their dragon has beaten, so as not to spoil the hunt.
-pub view MuddleBook(dragon: Summary, shows_all: Bool) {
+pub view MuddleBook(dragon: Summary, reader: Reader) {
   <div class="muddle-cards">
     for muddle in dragon.level.muddles() {
       where_it_stands = standing(dragon, muddle)
-      if shows_all or where_it_stands is :cured | :skipped {
+      if reader is :tutor or where_it_stands is :cured | :skipped {
         <MuddleCard muddle={muddle} level={dragon.level}>
           <Status standing={where_it_stands}/>
         </MuddleCard>

@@ -13,6 +13,7 @@ import ./dragon_picture { DragonPicture }
 import ./entries { AcceptedEntries, SentBackEntries }
 import ./layout { Shell, TutorShell }
 import ./muddle_cards { MuddleBook }
+import ./reader { Reader }
 import ./trail { Trail, progress }
 import ./tutor_note { NoteForm }
 import ./wording
@@ -25,7 +26,7 @@ view MyNotebook(dragon: Int? = none) at "/notebook" in Shell {
   live is_tutor = await Server.account.is_tutor()
 
   <Cover book={@book} child={@book.child_name} sheets={@sheets} address="/notebook"/>
-  <Chapters book={@book} sheets={@sheets} is_for_tutor={false} can_rub_out={not @is_tutor}/>
+  <Chapters book={@book} sheets={@sheets} reader={Reader.of_own(@book, @is_tutor)}/>
 }
 
 view ChildsNotebook(id: Text, dragon: Int? = none) at "/class/{id}" in TutorShell {
@@ -40,7 +41,7 @@ view ChildsNotebook(id: Text, dragon: Int? = none) at "/class/{id}" in TutorShel
     <Diagnosis method={@book.dragon.method} level={@book.dragon.level}/>
     <NoteForm child_id={id} child_name={@child} saved={@note}/>
   </div>
-  <Chapters book={@book} sheets={@sheets} is_for_tutor={true} can_rub_out={false}/>
+  <Chapters book={@book} sheets={@sheets} reader={:tutor}/>
 }
 
 view Diagnosis(method: Method, level: Level) {
@@ -105,7 +106,7 @@ table Chapter | title: Str {
   muddles     | "Muddles"
 }
 
-view Chapters(book: Notebook, sheets: List<ListedSheet>, is_for_tutor: Bool, can_rub_out: Bool) {
+view Chapters(book: Notebook, sheets: List<ListedSheet>, reader: Reader) {
   var chapter = Chapter.accepted
 
   <tabs.Tabs
@@ -123,16 +124,15 @@ view Chapters(book: Notebook, sheets: List<ListedSheet>, is_for_tutor: Bool, can
         key={book.dragon.number}
         dragon={book.dragon}
         entries={book.accepted}
-        can_rub_out={can_rub_out}
-        is_newest={book.family.last()?.number == book.dragon.number}
+        reader={reader}
       />
       :sent_back => <SentBackEntries
         entries={book.sent_back}
         total={book.dragon.slip_count}
-        is_for_tutor={is_for_tutor}
+        reader={reader}
       />
       :homework => <Answers key={book.dragon.number} dragon={book.dragon} sheets={sheets}/>
-      :muddles => <MuddleBook dragon={book.dragon} shows_all={is_for_tutor}/>
+      :muddles => <MuddleBook dragon={book.dragon} reader={reader}/>
     }
   </tabs.Panel>
 }
