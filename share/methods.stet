@@ -16,6 +16,9 @@ pub type Method =
 
 pub const muddles: List<Method> = Method.all.filter(method => method is not :correct)
 
+// Whether a dragon with this method is fully grown.
+pub fn Method.is_grown(self) -> Bool { self is :correct }
+
 // What a dragon does in one column. Only the first two are ever right.
 pub type Move =
   | takes_away

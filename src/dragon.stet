@@ -66,7 +66,7 @@ pub fn Dragon.method(self) -> Method {
   simplest_method(@level, @lessons)
 }
 
-pub fn Dragon.is_grown(self) -> Bool { @method() is :correct }
+pub fn Dragon.is_grown(self) -> Bool { @method().is_grown() }
 
 // The method that it had when it had accepted this many examples.
 pub spec fn Dragon.method_after(self, count: Int) -> Method {

@@ -67,7 +67,7 @@ view MarkedSheet(dragon: Summary, sheet: Sheet, is_newest: Bool, on.watch: List<
         </button>
       }
     </div>
-    if @has_full_marks and dragon.method is not :correct {
+    if @has_full_marks and not dragon.method.is_grown() {
       <p class="muted">
         "Full marks! But {dragon.name} has a muddle that these problems don't show."
       </p>

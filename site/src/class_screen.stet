@@ -5,6 +5,7 @@ import ../../src/homework
 import ./class_table { ClassTable, is_stuck }
 import ./dragon_picture { DragonPicture }
 import ./layout { TutorShell }
+import ./marks { all_problems }
 import ./wording
 
 view ClassScreen() at "/class" in TutorShell {
@@ -31,14 +32,14 @@ view ClassScreen() at "/class" in TutorShell {
   } else {
     <dl class="stats">
       <div><dt>"Eggs hatched"</dt><dd>"{@dragons.size} of {@pupils.size}"</dd></div>
-      <div><dt>"Fully grown"</dt><dd>"{@dragons.count(it => it.method is :correct)}"</dd></div>
+      <div><dt>"Fully grown"</dt><dd>"{@dragons.count(it => it.method.is_grown())}"</dd></div>
       <div><dt>"May need help"</dt><dd>"{@dragons.count(is_stuck)}"</dd></div>
       <div><dt>"Examples accepted"</dt><dd>"{@dragons.sum(it => it.lesson_count)}"</dd></div>
     </dl>
     <ol class="ladder" aria-label="Dragons by method">
       for method in Method.all { <Rung method={method} pupils={@pupils}/> }
     </ol>
-    <ClassTable pupils={@pupils} problems={@sheets.flat_map(listed => listed.sheet.problems)}/>
+    <ClassTable pupils={@pupils} problems={all_problems(@sheets)}/>
   }
 }
 

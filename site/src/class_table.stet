@@ -4,23 +4,24 @@ import extra/data_table
 import widgets/relative_time { RelativeTime }
 import ../../share/levels { Level }
 import ../../share/methods { Method }
-import ../../share/sheets { problems_at, score }
 import ../../share/subtraction { Problem }
 import ../../src/classroom { Pupil }
 import ../../src/summary { Summary }
+import ./level_options { LevelOptions }
+import ./marks { Marks }
 import ./wording
 
 const tries_before_help = 3
 
 pub fn is_stuck(dragon: Summary) -> Bool {
-  dragon.method is not :correct and dragon.tries_since_cure >= tries_before_help
+  not dragon.method.is_grown() and dragon.tries_since_cure >= tries_before_help
 }
 
 // What the Level column says beside the child's own level.
 fn level_note(pupil: Pupil) -> Text {
   dragon = pupil.dragon else return ""
   if dragon.level != pupil.level { return "Dragon: {dragon.level.label}" }
-  if dragon.method is :correct and pupil.level is not :four_digits {
+  if dragon.method.is_grown() and pupil.level is not :four_digits {
     "Ready to move up"
   } else {
     ""
@@ -60,14 +61,14 @@ fn Row.new(pupil: Pupil, all_problems: [Problem]) -> Row {
   }
 
   dragon = pupil.dragon else return egg
-  problems = problems_at(dragon.level, all_problems)
+  marks = Marks(dragon, all_problems)
   Row {
     ..egg,
     dragon: dragon.name,
     method: dragon.method,
     method_title: wording.title(dragon.method),
-    homework: if problems.is_empty() { none } else { score(dragon.method, problems) },
-    homework_total: problems.size,
+    homework: if marks.out_of == 0 { none } else { marks.right },
+    homework_total: marks.out_of,
     accepted: dragon.lesson_count,
     sent_back: dragon.slip_count,
     stuck_for: if is_stuck(dragon) { dragon.tries_since_cure } else { none },
@@ -124,7 +125,7 @@ view LevelCell(row: Row) {
       value={@chosen}
       on.change={Server.classroom.set_level(row.id, value)}
     >
-      for level in Level.all key level { <option value={level}>{level.label}</option> }
+      <LevelOptions/>
     </select>
     if not row.level_note.is_empty() { <small>{row.level_note}</small> }
   </div>

@@ -17,7 +17,7 @@ pub view DragonPicture(color: Color, method: Method, level: Level, mood: Mood = 
         <g transform="translate(94 142) scale({0.45 + 0.65 * @growth})"><Wing/></g>
         <g transform="translate(146 142) scale(-1 1) scale({0.45 + 0.65 * @growth})"><Wing/></g>
         <Body/>
-        <Head horn_size={0.5 + 0.7 * @growth} mood={mood} is_crowned={method is :correct}/>
+        <Head horn_size={0.5 + 0.7 * @growth} mood={mood} is_crowned={method.is_grown()}/>
       </g>
       if method is :adds {
         <path

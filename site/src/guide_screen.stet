@@ -15,7 +15,7 @@ view GuideScreen() at "/muddles" in TutorShell {
   <div class="muddle-cards">
     for method in Method.all {
       <MuddleCard muddle={method} level={:four_digits}>
-        if method is not :correct { <p class="muted">"Cured by {wording.remedy(method)}."</p> }
+        if not method.is_grown() { <p class="muted">"Cured by {wording.remedy(method)}."</p> }
       </MuddleCard>
     }
   </div>

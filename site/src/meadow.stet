@@ -38,7 +38,7 @@ pub view Meadow(dragon: Summary, childs_level: Level, edit cue: Cue, fault: Faul
         <h1>{dragon.name}</h1><span class="badge level">{dragon.level.label}</span>
       </div>
       <p>{progress_text(dragon)}</p>
-      if dragon.method is :correct {
+      if dragon.method.is_grown() {
         <NewEgg/>
       } else {
         <button disabled={@cue is :last_clue} on.click={@cue = next_clue(@cue)}>
@@ -51,7 +51,7 @@ pub view Meadow(dragon: Summary, childs_level: Level, edit cue: Cue, fault: Faul
         <p class="offer">
           "You may hatch a new egg, with numbers up to {childs_level.max_number}."
         </p>
-        if dragon.method is not :correct { <NewEgg/> }
+        if not dragon.method.is_grown() { <NewEgg/> }
       }
     </div>
   </div>
@@ -76,7 +76,7 @@ fn speech(dragon: Summary, cue: Cue) -> Text {
 }
 
 fn clue(dragon: Summary, cue: Cue) -> Text? {
-  if dragon.method is :correct { return none }
+  if dragon.method.is_grown() { return none }
   match cue {
     :arrival | :example(_) => none
     :first_clue => "Here's my way. {wording.belief(dragon.method)}"
@@ -86,7 +86,7 @@ fn clue(dragon: Summary, cue: Cue) -> Text? {
 }
 
 fn greeting(dragon: Summary) -> Text {
-  if dragon.method is :correct {
+  if dragon.method.is_grown() {
     return "I can do any subtraction now{wording.limit(dragon.level)}. Thank you, teacher!"
   }
 
@@ -98,7 +98,7 @@ fn greeting(dragon: Summary) -> Text {
 }
 
 fn reply(dragon: Summary, outcome: Outcome) -> Text {
-  is_grown = dragon.method is :correct
+  is_grown = dragon.method.is_grown()
   match outcome {
     :sent_back(_) => "Hmm. Your last example wasn't quite right. I've marked it in my notebook."
     :repeated => "You've shown me that one before. Try a different one!"

@@ -2,7 +2,6 @@
 import widgets/tabs
 import ../../share/levels { Level }
 import ../../share/methods { Method }
-import ../../share/sheets { problems_at, score }
 import ../../src/account
 import ../../src/classroom
 import ../../src/homework { ListedSheet }
@@ -12,6 +11,7 @@ import ./answers { Answers }
 import ./dragon_picture { DragonPicture }
 import ./entries { AcceptedEntries, SentBackEntries }
 import ./layout { Shell, TutorShell }
+import ./marks { Marks, all_problems }
 import ./muddle_cards { MuddleBook }
 import ./reader { Reader }
 import ./trail { Trail, progress }
@@ -46,7 +46,7 @@ view ChildsNotebook(id: Text, dragon: Int? = none) at "/class/{id}" in TutorShel
 
 view Diagnosis(method: Method, level: Level) {
   <div class="card diagnosis">
-    if method is :correct {
+    if method.is_grown() {
       <h2>"Fully grown"</h2>
       <p>"It has no muddles left, and gets every problem right{wording.limit(level)}."</p>
     } else {
@@ -61,7 +61,7 @@ view Diagnosis(method: Method, level: Level) {
 
 view Cover(book: Notebook, child: Str, sheets: List<ListedSheet>, address: Href) {
   live dragon = book.dragon
-  live problems = problems_at(@dragon.level, sheets.flat_map(listed => listed.sheet.problems))
+  live marks = Marks(@dragon, all_problems(sheets))
 
   <title>"{@dragon.name}'s notebook"</title>
   <div class="cover">
@@ -92,7 +92,7 @@ view Cover(book: Notebook, child: Str, sheets: List<ListedSheet>, address: Href)
   <dl class="stats">
     <div><dt>"Muddles beaten"</dt><dd>{progress(@dragon)}</dd></div>
     <div>
-      <dt>"Homework right"</dt><dd>"{score(@dragon.method, @problems)} of {@problems.size}"</dd>
+      <dt>"Homework right"</dt><dd>"{@marks.right} of {@marks.out_of}"</dd>
     </div>
     <div><dt>"Examples accepted"</dt><dd>"{@dragon.lesson_count}"</dd></div>
     <div><dt>"Examples sent back"</dt><dd>"{@dragon.slip_count}"</dd></div>

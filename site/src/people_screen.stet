@@ -1,10 +1,11 @@
 // The tutors' list of accounts. For anyone else the query is refused, and they get the error page.
 import widgets/dialog
-import ../../share/levels { Level, default_level }
+import ../../share/levels { default_level }
 import ../../src/account
 import ../../src/people { Person }
 import ../../src/roles { Role }
 import ./layout { Field, TutorShell }
+import ./level_options { LevelOptions }
 
 view PeopleScreen() at "/people" in TutorShell {
   live everyone = await Server.people.list()
@@ -37,7 +38,7 @@ view PeopleScreen() at "/people" in TutorShell {
       <label>
         "Their level"
         <select name="level" value={default_level}>
-          for level in Level.all key level { <option value={level}>{level.label}</option> }
+          <LevelOptions/>
         </select>
       </label>
       if @is_admin {

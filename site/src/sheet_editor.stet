@@ -3,12 +3,13 @@ import drafts
 import editing { Draft }
 import icons { Icon }
 import router
-import ../../share/levels { Level, default_level }
+import ../../share/levels { default_level }
 import ../../share/sheets { Sheet, max_problems, muddles_shown, suggested_problems }
 import ../../share/subtraction { Problem }
 import ../../src/homework
 import ./homework_screen { Coverage }
 import ./layout { Field, TutorShell }
+import ./level_options { LevelOptions }
 import ./wording
 
 view NewSheet() at "/homework/new" in TutorShell {
@@ -88,7 +89,7 @@ view SheetFields(edit sheet: Draft<Sheet>) {
       <span class="suggested-level">
         "for"
         <select aria-label="Level for suggestions" value={edit @level}>
-          for choice in Level.all key choice { <option value={choice}>{choice.label}</option> }
+          <LevelOptions/>
         </select>
       </span>
     </div>
