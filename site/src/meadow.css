@@ -63,12 +63,15 @@
 
 .caption p { margin: 0; font-size: 0.9rem }
 .caption .offer { margin-top: 0.5rem }
-.offer:last-child { grid-column: 1 / -1 }
 .caption :is(button, .button) { background: var(--card) }
 .caption :global(.trail) { grid-column: 1 / -1 }
 .name { --gap: 0.2rem 0.6rem; grid-column: 1 / -1 }
 .level { background: var(--card) }
 h1 { margin: 0; font-size: 1.5rem }
+
+/* A grown dragon has no clues, so "New egg" moves up to that button's place. */
+.grown .button { grid-area: 2 / 2 }
+.grown .offer { grid-column: 1 / -1 }
 
 @media (max-width: 52rem) {
   .meadow {

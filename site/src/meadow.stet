@@ -14,6 +14,9 @@ pub type Cue = arrival | example(Outcome) | first_clue | second_clue | last_clue
 
 // `fault` is the one that's marked on the slate.
 pub view Meadow(dragon: Summary, childs_level: Level, edit cue: Cue, fault: Fault?) {
+  live is_grown = dragon.method.is_grown()
+  live offers_new_level = childs_level != dragon.level and dragon.number < max_dragons
+
   <div class="meadow">
     <div id="speech" class="speech" role="status">
       if fault is some(marked) {
@@ -33,32 +36,28 @@ pub view Meadow(dragon: Summary, childs_level: Level, edit cue: Cue, fault: Faul
         mood={mood(@cue)}
       />
     </div>
-    <div class="caption">
+    <div class="caption" class.grown={@is_grown}>
       <div class="name row">
         <h1>{dragon.name}</h1><span class="badge level">{dragon.level.label}</span>
       </div>
       <p>{progress_text(dragon)}</p>
-      if dragon.method.is_grown() {
-        <NewEgg/>
-      } else {
+      if not @is_grown {
         <button disabled={@cue is :last_clue} on.click={@cue = next_clue(@cue)}>
           <Icon name={icons.lightbulb}/>
           if next_clue(@cue) is :first_clue { "Clue" } else { "Bigger clue" }
         </button>
       }
       <Trail dragon={dragon}/>
-      if childs_level != dragon.level and dragon.number < max_dragons {
+      if @offers_new_level {
         <p class="offer">
           "You may hatch a new egg, with numbers up to {childs_level.max_number}."
         </p>
-        if not dragon.method.is_grown() { <NewEgg/> }
+      }
+      if @is_grown or @offers_new_level {
+        <a class="button" href="/egg"><Icon name={icons.egg}/>"New egg"</a>
       }
     </div>
   </div>
-}
-
-view NewEgg() {
-  <a class="button" href="/egg"><Icon name={icons.egg}/>"New egg"</a>
 }
 
 fn next_clue(cue: Cue) -> Cue {
