@@ -11,6 +11,7 @@ import ./roles { Role }
 import ./state { database, Placement, State }
 import ./summary { Summary }
 
+// A child, as the class screen shows them.
 pub data Pupil {
   key id: Text,
   name: Text,
@@ -36,7 +37,7 @@ fn Pupil.new(db: State, viewer: User, child: Member, email: Text?) -> Pupil {
     email,
     is_invited: child.invited,
     level: access.level(db, viewer, child.id),
-    dragon: found.map(((number, pupil)) => Summary(number, pupil)),
+    dragon: found.map(((number, dragon)) => Summary(number, dragon)),
   }
 }
 

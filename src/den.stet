@@ -61,8 +61,8 @@ export mutation hatch(user: User, edit db: State, edit tx: Tx, color: Color, nam
   access.check_is_child(user)
   level = access.level(db, user, user.id)
   newest = access.newest_dragon(db, user, user.id)
-  if newest is some((_, pupil)) and pupil.level == level and not pupil.is_grown() {
-    fail calls.invalid("You already have {pupil.name} to look after.")
+  if newest is some((_, current)) and current.level == level and not current.is_grown() {
+    fail calls.invalid("You already have {current.name} to look after.")
   }
 
   number = access.dragon_count(db, user, user.id) + 1
@@ -107,16 +107,16 @@ export mutation teach(
 
   claim db.dragons.differs_only_at((old db).dragons, (tx.user_id, number))
 
-  var pupil = access.dragon_to_change(db, user, number)
-  if not pupil.level.allows(example.problem) {
-    fail calls.invalid("{pupil.name}'s numbers only go up to {pupil.level.max_number}.")
+  var own_dragon = access.dragon_to_change(db, user, number)
+  if not own_dragon.level.allows(example.problem) {
+    fail calls.invalid("{own_dragon.name}'s numbers only go up to {own_dragon.level.max_number}.")
   }
 
-  spec untaught = pupil
+  spec untaught = own_dragon
   prove (old db).dragon(user.id, number) is some(saved) and identical(saved, untaught)
-  outcome = pupil.teach(example, tx.now)
-  prove identical((pupil, outcome), untaught.taught(example, tx.now))
-  db.dragons.put((tx.user_id, number), Private(tx.user_id, pupil))
+  outcome = own_dragon.teach(example, tx.now)
+  prove identical((own_dragon, outcome), untaught.taught(example, tx.now))
+  db.dragons.put((tx.user_id, number), Private(tx.user_id, own_dragon))
   outcome
 }
 
@@ -137,13 +137,14 @@ export mutation rub_out(user: User, edit db: State, edit tx: Tx, number: Int, ex
 
   claim db.dragons.differs_only_at((old db).dragons, (tx.user_id, number))
 
-  var pupil = access.dragon_to_change(db, user, number)
-  pupil.rub_out(example) catch refusal {
+  var own_dragon = access.dragon_to_change(db, user, number)
+  own_dragon.rub_out(example) catch refusal {
     fail calls.invalid(match refusal {
       CantRubOut.cure => "That one cured a muddle, so it can't be rubbed out."
-      CantRubOut.not_accepted => "Only an example that {pupil.name} accepted can be rubbed out."
+      CantRubOut.not_accepted =>
+        "Only an example that {own_dragon.name} accepted can be rubbed out."
     })
   }
 
-  db.dragons.put((tx.user_id, number), Private(tx.user_id, pupil))
+  db.dragons.put((tx.user_id, number), Private(tx.user_id, own_dragon))
 }

@@ -61,19 +61,19 @@ export query read(user: User, db: State, child_id: Text?, number: Int?) -> Noteb
   }
 }
 
-fn accepted_entries(pupil: Dragon) -> List<Entry> {
-  spec shown = range_list(0, pupil.lessons.size).filter(i => not pupil.lessons[i].is_rubbed_out)
+fn accepted_entries(saved: Dragon) -> List<Entry> {
+  spec shown = range_list(0, saved.lessons.size).filter(i => not saved.lessons[i].is_rubbed_out)
   claim never panics
   claim result.size == shown.size
   claim every place, i in shown {
-    result[place].example == pupil.lessons[i].example
-      and result[place].at == pupil.lessons[i].at
-      and result[place].cured == pupil.cure_by(i)
+    result[place].example == saved.lessons[i].example
+      and result[place].at == saved.lessons[i].at
+      and result[place].cured == saved.cure_by(i)
   }
 
-  history = pupil.history()
+  history = saved.history()
   var entries = List<Entry>()
-  for i, lesson in pupil.lessons {
+  for i, lesson in saved.lessons {
     if lesson.is_rubbed_out { continue }
     cured: Method? = if history[i + 1] != history[i] { history[i] } else { none }
     entries.push(Entry { example: lesson.example, at: lesson.at, cured })
