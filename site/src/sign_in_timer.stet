@@ -11,31 +11,34 @@ pub type Phase =
 
 pub live phase: Phase = match @timer {
   _ if Server.session_ended => :ended
-  :idle | :unneeded | :unset => :unknown
+  :unset => :unknown
   :unanswered => :cut_off
   :running(_) => :signed_in
   :run_out => :ended
 }
 
-type Timer = idle | unneeded | unset | unanswered | running(until: Moment) | run_out
+type Timer = unset | unanswered | running(until: Moment) | run_out
 
-var timer = Timer.idle
+var is_started = false
+var timer = Timer.unset
 
 const tick = 5s
 
-pub fn start() {
-  if @timer is :idle { @timer = :unset }
-}
+// Layout calls this, for every screen.
+pub fn start() { @is_started = true }
 
 // Call this when the page has been given a new sign-in in place of one that hadn't ended.
 pub fn start_again() { ask_time_left.restart() }
 
 // Call this once the server has said that the page is a visitor's, so that it has nothing to ask or
 // hide. That's for good, since a sign-in loads the page afresh.
-pub fn stand_down() { @timer = :unneeded }
+pub fn stand_down() {
+  @is_started = false
+  @timer = :unset
+}
 
 task ask_time_left {
-  run while @timer is not (:idle | :unneeded) and not Server.session_ended
+  run while @is_started and not Server.session_ended
 
   loop {
     asked_at = Clock.now()
