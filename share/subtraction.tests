@@ -21,6 +21,8 @@ pub fn written(top: Number, bottom: Number, answer: Str) -> Example {
   Example { problem: Problem { top, bottom }, working }
 }
 
+pub fn solved(top: Number, bottom: Number) -> Example { Problem { top, bottom }.solved() }
+
 test "examples that were worked by hand are right" {
   expect written(0, 0, "0").fault() is none
   expect written(58, 23, "35").fault() is none

@@ -3,16 +3,15 @@ import server/access_test { Customer }
 import server/scenarios { Reply, TestClient, anonymous }
 import server/two_worlds
 import ../share/levels { Level }
-import ../share/subtraction { written }
-import ./account { joined, signed_in }
+import ../share/subtraction { solved, written }
 import ./classroom
-import ./den { with_dragon }
-import ./dragon { solved }
-import ./homework { set_homework }
+import ./den
 import ./main { play }
-import ./people { id_of, invited }
 import ./notebook
 import ./notes
+import ./people
+import ./support/accounts { id_of, invited, joined, signed_in }
+import ./support/class { set_homework, with_dragon }
 
 // This fails if a user can see or change what's another's, or use what's only for staff. It finds
 // each export by itself. What the app is meant to share is listed here.

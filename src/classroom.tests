@@ -1,13 +1,12 @@
 import test_tabs { css, open_tab }
 import server/scenarios { anonymous, becomes_true, checkpoint, last_as_reply, wait }
-import ../share/subtraction { written }
-import ./account { joined, mailed_code, sign_in_by_form, signed_in }
-import ./den { with_dragon }
-import ./dragon { solved }
-import ./homework { set_homework }
+import ../share/subtraction { solved, written }
+import ./den
 import ./main { play }
-import ./people { id_of, invited }
 import ./notebook
+import ./people
+import ./support/accounts { id_of, invited, joined, mailed_code, sign_in_by_form, signed_in }
+import ./support/class { set_homework, with_dragon }
 
 with scenarios, test_tabs
 

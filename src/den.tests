@@ -1,35 +1,14 @@
 import tasks
 import test_tabs { css, open_tab }
-import server/scenarios { TestClient, anonymous, kill, start, wait }
-import ../share/subtraction { Fault, Number, written }
-import ./account { joined, sign_in_by_form, signed_in }
-import ./dragon { solved }
+import server/scenarios { anonymous, kill, start }
+import ../share/subtraction { Fault, solved, written }
 import ./main { play }
-import ./people { id_of, invited }
 import ./notebook
+import ./people
+import ./support/accounts { id_of, joined, sign_in_by_form, signed_in }
+import ./support/class { dragon_of, with_dragon }
 
 with scenarios
-
-// Has a child join and hatch a dragon, and teach it these problems.
-pub fn with_dragon(
-  child: Str,
-  name: DragonName,
-  lessons: [(Number, Number)] = [],
-  level: Level = :four_digits,
-) -> TestClient {
-  (client, _) = invited(child, level: level)
-  client.send(Server.den.hatch(:moss, name))
-  for (top, bottom) in lessons {
-    _ = client.send(Server.den.teach(1, solved(top, bottom)))
-    wait(50ms)  // to keep within the limit in routes.stet
-  }
-
-  client
-}
-
-pub fn dragon_of(child: TestClient) -> Summary {
-  child.send(Server.den.mine()) else panic("they have no dragon")
-}
 
 test "a child signs in, and hatches a dragon with the name and color that they chose"
     with test_tabs {

@@ -1,10 +1,10 @@
 // A button that removes or changes a row puts another button under the pointer.
-import test_tabs { BrowserTab, css }
+import test_tabs { BrowserTab }
 import server/scenarios { wait }
-import ./account { signed_in }
-import ./homework { set_homework }
 import ./main { play }
 import ./people
+import ./support/accounts { signed_in }
+import ./support/class { set_homework }
 
 with scenarios, test_tabs
 

@@ -1,10 +1,8 @@
-import ../share/subtraction { Number, Problem, written }
+import ../share/subtraction { Number, solved, written }
 
 pub fn hatchling(level: Level = :four_digits) -> Dragon {
   Dragon { name: "Pip", color: :moss, hatched_at: Moment.epoch(), level }
 }
-
-pub fn solved(top: Number, bottom: Number) -> Example { Problem { top, bottom }.solved() }
 
 fn Dragon.show(edit self, example: Example) -> Outcome { @teach(example, Moment.epoch()) }
 

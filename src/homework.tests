@@ -1,26 +1,13 @@
 import test_tabs { BrowserTab, css }
-import server/scenarios { TestClient, anonymous, becomes_true }
-import ../share/sheets { Problems, Title }
-import ../share/subtraction { Number, Problem }
-import ./account { joined, signed_in }
-import ./den { with_dragon }
+import server/scenarios { anonymous, becomes_true }
+import ../share/sheets { Problems }
+import ../share/subtraction { Problem }
 import ./main { play }
-import ./people { invited }
-import ./teaching { teach_pip }
+import ./support/accounts { invited, joined, signed_in }
+import ./support/class { newest_sheet, set_homework, sheet_of, with_dragon }
+import ./support/pages { sums, teach_pip }
 
 with scenarios
-
-pub fn sheet_of(title: Title, pairs: [(Number, Number)]) -> Sheet {
-  Sheet { title, problems: pairs.map(((top, bottom)) => Problem { top, bottom }) }
-}
-
-pub fn set_homework(title: Title, pairs: [(Number, Number)]) -> ListedSheet {
-  tutor = signed_in("admin")
-  tutor.send(Server.homework.add(sheet_of(title, pairs)))
-  newest_sheet(tutor)
-}
-
-fn newest_sheet(reader: TestClient) -> ListedSheet { copy reader.send(Server.homework.list())[0] }
 
 fn type_problem(tab: BrowserTab, row: Int, top: Str, bottom: Str) {
   tab.type("Top number {row}", top)
@@ -146,13 +133,6 @@ test "a child can read homework but not change it, and a visitor can't read it" 
 }
 
 // ## What the child sees
-
-// Reads back the drawings that are inside `within`, as in "52 − 17 = 45, wrong in the ones".
-pub fn sums(tab: BrowserTab, within: Str) -> List<Text> {
-  List.filled_by(tab.count(css("{within} .sum")), i => {
-    tab.name_of(css("{within}:nth-child({i + 1}) .sum"))
-  })
-}
 
 test "the dragon does new homework at once, and again when it's cured" with test_tabs {
   play(() => {

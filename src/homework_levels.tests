@@ -3,12 +3,12 @@ import test_tabs { BrowserTab, css, role }
 import server/scenarios { becomes_true }
 import ../share/levels { Level }
 import ../share/subtraction { Number }
-import ./account { signed_in }
-import ./den { with_dragon }
-import ./homework { set_homework, sums }
+import ./den
+import ./homework
 import ./main { play }
-import ./people { id_of }
-import ./setting_levels { five_cures, set_level }
+import ./support/accounts { id_of, signed_in }
+import ./support/class { five_cures, set_homework, set_level, with_dragon }
+import ./support/pages { sums }
 
 with scenarios, test_tabs
 

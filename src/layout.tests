@@ -2,18 +2,17 @@
 import calls { Edit }
 import test_tabs { BrowserTab, css }
 import server/scenarios { TestClient, anonymous, checkpoint, wait }
-import ./account { mailed_code, sign_in_by_form, signed_in }
-import ./den { dragon_of, with_dragon }
-import ./dragon { solved }
-import ./homework { set_homework }
+import ../share/subtraction { solved }
+import ./den
 import ./main { play }
 import ./namesakes { pupil }
 import ./notes
-import ./people { id_of, invited }
+import ./people
 import ./reset
 import ./roles { Role }
-import ./setting_levels { five_cures, set_level }
-import ./teaching { fill_slate }
+import ./support/accounts { id_of, invited, mailed_code, sign_in_by_form, signed_in }
+import ./support/class { dragon_of, five_cures, set_homework, set_level, with_dragon }
+import ./support/pages { fill_slate }
 
 with scenarios, test_tabs
 

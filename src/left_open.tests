@@ -2,14 +2,13 @@
 import test_server { NetworkMode, every_time }
 import test_tabs { BrowserTab, css, open_tab }
 import server/scenarios { becomes_true, kill, start, wait }
-import ./account { joined, sign_in_by_form, signed_in }
-import ./den { dragon_of, with_dragon }
-import ./homework { set_homework }
+import ./account
 import ./main { play }
-import ./people { id_of }
-import ./shared_devices { expect_only_sign_in, shows_any, wait_until }
-import ./teaching { fill_slate, teach_pip }
-import ./unsaved { entries }
+import ./shared_devices { expect_only_sign_in, wait_until }
+import ./support/accounts { id_of, joined, sign_in_by_form, signed_in }
+import ./support/class { dragon_of, set_homework, with_dragon }
+import ./support/forms { entries }
+import ./support/pages { fill_slate, shows_any, teach_pip }
 
 with scenarios, test_tabs
 
@@ -233,7 +232,7 @@ test "an invitation that's quoted after a reload isn't left under the sign-in fo
 }
 
 // Every form: who fills it in, where, its fields and its button.
-const forms: [(Str, Str, Str, Str)] = [
+const every_form: [(Str, Str, Str, Str)] = [
   ("bo", "/", "Your dragon's name=Zog", "Hatch my egg"),
   ("ann", "/", "Top number=9,Bottom number=4,Answer in the ones=5", "Teach Pip"),
   ("ann", "/account", "Current password=a-wrong-one,New password=a-better-one", "Change password"),
@@ -261,7 +260,7 @@ type Sequel =
 
 test "nothing that was typed in any form is left showing, whatever became of it" {
   set_time_limit(300s)
-  (name, pattern, fields, button) = each(forms)
+  (name, pattern, fields, button) = each(every_form)
   play(() => {
     path = set_up_class(pattern)
     (client, began) = (signed_in(name), Clock.now())

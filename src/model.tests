@@ -3,12 +3,12 @@ import server/scenarios { kill, start, wait }
 import ../share/levels { Level }
 import ../share/methods { Method, muddles }
 import ../share/subtraction { Example, Fault, Number, written }
-import ./account { signed_in }
 import ./classroom
-import ./den { Outcome, dragon_of, with_dragon }
+import ./den { Outcome }
 import ./main { play }
 import ./notebook { Notebook }
-import ./people { id_of }
+import ./support/accounts { id_of, signed_in }
+import ./support/class { dragon_of, set_level, with_dragon }
 
 with scenarios
 

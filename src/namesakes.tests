@@ -1,14 +1,15 @@
 // What a tutor and a child are shown when children have matching names.
 import test_tabs { BrowserTab, css }
-import server/scenarios { TestClient, becomes_true, wait }
-import ./account { signed_in }
+import server/scenarios { TestClient, becomes_true }
+import ./account
 import ./classroom
 import ./den
 import ./homework
 import ./main { play }
 import ./notebook
 import ./notes
-import ./people { id_of, invited }
+import ./people
+import ./support/accounts { id_of, invited, signed_in }
 
 with scenarios, test_tabs
 

@@ -1,8 +1,8 @@
 import test_tabs { BrowserTab, css }
 import server/scenarios
-import ./account { signed_in }
-import ./den { with_dragon }
 import ./main { play }
+import ./support/accounts { signed_in }
+import ./support/class { with_dragon }
 
 with scenarios, test_tabs
 

@@ -1,12 +1,12 @@
 import test_tabs { BrowserTab, css }
 import server/scenarios { TestClient, anonymous }
 import ../share/subtraction { written }
-import ./account { joined, signed_in }
-import ./den { with_dragon }
-import ./homework { set_homework, sums }
+import ./den
 import ./main { play }
-import ./people { id_of }
-import ./teaching { says, teach_pip }
+import ./people
+import ./support/accounts { id_of, joined, signed_in }
+import ./support/class { set_homework, with_dragon }
+import ./support/pages { says, sums, teach_pip }
 
 with scenarios
 

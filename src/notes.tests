@@ -1,9 +1,8 @@
 import test_tabs { css }
 import server/scenarios { becomes_true }
-import ./account { joined, signed_in }
-import ./den { with_dragon }
 import ./main { play }
-import ./people { id_of, invited }
+import ./support/accounts { id_of, invited, joined, signed_in }
+import ./support/class { with_dragon }
 
 with scenarios
 

@@ -1,29 +1,8 @@
-import test_tabs { open_tab }
-import server/scenarios { TestClient, anonymous, checkpoint }
-import ./account { mailed_code, signed_in }
+import test_tabs
+import server/scenarios { anonymous, checkpoint }
 import ./main { play }
-import ./people
 import ./reset
-import ./roles { Role }
-
-// Returns someone whom the admin has invited, and their account's id. `name` begins their address,
-// and is also what they're called unless that's given.
-pub fn invited(
-  name: Str,
-  role: Role = :child,
-  called: Str? = none,
-  level: Level = :four_digits,
-) -> (TestClient, Text) {
-  (admin, since) = (signed_in("admin"), checkpoint())
-  admin.send(Server.people.invite(called else name, "{name}@example.com", role, level: level))
-  anonymous().send(Server.reset.set_password(mailed_code(name, since), "a-password"))
-  (signed_in(name), id_of(admin, name))
-}
-
-pub fn id_of(staff: TestClient, name: Str) -> Text {
-  everyone = staff.send(Server.people.list())
-  copy (everyone.first_where(it => it.email == "{name}@example.com") else panic("not listed")).id
-}
+import ./support/accounts { id_of, invited, mailed_code, signed_in }
 
 test "an admin invites someone as a tutor, demotes them, and disables them"
     with scenarios, test_tabs {

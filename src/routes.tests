@@ -1,15 +1,11 @@
 // What one account can cost the server.
 import test_tabs { css }
 import server/scenarios { wait }
-import ../share/subtraction { written }
-import ./account { signed_in }
-import ./classroom
-import ./den { dragon_of, with_dragon }
-import ./dragon { solved }
-import ./homework { sheet_of }
+import ../share/subtraction { solved, written }
 import ./main { play }
-import ./notebook
-import ./teaching { teach_pip }
+import ./support/accounts { signed_in }
+import ./support/class { dragon_of, sheet_of, with_dragon }
+import ./support/pages { teach_pip }
 
 with scenarios
 

@@ -2,16 +2,14 @@
 import tasks
 import test_tabs { BrowserTab, css }
 import server/scenarios { TestClient, anonymous, becomes_true, kill, start, wait }
-import ../share/subtraction { written }
-import ./account { joined, signed_in }
-import ./den { dragon_of, with_dragon }
-import ./dragon { solved }
-import ./homework { sums }
+import ../share/subtraction { solved, written }
+import ./den
 import ./main { play }
 import ./notebook
-import ./people { id_of }
-import ./setting_levels { set_level }
-import ./teaching { fill_slate, says, teach_pip }
+import ./people
+import ./support/accounts { id_of, joined, signed_in }
+import ./support/class { dragon_of, set_level, with_dragon }
+import ./support/pages { fill_slate, says, sums, teach_pip }
 
 with scenarios
 

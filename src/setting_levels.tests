@@ -3,24 +3,16 @@ import tasks
 import test_tabs { BrowserTab, css }
 import server/scenarios { TestClient, anonymous, becomes_true, kill, start, wait }
 import ../share/levels { Level }
-import ../share/subtraction { Number, written }
-import ./account { signed_in }
+import ../share/subtraction { Number, solved, written }
 import ./classroom
-import ./den { dragon_of, with_dragon }
-import ./dragon { solved }
+import ./den
 import ./main { play }
 import ./notebook
-import ./people { id_of, invited }
+import ./people
+import ./support/accounts { id_of, invited, signed_in }
+import ./support/class { dragon_of, five_cures, set_level, with_dragon }
 
 with scenarios, test_tabs
-
-// These cure the five muddles on a 2-digit list, in turn.
-pub const five_cures: List<(Number, Number)> = [(6, 2), (52, 17), (58, 23), (47, 5), (57, 20)]
-
-pub fn set_level(child: Str, level: Level) {
-  tutor = signed_in("admin")
-  tutor.send(Server.classroom.set_level(id_of(tutor, child), level))
-}
 
 fn levels_in_class(tutor: TestClient) -> List<(Text, Level)> {
   tutor.send(Server.classroom.pupils()).map(pupil => (pupil.name, pupil.level))

@@ -2,14 +2,15 @@
 import calls { Edit }
 import test_tabs { BrowserTab, css, open_tab }
 import server/scenarios { TestClient, becomes_true, consistently, kill, served_routes, start, wait }
-import ./account { sign_in_by_form, signed_in }
-import ./den { dragon_of, with_dragon }
-import ./dragon { solved }
+import ../share/subtraction { solved }
+import ./account
+import ./den
 import ./main { play }
 import ./notes
-import ./people { id_of, invited }
-import ./teaching { fill_slate, says, teach_pip }
-import ./unsaved { Form, entries, fill_in, is_stored }
+import ./support/accounts { id_of, invited, sign_in_by_form, signed_in }
+import ./support/class { dragon_of, with_dragon }
+import ./support/forms { Form, entries, fill_in, is_stored }
+import ./support/pages { fill_slate, says, shows_any, teach_pip }
 
 with scenarios, test_tabs
 
@@ -27,10 +28,6 @@ pub fn expect_only_sign_in(tab: BrowserTab) {
     "Your session has ended.",
     "[Continue as a visitor]",
   ]
-}
-
-pub fn shows_any(tab: BrowserTab, words: [Str]) -> Bool {
-  words.any(word => tab.screen().contains(word))
 }
 
 // Ann signs in at 9:00, teaches at 10:59 and writes on the slate. This returns at 11:01.

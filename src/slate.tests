@@ -1,11 +1,11 @@
 // Whatever a child does at the slate, it agrees with what the dragon says.
 import test_tabs { BrowserTab, css }
 import server/scenarios { TestClient, becomes_true }
-import ../share/subtraction { Number, Place }
-import ./den { with_dragon }
-import ./dragon { solved }
+import ../share/subtraction { Number, Place, solved }
+import ./den
 import ./main { play }
-import ./teaching { fill_slate, says }
+import ./support/class { with_dragon }
+import ./support/pages { fill_slate, says }
 
 with scenarios, test_tabs
 

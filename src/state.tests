@@ -1,7 +1,8 @@
 // These tests break each rule in `State.rules` on purpose. The mutations never do, so nothing else
 // would notice if a rule were weakened or removed.
-import ./dragon { Lesson, hatchling, solved }
-import ./homework { sheet_of }
+import ../share/subtraction { solved }
+import ./dragon { Lesson, hatchling }
+import ./support/class { sheet_of }
 
 fn taught(top: Int, bottom: Int) -> Dragon {
   var pip = hatchling()

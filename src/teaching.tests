@@ -1,30 +1,12 @@
 // A child teaches their dragon through the page.
 import test_tabs { BrowserTab, css }
 import server/scenarios { becomes_true, wait }
-import ../share/subtraction { Number, written }
-import ./den { dragon_of, with_dragon }
+import ./den
 import ./main { play }
+import ./support/class { dragon_of, with_dragon }
+import ./support/pages { fill_slate, says, teach_pip }
 
 with scenarios, test_tabs
-
-// Fills in the slate. `answer` is as for `written`.
-pub fn fill_slate(tab: BrowserTab, top: Number, bottom: Number, answer: Str) {
-  example = written(top, bottom, answer)
-  tab.type("Top number", "{top}")
-  tab.type("Bottom number", "{bottom}")
-  for place in example.problem.places() {
-    column = example.working.at(place)
-    if column.borrows { tab.click("Borrow for the {place.name}") }
-    tab.type("Answer in the {place.name}", "{column.digit}")
-  }
-}
-
-pub fn teach_pip(tab: BrowserTab, top: Number, bottom: Number, answer: Str) {
-  fill_slate(tab, top, bottom, answer)
-  tab.click("Teach Pip")
-}
-
-pub fn says(tab: BrowserTab, words: Str) -> Bool { tab.has_text(css("#speech"), words) }
 
 test "the dragon says whether an example cured it, fitted its muddle, or was a repeat" {
   play(() => {

@@ -2,15 +2,12 @@
 import test_tabs { BrowserTab, css }
 import server/scenarios
 import ../share/levels { Level }
-import ../share/subtraction { Number }
-import ./account { signed_in }
-import ./den { dragon_of, with_dragon }
-import ./dragon { solved }
-import ./homework { sums }
-import ./setting_levels { five_cures }
+import ../share/subtraction { Number, solved }
+import ./den
 import ./main { play }
-import ./people { id_of }
-import ./teaching { fill_slate, says, teach_pip }
+import ./support/accounts { id_of, signed_in }
+import ./support/class { dragon_of, five_cures, with_dragon }
+import ./support/pages { says, sums, teach_pip }
 
 with scenarios, test_tabs
 

@@ -1,14 +1,11 @@
 // What someone has made on a screen, and not yet saved, is still there when they come back to it.
-import calls { Edit }
-import test_tabs { BrowserTab, TabStorageArea, css }
+import test_tabs { css }
 import server/scenarios { wait }
-import ./account { joined, sign_in_by_form, signed_in }
-import ./den { dragon_of, with_dragon }
-import ./homework { set_homework }
 import ./main { play }
-import ./notes
-import ./people { id_of }
-import ./teaching { fill_slate }
+import ./support/accounts { sign_in_by_form, signed_in }
+import ./support/class { dragon_of, with_dragon }
+import ./support/forms { Form, entries, fill_in, is_stored }
+import ./support/pages { fill_slate }
 
 with scenarios, test_tabs
 
@@ -34,47 +31,7 @@ test "a tutor can look up a muddle, and then save the sheet that they had writte
   })
 }
 
-pub type Form = egg | slate | new_sheet | edited_sheet | note
 type Detour = link_and_back | link_and_address | reload
-
-// Returns a tab in which someone has filled in the form, and not saved it.
-pub fn fill_in(form: Form) -> BrowserTab {
-  tutor = signed_in("admin")
-  match form {
-    :egg => {
-      tab = joined("ann").open_tab("/")
-      tab.click("Purple")
-      tab.type("Your dragon's name", "Pip")
-      tab
-    }
-    :slate => {
-      tab = with_dragon("ann", "Pip").open_tab("/")
-      fill_slate(tab, 5_403, 107, "52'9'6")
-      tab
-    }
-    :new_sheet | :edited_sheet => {
-      id = if form is :new_sheet { "new" } else { set_homework("Week 1", [(9, 4)]).id }
-      tab = tutor.open_tab("/homework/{id}")
-      tab.type("Title", "Week 2")
-      tab.click("Suggest problems")
-      tab.type("Top number 2", "99")
-      tab
-    }
-    :note => {
-      _ = with_dragon("ann", "Pip")
-      id = id_of(tutor, "ann")
-      _ = tutor.send(Server.notes.write(id, Edit.of("", "Well done!")))
-      tab = tutor.open_tab("/class/{id}")
-      tab.type("A note for ann", "Look at the ones.")
-      tab
-    }
-  }
-}
-
-// The lines of the screen that have a field or a choice, with what's in each.
-pub fn entries(tab: BrowserTab) -> List<Text> {
-  tab.screen().lines().filter(line => line.has('<') or line.contains(", on]")).map(it => Text(it))
-}
 
 test "every form is as it was left, however someone goes away and comes back" {
   set_time_limit(120s)
@@ -135,12 +92,6 @@ test "a slate and a note aren't left on a shared device after a sign-out" {
     // A test can only read the keys of the account that's signed in.
     sign_in_by_form(tab, name, "a-password")
     expect tab.is_visible("Sign out") and not is_stored(tab, words)
-  })
-}
-
-pub fn is_stored(tab: BrowserTab, words: Str) -> Bool {
-  TabStorageArea.all.any(area => {
-    tab.stored_keys(area).any(key => tab.stored(area, key)?.contains(words) == true)
   })
 }
 

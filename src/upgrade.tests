@@ -5,12 +5,13 @@ import server/members
 import server/saved_state
 import server/scenarios { anonymous, kill, start, wait }
 import server/verbs { Verbs }
-import ./account { signed_in }
-import ./den { dragon_of }
-import ./dragon { solved }
+import ../share/subtraction { solved }
+import ./den
 import ./main
 import ./routes
 import ./state { database }
+import ./support/accounts { signed_in }
+import ./support/class { dragon_of }
 
 // Stands in for that server. Ann joins by a route of its own, which skips the mailed code.
 fn earlier_main() {

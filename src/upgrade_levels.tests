@@ -8,14 +8,14 @@ import server/scenarios { anonymous, kill, start }
 import server/store
 import server/verbs { Verbs }
 import ../share/colors { Color }
-import ../share/subtraction { Example, written }
-import ./account { signed_in }
-import ./den { dragon_of }
-import ./dragon { DragonName, Slip, solved }
+import ../share/subtraction { Example, solved, written }
+import ./den
+import ./dragon { DragonName, Slip }
 import ./main
 import ./routes
-import ./setting_levels { five_cures }
 import ./state { Assignment, Note, UserName }
+import ./support/accounts { signed_in }
+import ./support/class { dragon_of, five_cures }
 
 // These are the types as that server saved them.
 data Lesson { example: Example, at: Moment } where example.is_right()

@@ -3,9 +3,8 @@ import test_tabs { BoundingBox, BrowserTab, css }
 import server/scenarios { wait }
 import ../share/methods { Method }
 import ../share/subtraction { Number }
-import ./den { dragon_of, with_dragon }
-import ./homework { set_homework }
 import ./main { play }
+import ./support/class { dragon_of, set_homework, with_dragon }
 
 with scenarios, test_tabs
 

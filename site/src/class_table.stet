@@ -21,11 +21,7 @@ pub fn is_stuck(dragon: Summary) -> Bool {
 fn level_note(pupil: Pupil) -> Text {
   dragon = pupil.dragon else return ""
   if dragon.level != pupil.level { return "Dragon: {dragon.level.label}" }
-  if dragon.method.is_grown() and pupil.level is not :four_digits {
-    "Ready to move up"
-  } else {
-    ""
-  }
+  if dragon.method.is_grown() and pupil.level is not :four_digits { "Ready to move up" } else { "" }
 }
 
 // The optional figures are none for an egg.

@@ -43,7 +43,11 @@ pub view Shell(children: view()) in Layout {
 
   // A page that doesn't know when to hide the work mustn't show any. The server draws this closed
   // too, so it stays closed if the page's script is lost.
-  <Curtain class="shell" is_closed={sign_in_timer.phase is :unknown} closed_title="Teach the Little Dragon">
+  <Curtain
+    class="shell"
+    is_closed={sign_in_timer.phase is :unknown}
+    closed_title="Teach the Little Dragon"
+  >
     <header class.for-tutor={@is_tutor}>
       <a class="brand" href="/"><Icon name={icons.flame}/>"Little Dragon"</a>
       <nav>

@@ -9,7 +9,11 @@ pub type Reader =
 
 pub fn Reader.of_own(book: Notebook, is_tutor: Bool) -> Reader {
   if is_tutor { return :former_child }
-  if book.family.last()?.number == book.dragon.number { :child_of_newest } else { :child_of_earlier }
+  if book.family.last()?.number == book.dragon.number {
+    :child_of_newest
+  } else {
+    :child_of_earlier
+  }
 }
 
 pub fn Reader.can_rub_out(self) -> Bool { self is :child_of_newest | :child_of_earlier }

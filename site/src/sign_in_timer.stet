@@ -1,5 +1,5 @@
-// Where the page stands in its sign-in. The server only says that one is over when it's asked, and a
-// tab that's hidden or offline doesn't ask, so the page keeps the time too.
+// Where the page stands in its sign-in. The server only says that one is over when it's asked, and
+// a tab that's hidden or offline doesn't ask, so the page keeps the time too.
 import ../../src/account
 
 // A page begins at `unknown`. An answer from the server can take it from any phase to `signed_in`.
