@@ -3,6 +3,7 @@ import server/access_test { Customer }
 import server/scenarios { Reply, TestClient, anonymous }
 import server/two_worlds
 import ../share/levels { Level }
+import ../share/sheets { Sheet }
 import ../share/subtraction { solved, written }
 import ./classroom
 import ./den
@@ -10,7 +11,7 @@ import ./main { play }
 import ./notebook
 import ./notes
 import ./people
-import ./support/accounts { id_of, invited, joined, signed_in }
+import ./support/accounts { id_of, invited, signed_in }
 import ./support/class { set_homework, with_dragon }
 
 // This fails if a user can see or change what's another's, or use what's only for staff. It finds
@@ -29,7 +30,7 @@ test "each route keeps users apart" with scenarios {
 test "only staff can tell what a member's email address is" with scenarios {
   set_time_limit(5m)
   two_worlds.run(play, worlds => {
-    (admin, (bo, _)) = (signed_in("admin"), invited("bo"))
+    (admin, bo) = (signed_in("admin"), invited("bo"))
     _ = worlds.secretly_either(
       owner: admin,
       outsiders: [bo, anonymous()],
@@ -43,7 +44,7 @@ test "only staff can tell what a member's email address is" with scenarios {
 test "another child can't tell what a dragon was taught, or whether that was right" with scenarios {
   set_time_limit(5m)
   two_worlds.run(play, worlds => {
-    (ann, bo) = (with_dragon("ann", "Pip"), joined("bo"))
+    (ann, bo) = (with_dragon("ann", "Pip"), invited("bo"))
     _ = worlds.secretly_either(
       owner: ann,
       outsiders: [bo, anonymous()],
@@ -57,7 +58,7 @@ test "another child can't tell what a dragon was taught, or whether that was rig
 test "another child can't tell that a card was rubbed out" with scenarios {
   set_time_limit(5m)
   two_worlds.run(play, worlds => {
-    (ann, bo) = (with_dragon("ann", "Pip", [(6, 2), (9, 4)]), joined("bo"))
+    (ann, bo) = (with_dragon("ann", "Pip", [(6, 2), (9, 4)]), invited("bo"))
     rubbing = Server.den.rub_out(1, solved(9, 4))
     _ = worlds.secretly(owner: ann, outsiders: [bo, anonymous()], () => ann.post_call(rubbing))
     pry(bo, id_of(signed_in("admin"), "ann"))
@@ -69,7 +70,7 @@ test "another child can't tell whether a child has hatched an egg, or how many" 
   set_time_limit(5m)
   grown = each(0, 1)
   two_worlds.run(play, worlds => {
-    (ann, bo) = (joined("ann"), joined("bo"))
+    (ann, bo) = (invited("ann"), invited("bo"))
     for number in 1..=grown {
       ann.send(Server.den.hatch(:moss, "Pip"))
       _ = ann.send(Server.den.teach(number, solved(5_403, 107)))
@@ -84,7 +85,7 @@ test "another child can't tell whether a child has hatched an egg, or how many" 
 test "another child can't tell what a child is called" with scenarios {
   set_time_limit(5m)
   two_worlds.run(play, worlds => {
-    (admin, bo) = (signed_in("admin"), joined("bo"))
+    (admin, bo) = (signed_in("admin"), invited("bo"))
     _ = worlds.secretly_either(
       owner: admin,
       outsiders: [bo, anonymous()],
@@ -98,7 +99,7 @@ test "another child can't tell what a child is called" with scenarios {
 test "a child can't tell that they have a namesake" with scenarios {
   set_time_limit(5m)
   two_worlds.run(play, worlds => {
-    (admin, bo) = (signed_in("admin"), joined("bo"))
+    (admin, bo) = (signed_in("admin"), invited("bo"))
     _ = worlds.secretly_either(
       owner: admin,
       outsiders: [bo, anonymous()],
@@ -112,7 +113,7 @@ test "a child can't tell that they have a namesake" with scenarios {
 test "another child can't tell what the tutor wrote in a note" with scenarios {
   set_time_limit(5m)
   two_worlds.run(play, worlds => {
-    (ann, bo, tutor) = (with_dragon("ann", "Pip"), joined("bo"), signed_in("admin"))
+    (ann, bo, tutor) = (with_dragon("ann", "Pip"), invited("bo"), signed_in("admin"))
     writing = Server.notes.write(id_of(tutor, "ann"), Edit.of("", "Try a borrow."))
     _ = worlds.secretly(owner: ann, outsiders: [bo, anonymous()], () => tutor.post_call(writing))
     play_a_little(bo)
@@ -124,7 +125,7 @@ test "another child can't tell what level a child was invited at, or has been mo
   set_time_limit(5m)
   is_moved = each(false, true)
   two_worlds.run(play, worlds => {
-    (admin, bo) = (signed_in("admin"), joined("bo"))
+    (admin, bo) = (signed_in("admin"), invited("bo"))
     if is_moved { _ = with_dragon("ann", "Pip") }
     _ = worlds.secretly_either(
       owner: admin,
@@ -178,10 +179,10 @@ const only_for_admins = """
 // prints a line to add here, and a release waits for that.
 fn set_up_users(name: Str) -> Customer {
   (user, signed_out, admin) =
-    (with_dragon(name, "Pip-{name}", [(7, 3), (9, 4)]), joined("old-{name}"), signed_in("admin"))
+    (with_dragon(name, "Pip-{name}", [(7, 3), (9, 4)]), invited("old-{name}"), signed_in("admin"))
   expect signed_out.post("/_calls/sign_out", "").status() == 204
-  ((clerk, _), (leaver, leaver_id)) =
-    (invited("clerk-{name}", :tutor), invited("left-{name}", :tutor))
+  (clerk, leaver) = (invited("clerk-{name}", :tutor), invited("left-{name}", :tutor))
+  leaver_id = id_of(admin, "left-{name}")
   user.send(Server.den.rub_out(1, solved(9, 4)))
   _ = set_homework("Sheet-{name}", [(52, 17)])
   _ = user.send(Server.notebook.read(id_of(admin, name), 1))

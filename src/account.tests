@@ -2,11 +2,11 @@ import test_tabs { css, open_tab }
 import server/scenarios { anonymous, checkpoint, consistently }
 import ./main { play }
 import ./people
-import ./support/accounts { joined, mailed_code, sign_in_by_form, signed_in }
+import ./support/accounts { invited, mailed_code, sign_in_by_form, signed_in }
 
 test "signing in takes the right password, which its owner can change" with scenarios, test_tabs {
   play(() => {
-    (_, tab) = (joined("ann"), open_tab("/"))
+    (_, tab) = (invited("ann"), open_tab("/"))
     sign_in_by_form(tab, "ann", "a-wrong-one")
     expect tab.is_visible("Those details don't match an account.")
     sign_in_by_form(tab, "ann", "a-password")
@@ -28,7 +28,7 @@ test "a visitor finds no way to create an account, and is told why" with scenari
 
 test "a call to join is refused, mails nothing and adds nobody" with scenarios {
   play(() => {
-    (admin, _, earlier) = (signed_in("admin"), joined("ann"), checkpoint())
+    (admin, _, earlier) = (signed_in("admin"), invited("ann"), checkpoint())
     admin.send(Server.people.invite("Bo", "bo@example.com", :child))
     codes = [none, some("123456"), some(mailed_code("bo", earlier))]
     (everyone, since) = (admin.send(Server.people.list()), checkpoint())

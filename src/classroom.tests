@@ -5,7 +5,7 @@ import ./den
 import ./main { play }
 import ./notebook
 import ./people
-import ./support/accounts { id_of, invited, joined, mailed_code, sign_in_by_form, signed_in }
+import ./support/accounts { id_of, invited, mailed_code, sign_in_by_form, signed_in }
 import ./support/class { set_homework, with_dragon }
 
 with scenarios, test_tabs
@@ -16,7 +16,7 @@ test "the tutor sees where every dragon is, and which child is stuck" {
     _ = with_dragon("di", "Ash", [(5_403, 107), (1, 0), (2, 0), (3, 0)])
     bo = with_dragon("bo", "Zog", [(7, 3), (58, 23), (9, 1)])
     _ = bo.send(Server.den.teach(1, written(52, 17, "45")))
-    _ = (with_dragon("ann", "Pip", [(7, 3), (8, 3), (9, 3)]), joined("cy"), invited("mo", :tutor))
+    _ = (with_dragon("ann", "Pip", [(7, 3), (8, 3), (9, 3)]), invited("cy"), invited("mo", :tutor))
     wait(2h)
 
     tab = signed_in("admin").open_tab("/")
@@ -116,13 +116,13 @@ test "a child who has left is off the list, and comes back with their dragon" {
 
 test "only a tutor sees the class, and only while they are one" {
   play(() => {
-    (ann, (mo, mo_id)) = (with_dragon("ann", "Pip"), invited("mo", :tutor))
+    (ann, mo) = (with_dragon("ann", "Pip"), invited("mo", :tutor))
     expect ann.send(Server.classroom.pupils()) fails e and e.kind is :forbidden
     expect anonymous().send(Server.classroom.pupils()) fails e and e.kind is :signed_out
 
     reading = Server.notebook.read(mo.send(Server.classroom.pupils())[0].id, none)
     expect mo.send(reading).dragon.name == "Pip"
-    signed_in("admin").send(Server.people.set_role(mo_id, :child))
+    signed_in("admin").send(Server.people.set_role(id_of(mo, "mo"), :child))
     expect mo.send(Server.classroom.pupils()) fails e and e.kind is :forbidden
     expect mo.send(reading) fails e and e.kind is :not_found
   })

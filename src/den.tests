@@ -5,7 +5,7 @@ import ../share/subtraction { Fault, solved, written }
 import ./main { play }
 import ./notebook
 import ./people
-import ./support/accounts { id_of, joined, sign_in_by_form, signed_in }
+import ./support/accounts { id_of, invited, sign_in_by_form, signed_in }
 import ./support/class { dragon_of, with_dragon }
 
 with scenarios
@@ -13,7 +13,7 @@ with scenarios
 test "a child signs in, and hatches a dragon with the name and color that they chose"
     with test_tabs {
   play(() => {
-    (tab, _) = (open_tab("/"), joined("ann"))
+    (tab, _) = (open_tab("/"), invited("ann"))
     sign_in_by_form(tab, "ann", "a-password")
     tab.click("Purple")
     tab.type("Your dragon's name", " ")
@@ -28,7 +28,7 @@ test "a child signs in, and hatches a dragon with the name and color that they c
 
 test "a second egg can't replace a dragon that's still learning" {
   play(() => {
-    ann = joined("ann")
+    ann = invited("ann")
     ann.send(Server.den.hatch(:moss, "Pip"))
     expect ann.send(Server.den.hatch(:sky, "Zog")) fails e
       and e.message.contains("already have Pip")
@@ -62,7 +62,7 @@ test "a right example changes the method, and a wrong one comes back with its co
 test "nobody else can teach a child's dragon" {
   play(() => {
     (ann, teaching) = (with_dragon("ann", "Pip"), Server.den.teach(1, solved(7, 3)))
-    expect joined("bo").send(teaching) fails e and e.message == "Hatch your egg first."
+    expect invited("bo").send(teaching) fails e and e.message == "Hatch your egg first."
     expect signed_in("admin").send(teaching) fails e and e.kind is :forbidden
     expect anonymous().send(teaching) fails e and e.kind is :signed_out
     expect with_dragon("cy", "Zog").send(teaching) == :cured(:adds)
@@ -98,7 +98,7 @@ test "when two devices cure the same muddle at once, just one is told that it di
 
 test "when two devices hatch an egg at once, just one does" {
   play(() => {
-    (ann, names) = (joined("ann"), ["Pip", "Zog"])
+    (ann, names) = (invited("ann"), ["Pip", "Zog"])
     simulate(only: [], () => {
       replies = tasks.map_index(2, i => ann.post_call(Server.den.hatch(:moss, names[i])))
       pet = dragon_of(ann)
@@ -144,7 +144,7 @@ test "an example from a screen that's out of date goes to the dragon that it sho
 
 test "the eggs run out after 25 dragons, though the last still shows New egg" with test_tabs {
   play(() => {
-    ann = joined("ann")
+    ann = invited("ann")
     for number in 1..=25 {
       ann.send(Server.den.hatch(:sky, "Zog"))
       _ = ann.send(Server.den.teach(number, solved(5_403, 107)))

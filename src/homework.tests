@@ -3,7 +3,7 @@ import server/scenarios { anonymous, becomes_true }
 import ../share/sheets { Problems }
 import ../share/subtraction { Problem }
 import ./main { play }
-import ./support/accounts { invited, joined, signed_in }
+import ./support/accounts { invited, signed_in }
 import ./support/class { newest_sheet, set_homework, sheet_of, with_dragon }
 import ./support/pages { sums, teach_pip }
 
@@ -103,7 +103,7 @@ test "a tutor is asked before a sheet is removed" with test_tabs {
 
 test "a tutor can't overwrite or remove a change of another's that they haven't seen" {
   play(() => {
-    (seen, (mo, _), admin) =
+    (seen, mo, admin) =
       (set_homework("Week 1", [(9, 4)]), invited("mo", :tutor), signed_in("admin"))
     (mos, admins) = (sheet_of("Week 1", [(52, 17)]), sheet_of("Week 1", [(8, 1)]))
     _ = mo.send(Server.homework.update(seen.id, Edit.of(seen.sheet, mos)))
@@ -121,7 +121,7 @@ test "a tutor can't overwrite or remove a change of another's that they haven't 
 test "a child can read homework but not change it, and a visitor can't read it" with test_tabs {
   play(() => {
     (seen, ann, easy) =
-      (set_homework("Week 1", [(52, 17)]), joined("ann"), sheet_of("Easy", [(1, 0)]))
+      (set_homework("Week 1", [(52, 17)]), invited("ann"), sheet_of("Easy", [(1, 0)]))
     expect ann.send(Server.homework.add(easy)) fails e and e.kind is :forbidden
     expect ann.send(Server.homework.update(seen.id, Edit.of(seen.sheet, easy))) fails e
       and e.kind is :forbidden

@@ -1,35 +1,26 @@
 // These need a real layout, so they run in Chromium.
 import calls { Edit }
 import test_tabs { BrowserTab, css }
-import server/scenarios { TestClient, anonymous, checkpoint, wait }
+import server/scenarios { wait }
 import ../share/subtraction { solved }
 import ./den
 import ./main { play }
-import ./namesakes { pupil }
 import ./notes
-import ./people
-import ./reset
 import ./roles { Role }
-import ./support/accounts { id_of, invited, mailed_code, sign_in_by_form, signed_in }
+import ./support/accounts { id_of, invited, sign_in_by_form, signed_in }
 import ./support/class { dragon_of, five_cures, set_homework, set_level, with_dragon }
 import ./support/pages { fill_slate }
 
 with scenarios, test_tabs
 
-// A child whose name and dragon's name are as wide as they can be, and have nowhere to wrap.
-fn child_with_longest_names() -> TestClient {
-  since = checkpoint()
-  signed_in("admin").send(Server.people.invite("W".repeat(100), "ann@example.com", :child))
-  anonymous().send(Server.reset.set_password(mailed_code("ann", since), "a-password"))
-  ann = signed_in("ann")
-  ann.send(Server.den.hatch(:moss, "W".repeat(20)))
-  ann
-}
+// These are as wide as they can be, and have nowhere to wrap.
+const longest_name = "W".repeat(100)
+const longest_dragon_name = "W".repeat(20)
 
 test "a long name doesn't push Sign out off the screen" {
   set_time_limit(120s)
   play(() => {
-    tab = child_with_longest_names().open_tab("/account")
+    tab = with_dragon("ann", longest_dragon_name, called: longest_name).open_tab("/account")
     tab.resize(1_280, 800)
     button = tab.bounding_box("Sign out")
     expect button.x + button.width <= 1_280.0
@@ -38,9 +29,9 @@ test "a long name doesn't push Sign out off the screen" {
 
 test "the top bar fits at every width, with the whole of Sign out, however long the name is" {
   set_time_limit(180s)
-  (role, name) = (each(Role.tutor, Role.child), each("Mo", "W".repeat(100)))
+  (role, name) = (each(Role.tutor, Role.child), each("Mo", longest_name))
   play(() => {
-    tab = invited("mo", role, called: name).0.open_tab("/account")
+    tab = invited("mo", role, called: name).open_tab("/account")
 
     // The bar is tightest just above 768, 864 and 1056, where it begins to show more.
     for width in [320, 390, 768, 769, 800, 820, 864, 865, 900, 1_024, 1_056, 1_057, 1_280] {
@@ -70,7 +61,8 @@ fn expect_fit(tab: BrowserTab) {
 test "every screen fits a phone, a tablet and a laptop, with the longest words and numbers" {
   set_time_limit(180s)
   play(() => {
-    (ann, tutor) = (child_with_longest_names(), signed_in("admin"))
+    (ann, tutor) =
+      (with_dragon("ann", longest_dragon_name, called: longest_name), signed_in("admin"))
     (ann_id, sheet) = (id_of(tutor, "ann"), set_homework("W".repeat(60), [(5_403, 1_107)]))
     _ = tutor.send(Server.notes.write(ann_id, Edit.of("", "W".repeat(300))))
     set_level("ann", :three_digits)  // so that she's offered an egg, and her row has both levels
@@ -96,11 +88,12 @@ test "every screen fits a phone, a tablet and a laptop, with the longest words a
 
 test "the whole of a namesake's address shows at every width, however long it and the name are" {
   set_time_limit(180s)
-  name = each("Al", "W".repeat(100))
+  name = each("Al", longest_name)
   play(() => {
-    (_, id) = pupil("w".repeat(63) + "a", name)
-    _ = pupil("w".repeat(63) + "b", name)
-    office = signed_in("admin").open_tab("/class")
+    mailboxes = ["w".repeat(63) + "a", "w".repeat(63) + "b"]
+    for mailbox in mailboxes { _ = with_dragon(mailbox, "Pip", called: name) }
+    tutor = signed_in("admin")
+    (office, id) = (tutor.open_tab("/class"), id_of(tutor, mailboxes[0]))
     expect_fit(office)
     for width in [320, 390, 768, 900, 1_280] {
       office.resize(width, 800)
@@ -152,9 +145,9 @@ fn is_in_view(tab: BrowserTab, target: Str, width: Int, height: Int) -> Bool {
 
 test "a child sees whose sign-in it is without scrolling, before and after they hatch an egg" {
   set_time_limit(120s)
-  (name, (width, height)) = (each("Ann", "W".repeat(100)), each((320, 480), (1_280, 800)))
+  (name, (width, height)) = (each("Ann", longest_name), each((320, 480), (1_280, 800)))
   play(() => {
-    tab = invited("ann", called: name).0.open_tab("/")
+    tab = invited("ann", called: name).open_tab("/")
     tab.resize(width, height)
     expect tab.is_visible("Not {name}? Sign out")
       and is_in_view(tab, css(".not-you b"), width, height)
@@ -171,7 +164,7 @@ test "a child sees whose sign-in it is without scrolling, before and after they 
 test "Rub out is inside its card, and its question is on the screen, at every width" {
   set_time_limit(120s)
   play(() => {
-    ann = child_with_longest_names()
+    ann = with_dragon("ann", longest_dragon_name, called: longest_name)
     for example in [solved(6, 2), solved(9_999, 8_888), solved(9, 4)] {
       _ = ann.send(Server.den.teach(1, example))
     }
@@ -216,7 +209,7 @@ test "a question that's open when a sign-in ends is hidden, and rubs nothing out
 test "each egg's color is named on one line, inside its own choice" {
   set_time_limit(120s)
   play(() => {
-    tab = invited("ann").0.open_tab("/")
+    tab = invited("ann").open_tab("/")
     expect_fit(tab)
     for width in [320, 360, 390, 480, 1_280] {
       tab.resize(width, 800)

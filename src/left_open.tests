@@ -5,7 +5,7 @@ import server/scenarios { becomes_true, kill, start, wait }
 import ./account
 import ./main { play }
 import ./shared_devices { expect_only_sign_in, wait_until }
-import ./support/accounts { id_of, joined, sign_in_by_form, signed_in }
+import ./support/accounts { id_of, invited, sign_in_by_form, signed_in }
 import ./support/class { dragon_of, set_homework, with_dragon }
 import ./support/forms { entries }
 import ./support/pages { fill_slate, shows_any, teach_pip }
@@ -126,7 +126,7 @@ test "a visitor's page is timed once someone has signed in from another tab" {
 test "an error page that's offline shows only the way in once its sign-in ends" {
   set_time_limit(120s)
   play(() => {
-    (ann, began) = (joined("ann"), Clock.now())
+    (ann, began) = (invited("ann"), Clock.now())
     wait_until(began, 119m)
     (refused, lost) = (ann.open_tab("/class"), ann.open_tab("/nowhere", browser: "phone"))
     expect refused.is_visible("This page is only for tutors.")
@@ -154,7 +154,7 @@ const screens: [(Str, Str, Str)] = [
 
 // Returns the address that `pattern` stands for in that class.
 fn set_up_class(pattern: Str) -> Text {
-  _ = (with_dragon("ann", "Pip"), joined("bo"))
+  _ = (with_dragon("ann", "Pip"), invited("bo"))
   pattern
     .replace("ANN", id_of(signed_in("admin"), "ann"))
     .replace("SHEET", set_homework("Week 1", [(52, 17)]).id)

@@ -10,6 +10,7 @@ import ./notebook
 import ./notes
 import ./people
 import ./support/accounts { id_of, invited, signed_in }
+import ./support/class { with_dragon }
 
 with scenarios, test_tabs
 
@@ -31,21 +32,15 @@ expect have_namesakes(["Sam", "Bo", "sam", "Cy", "BO", "SAM"])
 
 expect have_namesakes([]).is_empty()
 
-// Returns a child who has hatched an egg, and their id. `mailbox` begins their address.
-pub fn pupil(mailbox: Str, name: Str) -> (TestClient, Text) {
-  (child, id) = invited(mailbox, called: name)
-  child.send(Server.den.hatch(:moss, "Pip"))
-  (child, id)
-}
-
 fn children_in_table(office: BrowserTab) -> List<Text> {
   office.texts(css("tbody td:first-child")).sorted()
 }
 
 test "a tutor sees namesakes' addresses in all four places, and a note reaches the one that's shown" {
   play(() => {
-    ((sam_a, _), (sam_b, _)) = (pupil("sam.a", "Sam"), pupil("sam.b", "sam"))
-    (samuel, _) = pupil("samuel", "Samuel")
+    sam_a = with_dragon("sam.a", "Pip", called: "Sam")
+    sam_b = with_dragon("sam.b", "Pip", called: "sam")
+    samuel = with_dragon("samuel", "Pip", called: "Samuel")
     office = signed_in("admin").open_tab("/class")
     expect children_in_table(office) == ["Sam sam.a@example.com", "Samuel", "sam sam.b@example.com"]
     expect office.texts(css(".rung.adds .pupil"))
@@ -86,8 +81,9 @@ fn seen_by(child: TestClient, tab: BrowserTab) -> List<Text> {
 
 test "an invited child is a namesake and a disabled one isn't, and the child is never the wiser" {
   play(() => {
-    ((sam, sam_id), (_, other_id)) = (pupil("sam.a", "Sam"), pupil("sam.b", "sam"))
-    admin = signed_in("admin")
+    sam = with_dragon("sam.a", "Pip", called: "Sam")
+    (_, admin) = (with_dragon("sam.b", "Pip", called: "sam"), signed_in("admin"))
+    (sam_id, other_id) = (id_of(admin, "sam.a"), id_of(admin, "sam.b"))
     (office, book) = (admin.open_tab("/class"), admin.open_tab("/class/{sam_id}"))
     tab = sam.open_tab("/")
     at_first = seen_by(sam, tab)
@@ -112,14 +108,15 @@ test "an invited child is a namesake and a disabled one isn't, and the child is 
 
 test "a tutor isn't a namesake, and nor is someone whose invitation has been deleted" {
   play(() => {
-    ((_, sam_id), (_, tutor_id)) = (pupil("sam.a", "Sam"), invited("sam.t", :tutor, called: "Sam"))
-    (admin, asking) = (signed_in("admin"), Server.classroom.namesake_email(sam_id))
+    _ = (with_dragon("sam.a", "Pip", called: "Sam"), invited("sam.t", :tutor, called: "Sam"))
+    admin = signed_in("admin")
+    asking = Server.classroom.namesake_email(id_of(admin, "sam.a"))
     admin.send(Server.people.invite("Sam", "sam.c@example.com", :child))
     expect admin.send(asking) == "sam.a@example.com"
     admin.send(Server.people.withdraw(id_of(admin, "sam.c")))
     expect admin.send(asking) is none
     expect admin.send(Server.classroom.pupils()).map(it => it.email) == [none]
-    admin.send(Server.people.set_role(tutor_id, :child))
+    admin.send(Server.people.set_role(id_of(admin, "sam.t"), :child))
     expect admin.send(asking) == "sam.a@example.com"
   })
 }

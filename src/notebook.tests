@@ -4,7 +4,7 @@ import ../share/subtraction { written }
 import ./den
 import ./main { play }
 import ./people
-import ./support/accounts { id_of, joined, signed_in }
+import ./support/accounts { id_of, invited, signed_in }
 import ./support/class { set_homework, with_dragon }
 import ./support/pages { says, sums, teach_pip }
 
@@ -117,7 +117,7 @@ test "a grown dragon's notebook is kept when a new egg hatches" with test_tabs {
 
 test "another child or a visitor can't read a notebook, or tell that there is one" {
   play(() => {
-    (_, bo, _, tutor) = (ann_after_a_session(), joined("bo"), joined("cy"), signed_in("admin"))
+    (_, bo, _, tutor) = (ann_after_a_session(), invited("bo"), invited("cy"), signed_in("admin"))
     for child in ["ann", "cy"] {
       reading = Server.notebook.read(id_of(tutor, child), each(none, some(1)))
       expect bo.send(reading) fails e and e.message == "There's no notebook here."

@@ -1,7 +1,7 @@
 import test_tabs { css }
 import server/scenarios { becomes_true }
 import ./main { play }
-import ./support/accounts { id_of, invited, joined, signed_in }
+import ./support/accounts { id_of, invited, signed_in }
 import ./support/class { with_dragon }
 
 with scenarios
@@ -25,13 +25,13 @@ test "a tutor's note appears for that child alone, until it's cleared" with test
 
 test "a note can't be written by a child, over another tutor's, or for nobody" {
   play(() => {
-    (ann, (mo, _), admin) = (with_dragon("ann", "Pip"), invited("mo", :tutor), signed_in("admin"))
+    (ann, mo, admin) = (with_dragon("ann", "Pip"), invited("mo", :tutor), signed_in("admin"))
     (ann_id, note) = (id_of(admin, "ann"), Edit<NoteText>.of("", "Well done!"))
     expect ann.send(Server.notes.write(ann_id, note)) fails e and e.kind is :forbidden
     _ = mo.send(Server.notes.write(ann_id, Edit.of("", "Try a borrow.")))
     expect admin.send(Server.notes.write(ann_id, note)) fails e and e.code == "changed_elsewhere"
     expect admin.send(Server.notes.write("nobody", note)) fails e and e.kind is :not_found
-    expect joined("bo").send(Server.notes.for_child(ann_id)) fails e and e.kind is :forbidden
+    expect invited("bo").send(Server.notes.for_child(ann_id)) fails e and e.kind is :forbidden
     expect ann.send(Server.notes.mine()) == "Try a borrow."
     expect admin.send(Server.notes.for_child(ann_id)) == "Try a borrow."
   })

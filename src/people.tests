@@ -26,7 +26,7 @@ test "an admin invites someone as a tutor, demotes them, and disables them"
 
 test "tutors can't give a role, or change their equals or an admin" with scenarios {
   play(() => {
-    ((ann, _), _) = (invited("ann", :tutor), invited("bo", :tutor))
+    (ann, _) = (invited("ann", :tutor), invited("bo", :tutor))
     inviting = Server.people.invite("cy", "cy@example.com", :tutor)
     expect ann.send(inviting) fails e and e.kind is :forbidden
     for person in ann.send(Server.people.list()) {
@@ -37,16 +37,17 @@ test "tutors can't give a role, or change their equals or an admin" with scenari
 
 test "an admin can disable another, even the first, but not themselves" with scenarios {
   play(() => {
-    ((ann, ann_id), first) = (invited("ann", :admin), signed_in("admin"))
+    (ann, first) = (invited("ann", :admin), signed_in("admin"))
     ann.send(Server.people.set_disabled(id_of(ann, "admin"), true))
     expect first.send(Server.people.list()) fails e and e.kind is :signed_out
-    expect ann.send(Server.people.set_disabled(ann_id, true)) fails e and e.kind is :forbidden
+    expect ann.send(Server.people.set_disabled(id_of(ann, "ann"), true)) fails e
+      and e.kind is :forbidden
   })
 }
 
 test "an admin is asked before a child is made a tutor" with scenarios, test_tabs {
   play(() => {
-    ((ann, _), office) = (invited("ann"), signed_in("admin").open_tab("/people"))
+    (ann, office) = (invited("ann"), signed_in("admin").open_tab("/people"))
     office.click("Make ann@example.com tutor")
     office.click("Cancel")
     expect not ann.send(Server.account.is_tutor())

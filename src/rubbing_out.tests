@@ -7,7 +7,7 @@ import ./den
 import ./main { play }
 import ./notebook
 import ./people
-import ./support/accounts { id_of, joined, signed_in }
+import ./support/accounts { id_of, invited, signed_in }
 import ./support/class { dragon_of, set_level, with_dragon }
 import ./support/pages { fill_slate, says, sums, teach_pip }
 
@@ -48,7 +48,7 @@ test "nobody else can rub out a child's card, and nor can they once they're a tu
     (ann, tutor) = (ann_with_four_cards(), signed_in("admin"))
     (book, rubbing) =
       (ann.send(Server.notebook.read(none, none)), Server.den.rub_out(1, solved(8, 3)))
-    expect joined("bo").send(rubbing) fails e and e.kind is :not_found
+    expect invited("bo").send(rubbing) fails e and e.kind is :not_found
     expect with_dragon("cy", "Zog").send(rubbing) fails e and e.kind is :invalid
     expect tutor.send(rubbing) fails e and e.kind is :forbidden
     expect anonymous().send(rubbing) fails e and e.kind is :signed_out

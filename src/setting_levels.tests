@@ -68,8 +68,8 @@ test "a dragon keeps its own limit when its child's level changes" {
 
 test "only a tutor can set a level, and only a child's, and only to one of the three" {
   play(() => {
-    ((ann, ann_id), (_, bo_id)) = (invited("ann", level: :two_digits), invited("bo"))
-    tutor = signed_in("admin")
+    (ann, _, tutor) = (invited("ann", level: :two_digits), invited("bo"), signed_in("admin"))
+    (ann_id, bo_id) = (id_of(tutor, "ann"), id_of(tutor, "bo"))
     for id in [ann_id, bo_id] {
       setting = Server.classroom.set_level(id, :three_digits)
       expect ann.send(setting) fails e and e.kind is :forbidden
@@ -112,8 +112,8 @@ test "an egg that hatches as the level changes has the new level, or is refused"
 
 test "a change of level gives no 26th egg" {
   play(() => {
-    (ann, id) = invited("ann")
-    tutor = signed_in("admin")
+    (ann, tutor) = (invited("ann"), signed_in("admin"))
+    id = id_of(tutor, "ann")
     for number in 1..=25 {
       ann.send(Server.den.hatch(:sky, "Zog"))
       tutor.send(Server.classroom.set_level(id, Level.all[number % 2]))

@@ -309,7 +309,7 @@ test "each of an account's sign-ins has its own time left" {
 test "the screens for hatching and teaching name the child, and offer to sign them out" {
   (has_dragon, path) = each((false, "/"), (true, "/"), (true, "/egg"))
   play(() => {
-    (ann, _) = invited("ann", called: "Ann")
+    ann = invited("ann", called: "Ann")
     if has_dragon { ann.send(Server.den.hatch(:moss, "Pip")) }
     tab = ann.open_tab(path)
     tab.click("Not Ann? Sign out")

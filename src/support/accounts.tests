@@ -3,9 +3,7 @@
 // `Server.FILE.NAME(…)` makes the call that the page would. A client's `send` sends it and returns
 // the result, or fails as it would on the page. `post_call` returns the whole reply.
 import test_tabs { BrowserTab }
-import server/scenarios {
-  Checkpoint, TestClient, anonymous, as_user, becomes_true, checkpoint, last_as_reply,
-}
+import server/scenarios { Checkpoint, TestClient, anonymous, as_user, becomes_true, checkpoint, last_as_reply }
 import ../../share/levels { Level }
 import ../account
 import ../people
@@ -18,21 +16,19 @@ pub fn signed_in(name: Str) -> TestClient {
   as_user(name).with_login(anonymous().post_call(signing_in))
 }
 
-// Returns someone whom the admin has invited, and their account's id. `name` begins their address,
+// Has the admin invite someone, who chooses a password and signs in. `name` begins their address,
 // and is also what they're called unless that's given.
 pub fn invited(
   name: Str,
   role: Role = :child,
   called: Str? = none,
   level: Level = :four_digits,
-) -> (TestClient, Text) {
+) -> TestClient {
   (admin, since) = (signed_in("admin"), checkpoint())
   admin.send(Server.people.invite(called else name, "{name}@example.com", role, level: level))
   anonymous().send(Server.reset.set_password(mailed_code(name, since), "a-password"))
-  (signed_in(name), id_of(admin, name))
+  signed_in(name)
 }
-
-pub fn joined(name: Str) -> TestClient { invited(name).0 }
 
 pub fn id_of(staff: TestClient, name: Str) -> Text {
   everyone = staff.send(Server.people.list())

@@ -9,14 +9,15 @@ import ../homework { ListedSheet }
 import ../summary { Summary }
 import ./accounts { id_of, invited, signed_in }
 
-// Has a child join and hatch a dragon, and teach it these problems.
+// Invites a child, who hatches a dragon and teaches it these problems.
 pub fn with_dragon(
   child: Str,
   name: DragonName,
   lessons: [(Number, Number)] = [],
   level: Level = :four_digits,
+  called: Str? = none,
 ) -> TestClient {
-  (client, _) = invited(child, level: level)
+  client = invited(child, called: called, level: level)
   client.send(Server.den.hatch(:moss, name))
   for (top, bottom) in lessons {
     _ = client.send(Server.den.teach(1, solved(top, bottom)))

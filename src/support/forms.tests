@@ -2,7 +2,7 @@
 import calls { Edit }
 import test_tabs { BrowserTab, TabStorageArea }
 import ../notes
-import ./accounts { id_of, joined, signed_in }
+import ./accounts { id_of, invited, signed_in }
 import ./class { set_homework, with_dragon }
 import ./pages { fill_slate }
 
@@ -13,7 +13,7 @@ pub fn fill_in(form: Form) -> BrowserTab {
   tutor = signed_in("admin")
   match form {
     :egg => {
-      tab = joined("ann").open_tab("/")
+      tab = invited("ann").open_tab("/")
       tab.click("Purple")
       tab.type("Your dragon's name", "Pip")
       tab
