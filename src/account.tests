@@ -1,5 +1,6 @@
 import test_tabs { css, open_tab }
 import server/scenarios { anonymous, checkpoint, consistently }
+import ./den
 import ./main { play }
 import ./people
 import ./support/accounts { invited, mailed_code, sign_in_by_form, signed_in }
@@ -46,5 +47,18 @@ test "a call to join is refused, mails nothing and adds nobody" with scenarios {
 
     expect consistently(20s, () => since.outgoing_calls("MAIL").is_empty())
     expect admin.send(Server.people.list()) == everyone
+  })
+}
+
+test "the screens for hatching and teaching name the child, and offer to sign them out"
+    with scenarios, test_tabs {
+  (has_dragon, path) = each((false, "/"), (true, "/"), (true, "/egg"))
+  play(() => {
+    ann = invited("ann", called: "Ann")
+    if has_dragon { ann.send(Server.den.hatch(:moss, "Pip")) }
+    tab = ann.open_tab(path)
+    tab.click("Not Ann? Sign out")
+    expect tab.texts(css("h1")) == ["Teach the Little Dragon"] and tab.is_visible("Sign in")
+    expect ann.send(Server.account.my_name()) fails e and e.kind is :signed_out
   })
 }

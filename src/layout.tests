@@ -7,8 +7,8 @@ import ./den
 import ./main { play }
 import ./notes
 import ./roles { Role }
-import ./support/accounts { id_of, invited, sign_in_by_form, signed_in }
-import ./support/class { dragon_of, five_cures, set_homework, set_level, with_dragon }
+import ./support/accounts { id_of, invited, signed_in }
+import ./support/class { five_cures, set_homework, set_level, with_dragon }
 import ./support/pages { fill_slate }
 
 with scenarios, test_tabs
@@ -113,27 +113,6 @@ test "the whole of a namesake's address shows at every width, however long it an
   })
 }
 
-test "a dialog that's open when a sign-in ends is hidden with the rest, and Escape doesn't show it" {
-  set_time_limit(120s)
-  play(() => {
-    ann = with_dragon("ann", "Pip")
-    wait(119m)
-    tab = ann.open_tab("/")
-    tab.resize(320, 568)
-    fill_slate(tab, 352, 117, "23'5")
-    tab.click("Let Pip try it")
-    wait(2m)
-    expect not tab.overflows_horizontally(css(".sign-in-again"))
-    for _ in 0..4 {
-      expect tab.is_visible("Sign in") and not tab.screen().contains("Pip")
-      tab.press("escape")
-    }
-
-    sign_in_by_form(tab, "ann", "a-password")
-    expect tab.value("Top number") == "352"
-  })
-}
-
 // Whether all of it is in a window of this size, below the bar, with no scrolling.
 fn is_in_view(tab: BrowserTab, target: Str, width: Int, height: Int) -> Bool {
   (box, bar) = (tab.bounding_box(target), tab.bounding_box(css(".shell > header")))
@@ -191,21 +170,6 @@ test "Rub out is inside its card, and its question is on the screen, at every wi
   })
 }
 
-test "a question that's open when a sign-in ends is hidden, and rubs nothing out" {
-  set_time_limit(120s)
-  play(() => {
-    ann = with_dragon("ann", "Pip", [(6, 2), (9, 4)])
-    wait(119m)
-    tab = ann.open_tab("/notebook")
-    tab.click("Rub out 9 − 4")
-    wait(2m)
-    expect not tab.overflows_horizontally(css(".sign-in-again"))
-    expect tab.is_visible("Sign in") and not tab.screen().contains("9 − 4")
-    sign_in_by_form(tab, "ann", "a-password")
-    expect dragon_of(signed_in("ann")).lesson_count == 2
-  })
-}
-
 test "each egg's color is named on one line, inside its own choice" {
   set_time_limit(120s)
   play(() => {
@@ -240,25 +204,5 @@ test "a level can be seen and chosen in the class table at every width, without 
       office.press("escape")
       expect office.address() == "/class" and office.is_visible("Ready to move up")
     }
-  })
-}
-
-test "a notice that quotes typing is hidden when a sign-in ends, with or without a dialog open" {
-  set_time_limit(120s)
-  is_asking = each(false, true)
-  play(() => {
-    _ = invited("ann")
-    tutor = signed_in("admin")
-    wait(119m)
-    tab = tutor.open_tab("/people")
-    tab.type("Their name", "Annabel Smith")
-    tab.type("Their email", "annabel@example.com")
-    tab.reload()
-    if is_asking { tab.click("Make ann@example.com tutor") }
-    expect tab.screen().contains("Annabel")
-    tab.set_network(:offline)
-    wait(2m)
-    expect not tab.overflows_horizontally(css(".sign-in-again"))
-    expect tab.is_visible("Sign in") and not tab.screen().contains("Annabel")
   })
 }

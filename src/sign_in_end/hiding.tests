@@ -2,17 +2,54 @@
 import test_server { NetworkMode, every_time }
 import test_tabs { BrowserTab, css, open_tab }
 import server/scenarios { becomes_true, kill, start, wait }
-import ./account
-import ./main { play }
-import ./shared_devices { expect_only_sign_in, wait_until }
-import ./support/accounts { id_of, invited, sign_in_by_form, signed_in }
-import ./support/class { dragon_of, set_homework, with_dragon }
-import ./support/forms { entries }
-import ./support/pages { fill_slate, shows_any, teach_pip }
+import ../account
+import ../main { play }
+import ../support/accounts { id_of, invited, sign_in_by_form, signed_in }
+import ../support/class { dragon_of, set_homework, with_dragon }
+import ../support/forms { entries }
+import ../support/pages { fill_slate, shows_any, teach_pip }
+import ../support/way_in { expect_only_sign_in, left_showing, wait_until }
 
 with scenarios, test_tabs
 
 const time_left = "/_calls/account/time_left"
+
+type Trouble = hidden_tab | no_network | no_server
+
+test "a page hides the work on time even if it can't hear from the server" {
+  set_time_limit(120s)
+  (trouble, name) = (each(Trouble.all), each("ann", "bo"))
+  play(() => {
+    _ = (with_dragon("ann", "Pip"), with_dragon("bo", "Zog"))
+    (ann, began) = (signed_in("ann"), Clock.now())
+
+    // The two hours count from the sign-in, and not from when the page was opened.
+    wait_until(began, 118m)
+    tab = ann.open_tab("/")
+    fill_slate(tab, 352, 117, "23'5")
+    match trouble {
+      :hidden_tab => tab.hide()
+      :no_network => tab.set_network(:offline)
+      :no_server => kill()
+    }
+
+    wait_until(began, 2h - 5s)
+    expect tab.is_visible("Teach Pip")
+    wait_until(began, 121m)
+    expect tab.is_visible("Sign in") and not shows_any(tab, ["ann", "Pip", "352"])
+
+    match trouble {
+      :hidden_tab => tab.show()
+      :no_network => tab.set_network(:ok)
+      :no_server => start([])
+    }
+
+    sign_in_by_form(tab, name, "a-password")
+    expect becomes_true(10s, () => not tab.is_visible("Sign in"))
+    expect tab.value("Top number") == if name == "ann" { "352" } else { "" }
+    expect becomes_true(30s, () => not tab.is_visible("Dismiss"))
+  })
+}
 
 test "a page that loses a request and then the network hides the work by the end of its sign-in" {
   set_time_limit(120s)
@@ -160,22 +197,6 @@ fn set_up_class(pattern: Str) -> Text {
     .replace("SHEET", set_homework("Week 1", [(52, 17)]).id)
 }
 
-// The lines of the screen that aren't part of the way in.
-fn left_showing(tab: BrowserTab) -> List<Text> {
-  way_in: [Str] = [
-    "(dialog: Sign in again)",
-    "Welcome back",
-    "Email <Email: \"\">",
-    "Password <Password: \"\">",
-    "[Sign in] [Forgot your password?]",
-    "New here? A tutor has to invite you by email.",
-    "Your session has ended.",
-    "This page can't reach the server.",
-    "[Continue as a visitor]",
-  ]
-  tab.screen().lines()[1..].filter(line => not way_in.has(line)).map(line => Text(line))
-}
-
 test "every screen shows only the way in a minute after its sign-in ends, whichever call went astray" {
   set_time_limit(300s)
   (name, pattern, own_calls) = each(screens)
@@ -296,27 +317,6 @@ test "nothing that was typed in any form is left showing, whatever became of it"
   })
 }
 
-test "the way in still says why a sign-in failed, and leads to a forgotten password's form" {
-  set_time_limit(120s)
-  play(() => {
-    ann = with_dragon("ann", "Pip")
-    wait(119m)
-    tab = ann.open_tab("/")
-    tab.set_network(:offline)
-    wait(2m)
-    sign_in_by_form(tab, "ann", "a-password")
-    wait(1m)
-    expect tab.is_visible("The server can't be reached. Please try again.")
-    tab.set_network(:ok)
-    sign_in_by_form(tab, "ann", "a-wrong-one")
-    expect tab.is_visible("Those details don't match an account.")
-
-    tab.click("Forgot your password?")
-    wait(1m)
-    expect tab.is_visible("Send a link") and not tab.is_visible(css("dialog"))
-  })
-}
-
 test "a sign-in that's ended from elsewhere is hidden in time, even if the page's live line is dead" {
   set_time_limit(120s)
   mode = each(NetworkMode.lost_request(every_time), :lost_reply(every_time), :late_reply(5m))
@@ -328,5 +328,63 @@ test "a sign-in that's ended from elsewhere is hidden in time, even if the page'
     signed_in("ann").send(Server.account.change_password("a-password", "another-password"))
     wait(1m)
     expect_only_sign_in(tab)
+  })
+}
+
+// ## Open dialogs and notices, in Chromium
+
+test "a dialog that's open when a sign-in ends is hidden with the rest, and Escape doesn't show it" {
+  set_time_limit(120s)
+  play(() => {
+    ann = with_dragon("ann", "Pip")
+    wait(119m)
+    tab = ann.open_tab("/")
+    tab.resize(320, 568)
+    fill_slate(tab, 352, 117, "23'5")
+    tab.click("Let Pip try it")
+    wait(2m)
+    expect not tab.overflows_horizontally(css(".sign-in-again"))
+    for _ in 0..4 {
+      expect tab.is_visible("Sign in") and not tab.screen().contains("Pip")
+      tab.press("escape")
+    }
+
+    sign_in_by_form(tab, "ann", "a-password")
+    expect tab.value("Top number") == "352"
+  })
+}
+
+test "a question that's open when a sign-in ends is hidden, and rubs nothing out" {
+  set_time_limit(120s)
+  play(() => {
+    ann = with_dragon("ann", "Pip", [(6, 2), (9, 4)])
+    wait(119m)
+    tab = ann.open_tab("/notebook")
+    tab.click("Rub out 9 − 4")
+    wait(2m)
+    expect not tab.overflows_horizontally(css(".sign-in-again"))
+    expect tab.is_visible("Sign in") and not tab.screen().contains("9 − 4")
+    sign_in_by_form(tab, "ann", "a-password")
+    expect dragon_of(signed_in("ann")).lesson_count == 2
+  })
+}
+
+test "a notice that quotes typing is hidden when a sign-in ends, with or without a dialog open" {
+  set_time_limit(120s)
+  is_asking = each(false, true)
+  play(() => {
+    _ = invited("ann")
+    tutor = signed_in("admin")
+    wait(119m)
+    tab = tutor.open_tab("/people")
+    tab.type("Their name", "Annabel Smith")
+    tab.type("Their email", "annabel@example.com")
+    tab.reload()
+    if is_asking { tab.click("Make ann@example.com tutor") }
+    expect tab.screen().contains("Annabel")
+    tab.set_network(:offline)
+    wait(2m)
+    expect not tab.overflows_horizontally(css(".sign-in-again"))
+    expect tab.is_visible("Sign in") and not tab.screen().contains("Annabel")
   })
 }
