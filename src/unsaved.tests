@@ -4,7 +4,7 @@ import server/scenarios { wait }
 import ./main { play }
 import ./support/accounts { sign_in_by_form, signed_in }
 import ./support/class { dragon_of, with_dragon }
-import ./support/forms { Form, entries, fill_in, is_stored }
+import ./support/forms { Form, entries, is_stored, tab_with_unsaved }
 import ./support/pages { fill_slate }
 
 with scenarios, test_tabs
@@ -35,9 +35,9 @@ type Detour = link_and_back | link_and_address | reload
 
 test "every form is as it was left, however someone goes away and comes back" {
   set_time_limit(120s)
-  (form, detour) = (each(Form.all), each(Detour.all))
+  (form, detour) = (each(Form.all.filter(it => it.is_kept)), each(Detour.all))
   play(() => {
-    tab = fill_in(form)
+    tab = tab_with_unsaved(form)
     (address, made) = (tab.address(), entries(tab))
     match detour {
       :link_and_back => {
@@ -65,7 +65,7 @@ test "what has been saved or canceled doesn't come back" {
     (:edited_sheet, "Cancel"),
   )
   play(() => {
-    tab = fill_in(form)
+    tab = tab_with_unsaved(form)
     address = tab.address()
     tab.click(button)
     wait(2s)
@@ -80,9 +80,9 @@ test "what has been saved or canceled doesn't come back" {
 }
 
 test "a slate and a note aren't left on a shared device after a sign-out" {
-  (form, name, words) = each((Form.slate, "ann", "5403"), (:note, "admin", "Look at the ones."))
+  (form, words) = each((Form.slate, "5403"), (:note, "Look at the ones."))
   play(() => {
-    tab = fill_in(form)
+    tab = tab_with_unsaved(form)
     wait(2s)
     expect is_stored(tab, words)
     tab.set_allowed(:dialogs, true)
@@ -90,7 +90,7 @@ test "a slate and a note aren't left on a shared device after a sign-out" {
     wait(2s)
 
     // A test can only read the keys of the account that's signed in.
-    sign_in_by_form(tab, name, "a-password")
+    sign_in_by_form(tab, form.person, "a-password")
     expect tab.is_visible("Sign out") and not is_stored(tab, words)
   })
 }
@@ -108,7 +108,7 @@ test "the slate works on a device that can't store it" {
 
 test "an example that's accepted as the child leaves is gone from the slate" {
   play(() => {
-    tab = fill_in(:slate)
+    tab = tab_with_unsaved(:slate)
     tab.set_network(:late_reply(1500ms))
     tab.click("Teach Pip")
     wait(600ms)

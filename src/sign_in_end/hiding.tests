@@ -1,12 +1,12 @@
 // A page that's left open shows only the way in once its sign-in ends, whatever the network does.
 import test_server { NetworkMode, every_time }
-import test_tabs { BrowserTab, css, open_tab }
+import test_tabs { css, open_tab }
 import server/scenarios { becomes_true, kill, start, wait }
 import ../account
 import ../main { play }
-import ../support/accounts { id_of, invited, sign_in_by_form, signed_in }
-import ../support/class { dragon_of, set_homework, with_dragon }
-import ../support/forms { entries }
+import ../support/accounts { invited, sign_in_by_form, signed_in }
+import ../support/class { dragon_of, set_up_class, with_dragon }
+import ../support/forms { Form, entries, fill_in }
 import ../support/pages { fill_slate, shows_any, teach_pip }
 import ../support/way_in { expect_only_sign_in, left_showing, wait_until }
 
@@ -189,14 +189,6 @@ const screens: [(Str, Str, Str)] = [
   ("admin", "/people", "people/list account/is_admin"),
 ]
 
-// Returns the address that `pattern` stands for in that class.
-fn set_up_class(pattern: Str) -> Text {
-  _ = (with_dragon("ann", "Pip"), invited("bo"))
-  pattern
-    .replace("ANN", id_of(signed_in("admin"), "ann"))
-    .replace("SHEET", set_homework("Week 1", [(52, 17)]).id)
-}
-
 test "every screen shows only the way in a minute after its sign-in ends, whichever call went astray" {
   set_time_limit(300s)
   (name, pattern, own_calls) = each(screens)
@@ -252,23 +244,6 @@ test "an invitation that's quoted after a reload isn't left under the sign-in fo
   })
 }
 
-// Every form: who fills it in, where, its fields and its button.
-const every_form: [(Str, Str, Str, Str)] = [
-  ("bo", "/", "Your dragon's name=Zog", "Hatch my egg"),
-  ("ann", "/", "Top number=9,Bottom number=4,Answer in the ones=5", "Teach Pip"),
-  ("ann", "/account", "Current password=a-wrong-one,New password=a-better-one", "Change password"),
-  ("ann", "/forgot-password", "Email=ann@example.com", "Send a link"),
-  ("ann", "/reset#a-code", "Password=a-better-one", "Set password"),
-  ("admin", "/class/ANN", "A note for ann=Look at the ones", "Save note"),
-  ("admin", "/homework/new", "Title=For Ann,Top number 1=9,Bottom number 1=4", "Save"),
-  ("admin", "/homework/SHEET", "Title=For Ann", "Save"),
-  ("admin", "/people", "Their name=Annabel,Their email=annabel@example.com", "Invite"),
-]
-
-fn fill_fields(tab: BrowserTab, fields: Str) {
-  for field in fields.split(',') { tab.type(field.cut('=').0, field.cut('=').1 else "") }
-}
-
 // What came between the typing and the loss of the network. Stet has a notice for most of these.
 type Sequel =
   | nothing
@@ -281,19 +256,19 @@ type Sequel =
 
 test "nothing that was typed in any form is left showing, whatever became of it" {
   set_time_limit(300s)
-  (name, pattern, fields, button) = each(every_form)
+  form = each(Form.all)
   play(() => {
-    path = set_up_class(pattern)
-    (client, began) = (signed_in(name), Clock.now())
+    path = set_up_class(form.address)
+    (client, began) = (signed_in(form.person), Clock.now())
     wait_until(began, 119m)
 
     // The last one's save is news to the others, which may take their form away.
     tabs = Sequel.all.map(sequel => {
       tab = client.open_tab(path, browser: sequel.name)
-      fill_fields(tab, fields)
+      fill_in(tab, form)
       wait(1s)
       if sequel is :lost_save | :lost_save_and_reload { tab.set_network(:lost_request(every_time)) }
-      if sequel is :lost_save | :lost_save_and_reload | :save { tab.click(button) }
+      if sequel is :lost_save | :lost_save_and_reload | :save { tab.click(form.button) }
       if sequel is :reload_cut_short {
         tab.set_network(:lost_request(every_time), only: "/_calls/")
       }

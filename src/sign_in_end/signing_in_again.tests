@@ -6,7 +6,7 @@ import ../den
 import ../main { play }
 import ../support/accounts { id_of, sign_in_by_form, signed_in }
 import ../support/class { dragon_of, with_dragon }
-import ../support/forms { Form, entries, fill_in, is_stored }
+import ../support/forms { Form, entries, is_stored, tab_with_unsaved }
 import ../support/pages { fill_slate, says, shows_any, teach_pip }
 import ../support/way_in { expect_only_sign_in, wait_until }
 
@@ -85,12 +85,12 @@ test "every form is as it was left when the same person signs in again" {
   set_time_limit(120s)
   form = each(Form.all)
   play(() => {
-    tab = fill_in(form)
+    tab = tab_with_unsaved(form)
     made = entries(tab)
     wait(119m)  // The clock jumps in a long wait, so the sign-in ends in a short one.
     wait(2m)
     expect_only_sign_in(tab)
-    sign_in_by_form(tab, if form is :egg | :slate { "ann" } else { "admin" }, "a-password")
+    sign_in_by_form(tab, form.person, "a-password")
     wait(2s)
     expect not made.is_empty() and entries(tab) == made
   })

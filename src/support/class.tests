@@ -1,4 +1,5 @@
 // Sets up dragons, levels and homework by calling the server, with no page.
+import calls { Edit }
 import server/scenarios { TestClient, wait }
 import ../../share/levels { Level }
 import ../../share/sheets { Sheet, Title }
@@ -6,6 +7,7 @@ import ../../share/subtraction { Number, Problem, solved }
 import ../classroom
 import ../den { DragonName }
 import ../homework { ListedSheet }
+import ../notes
 import ../summary { Summary }
 import ./accounts { id_of, invited, signed_in }
 
@@ -51,4 +53,13 @@ pub fn set_homework(title: Title, pairs: [(Number, Number)]) -> ListedSheet {
 
 pub fn newest_sheet(reader: TestClient) -> ListedSheet {
   copy reader.send(Server.homework.list())[0]
+}
+
+// Sets up a sheet, Ann with a dragon and a note, and Bo with neither. Returns the address with her id
+// in place of ANN, and the sheet's in place of SHEET.
+pub fn set_up_class(address: Str) -> Text {
+  (_, _, tutor) = (with_dragon("ann", "Pip"), invited("bo"), signed_in("admin"))
+  (ann_id, sheet) = (id_of(tutor, "ann"), set_homework("Week 1", [(52, 17)]))
+  _ = tutor.send(Server.notes.write(ann_id, Edit.of("", "Well done!")))
+  address.replace("ANN", ann_id).replace("SHEET", sheet.id)
 }

@@ -1,45 +1,55 @@
 // Fills in the page's forms, and reads back what's in them.
-import calls { Edit }
 import test_tabs { BrowserTab, TabStorageArea }
-import ../notes
-import ./accounts { id_of, invited, signed_in }
-import ./class { set_homework, with_dragon }
+import ./accounts { signed_in }
+import ./class { set_up_class }
 import ./pages { fill_slate }
 
-pub type Form = egg | slate | new_sheet | edited_sheet | note
+// Every form but the way in, with who fills it in and where, in the class that `set_up_class` makes.
+// `is_kept` says whether all of its typing comes back after a link or a reload.
+pub table Form | person: Str | address: Str | button: Str | is_kept: Bool {
+  egg | "bo" | "/" | "Hatch my egg" | true
+  slate | "ann" | "/" | "Teach Pip" | true
+  new_password | "ann" | "/account" | "Change password" | false
+  reset_link | "ann" | "/forgot-password" | "Send a link" | false
+  reset | "ann" | "/reset#a-code" | "Set password" | false
+  note | "admin" | "/class/ANN" | "Save note" | true
+  new_sheet | "admin" | "/homework/new" | "Save" | true
+  edited_sheet | "admin" | "/homework/SHEET" | "Save" | true
+  invitation | "admin" | "/people" | "Invite" | false
+}
 
-// Returns a tab in which someone has filled in the form, and not saved it.
-pub fn fill_in(form: Form) -> BrowserTab {
-  tutor = signed_in("admin")
+pub fn fill_in(tab: BrowserTab, form: Form) {
   match form {
     :egg => {
-      tab = invited("ann").open_tab("/")
       tab.click("Purple")
-      tab.type("Your dragon's name", "Pip")
-      tab
+      tab.type("Your dragon's name", "Zog")
     }
-    :slate => {
-      tab = with_dragon("ann", "Pip").open_tab("/")
-      fill_slate(tab, 5_403, 107, "52'9'6")
-      tab
+    :slate => fill_slate(tab, 5_403, 107, "52'9'6")
+    :new_password => {
+      tab.type("Current password", "a-wrong-one")
+      tab.type("New password", "a-better-one")
     }
+    :reset_link => tab.type("Email", "ann@example.com")
+    :reset => tab.type("Password", "a-better-one")
+    :note => tab.type("A note for ann", "Look at the ones.")
     :new_sheet | :edited_sheet => {
-      id = if form is :new_sheet { "new" } else { set_homework("Week 1", [(9, 4)]).id }
-      tab = tutor.open_tab("/homework/{id}")
-      tab.type("Title", "Week 2")
+      tab.type("Title", "For Ann")
       tab.click("Suggest problems")
       tab.type("Top number 2", "99")
-      tab
     }
-    :note => {
-      _ = with_dragon("ann", "Pip")
-      id = id_of(tutor, "ann")
-      _ = tutor.send(Server.notes.write(id, Edit.of("", "Well done!")))
-      tab = tutor.open_tab("/class/{id}")
-      tab.type("A note for ann", "Look at the ones.")
-      tab
+    :invitation => {
+      tab.type("Their name", "Annabel")
+      tab.type("Their email", "annabel@example.com")
     }
   }
+}
+
+// Sets up a class, and returns a tab in which someone has filled in the form, and not saved it.
+pub fn tab_with_unsaved(form: Form) -> BrowserTab {
+  address = set_up_class(form.address)
+  tab = signed_in(form.person).open_tab(address)
+  fill_in(tab, form)
+  tab
 }
 
 // The lines of the screen that have a field or a choice, with what's in each.
