@@ -9,7 +9,7 @@ import ./notes
 import ./roles { Role }
 import ./support/accounts { id_of, invited, signed_in }
 import ./support/class { five_cures, set_homework, set_level, with_dragon }
-import ./support/pages { fill_slate }
+import ./support/pages { fill_slate, holds, window_of }
 
 with scenarios, test_tabs
 
@@ -113,13 +113,10 @@ test "the whole of a namesake's address shows at every width, however long it an
   })
 }
 
-// Whether all of it is in a window of this size, below the bar, with no scrolling.
-fn is_in_view(tab: BrowserTab, target: Str, width: Int, height: Int) -> Bool {
+// Whether all of it is in the top half of a window of this size, and below the bar.
+fn is_near_top(tab: BrowserTab, target: Str, width: Int, height: Int) -> Bool {
   (box, bar) = (tab.bounding_box(target), tab.bounding_box(css(".shell > header")))
-  0.0 <= box.x
-    and box.x + box.width <= F64(width)
-    and max(0.0, bar.y + bar.height) <= box.y
-    and box.y + box.height <= F64(height) / 2.0
+  holds(window_of(width, height / 2), box) and bar.y + bar.height <= box.y
 }
 
 test "a child sees whose sign-in it is without scrolling, before and after they hatch an egg" {
@@ -129,13 +126,13 @@ test "a child sees whose sign-in it is without scrolling, before and after they 
     tab = invited("ann", called: name).open_tab("/")
     tab.resize(width, height)
     expect tab.is_visible("Not {name}? Sign out")
-      and is_in_view(tab, css(".not-you b"), width, height)
+      and is_near_top(tab, css(".not-you b"), width, height)
     tab.type("Your dragon's name", "Pip")
     tab.click("Hatch my egg")
     wait(1s)
     expect tab.texts(css("h1")) == ["Pip"]
     expect tab.is_visible("Not {name}? Sign out")
-      and is_in_view(tab, css(".not-you b"), width, height)
+      and is_near_top(tab, css(".not-you b"), width, height)
     expect tab.overflows_horizontally(css(".not-you .name")) == (name != "Ann")
   })
 }
@@ -159,10 +156,7 @@ test "Rub out is inside its card, and its question is on the screen, at every wi
       wait(1s)
       parts = tab.bounding_boxes(css("dialog, dialog h2, dialog p, dialog button"))
       expect parts.size == 5 and not tab.overflows_horizontally(css("dialog"))
-      for part in parts {
-        expect 0.0 <= part.x and part.x + part.width <= F64(width)
-        expect 0.0 <= part.y and part.y + part.height <= 568.0
-      }
+      for part in parts { expect holds(window_of(width, 568), part) }
 
       tab.click("Cancel")
       wait(1s)

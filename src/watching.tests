@@ -1,25 +1,20 @@
 // A child can follow their dragon's working without scrolling. These run in Chromium.
-import test_tabs { BoundingBox, BrowserTab, css }
+import test_tabs { BrowserTab, css }
 import server/scenarios { wait }
 import ../share/methods { Method }
 import ../share/subtraction { Number }
 import ./main { play }
 import ./support/class { dragon_of, set_homework, with_dragon }
+import ./support/pages { holds, window_of }
 
 with scenarios, test_tabs
 
-fn holds(outer: BoundingBox, inner: BoundingBox) -> Bool {
-  outer.x <= inner.x + 0.5
-    and outer.y <= inner.y + 0.5
-    and inner.x + inner.width <= outer.x + outer.width + 0.5
-    and inner.y + inner.height <= outer.y + outer.height + 0.5
-}
-
+const rounding = 0.5  // of a pixel
 const latest_words = ".thought.current, .verdict"
 
 // Those of the sum, the latest words and the buttons that a window of this size cuts off.
 fn out_of_sight(tab: BrowserTab, width: Int, height: Int) -> List<Text> {
-  window = BoundingBox { x: 0.0, y: 0.0, width: F64(width), height: F64(height) }
+  window = window_of(width, height)
   dialog = tab.bounding_box(css("dialog"))
   parts: List<(Text, Text)> = [
     ("dialog .sum", ".desk"),
@@ -30,7 +25,9 @@ fn out_of_sight(tab: BrowserTab, width: Int, height: Int) -> List<Text> {
   parts
     .filter(((part, frame)) => {
       box = tab.bounding_box(css(part))
-      not [window, dialog, tab.bounding_box(css(frame))].all(outer => holds(outer, box))
+      not [window, dialog, tab.bounding_box(css(frame))].all(
+        outer => holds(outer, box, slack: rounding)
+      )
     })
     .map(((part, _)) => copy part)
 }
@@ -118,10 +115,10 @@ test "a child can scroll back to the earlier words, and the next press shows the
     wait(1s)
     for _ in 0..3 { tab.click("Next column") }
     (log, first) = (tab.bounding_box(css("[role=log]")), css(".thought:first-child"))
-    expect not holds(log, tab.bounding_box(first))
+    expect not holds(log, tab.bounding_box(first), slack: rounding)
     tab.scroll_by(css("[role=log]"), 0.0, -500.0)
     wait(1s)
-    expect holds(log, tab.bounding_box(first))
+    expect holds(log, tab.bounding_box(first), slack: rounding)
     tab.click("Is it right?")
     expect out_of_sight(tab, 667, 375) == []
   })

@@ -1,5 +1,5 @@
 // Works the slate, and reads back what a screen shows.
-import test_tabs { BrowserTab, css }
+import test_tabs { BoundingBox, BrowserTab, css }
 import ../../share/subtraction { Number, written }
 
 // Fills in the slate. `answer` is as for `written`.
@@ -30,4 +30,16 @@ pub fn sums(tab: BrowserTab, within: Str) -> List<Text> {
 
 pub fn shows_any(tab: BrowserTab, words: [Str]) -> Bool {
   words.any(word => tab.screen().contains(word))
+}
+
+// Whether all of `inner` is within `outer`, give or take `slack` pixels.
+pub fn holds(outer: BoundingBox, inner: BoundingBox, slack: F64 = 0.0) -> Bool {
+  outer.x <= inner.x + slack
+    and outer.y <= inner.y + slack
+    and inner.x + inner.width <= outer.x + outer.width + slack
+    and inner.y + inner.height <= outer.y + outer.height + slack
+}
+
+pub fn window_of(width: Int, height: Int) -> BoundingBox {
+  BoundingBox { x: 0.0, y: 0.0, width: F64(width), height: F64(height) }
 }
