@@ -19,7 +19,7 @@ pub const muddles: List<Method> = Method.all.filter(method => method is not :cor
 // Whether a dragon with this method is fully grown.
 pub fn Method.is_grown(self) -> Bool { self is :correct }
 
-// What a dragon does in one column. Only the first two are ever right.
+// What a dragon does in one column. The right method only uses the first two.
 pub type Move =
   | takes_away
   | borrows

@@ -1,5 +1,5 @@
-// Who may do what. Queries and mutations get their rows from these functions, and don't test the
-// user themselves.
+// Who may see and change a child's work. Every export reads dragons, notes and levels through this.
+// The tutors' exports also take `Staff`, and people.stet says who may change an account.
 import calls
 import server/backend { User }
 import server/private_rows { Private }
@@ -9,6 +9,7 @@ import ./roles { Role }
 import ./state { NoteText, State }
 
 pub fn is_tutor(user: User) -> Bool { user.role >= Role.tutor.rank() }
+pub fn is_admin(user: User) -> Bool { user.role >= Role.admin.rank() }
 
 // A row's key isn't private, and nor is a count of rows. So ask this before finding a child's.
 fn may_see(user: User, child_id: Str) -> Bool { child_id == user.id or is_tutor(user) }

@@ -15,7 +15,7 @@ import ./support/accounts { id_of, invited, signed_in }
 import ./support/class { set_homework, with_dragon }
 
 // This fails if a user can see or change what's another's, or use what's only for staff. It finds
-// each export by itself. What the app is meant to share is listed here.
+// each export by itself. The list has those that aren't any one user's.
 test "each route keeps users apart" with scenarios {
   set_time_limit(5m)
   access_test.run(play, set_up_users, [
@@ -169,7 +169,7 @@ fn play_a_little(outsider: TestClient) {
   _ = invited("cy")
 }
 
-// List what a lower role may use after `except`, so that a route that's added later is refused too.
+// What a tutor may use follows `except`, so that a route that's added later is refused too.
 const only_for_admins = """
   /_calls/people/* except /_calls/people/list /_calls/people/invite /_calls/people/withdraw
   /_calls/people/set_disabled

@@ -3,7 +3,6 @@ import calls
 import time
 import server/backend { Now, Password, Session, User }
 import ./access
-import ./roles { Role }
 import ./state { database, State }
 
 pub type UserName = state.UserName
@@ -14,7 +13,7 @@ export query my_name(user: User, db: State) -> Text { name_of(db, user.id) }
 
 export query is_tutor(user: User) -> Bool { access.is_tutor(user) }
 export query check_is_tutor(user: User) { access.check_is_tutor(user) }
-export query is_admin(user: User) -> Bool { user.role >= Role.admin.rank() }
+export query is_admin(user: User) -> Bool { access.is_admin(user) }
 
 // Nobody can create their own account. No screen calls this, and it only tells a caller why not.
 export mutation join(

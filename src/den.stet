@@ -37,8 +37,7 @@ export query my_level(user: User, db: State) -> Level {
   access.level(db, user, user.id)
 }
 
-// A child has one dragon to teach at a time. Once it's grown, or while it isn't at their level,
-// they may start again with another.
+// A child may hatch another once their newest dragon is grown, or while it isn't at their level.
 export mutation hatch(user: User, edit db: State, edit tx: Tx, color: Color, name: DragonName) {
   spec count = (old db).newest_number(user.id)
   spec childs_level = (old db).level(user.id)

@@ -1,4 +1,4 @@
-// What staff and admins do to other people's accounts. Each can change those of a lower rank, and
+// What tutors and admins do to other people's accounts. Each can change those of a lower rank, and
 // admins can also demote or disable each other. Nobody can change their own, so an admin is always
 // left.
 //
@@ -16,7 +16,7 @@ import ./roles
 import ./roles { Role }
 import ./state { database, Placement, State }
 
-// If the role went to whoever joined first, a stranger could take over a new server. If no admin
+// A new server has nobody to send an invitation, so its settings add the first admin. If no admin
 // can sign in, a new ADMIN_EMAIL adds another, who can then disable the old ones.
 pub fn add_first_admin() {
   members.add_admin_from_env_with(

@@ -4,7 +4,7 @@ import calls
 
 pub type Role = child | tutor | admin
 
-// The gap is for roles that you add later, since a saved rank can't change its meaning.
+// These are saved, so they can't be renumbered.
 pub table Role.rank(self) -> Int {
   :child => 0
   :tutor => 1

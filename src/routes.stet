@@ -14,7 +14,7 @@ import ./state { database }
 
 pub fn config() -> http.Config {
   http.Config {
-    logged_params: ["id"],  // The log shows each mutation's id, so it mustn't be a secret.
+    logged_params: ["id"],  // The log shows any argument called id, so none may be a secret.
 
     // Each example has a whole dragon saved again. This is for each account, and allows a burst of
     // 100.

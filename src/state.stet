@@ -20,7 +20,7 @@ pub data Placement { level: Level }
 pub data Assignment { sheet: Sheet, set_at: Moment }
 
 pub type State {
-  // By user id. Show these to others, and not email addresses.
+  // By user id. A child is only shown their own, and a tutor everyone's.
   pub names: store.Table<Text, UserName> = store.Table(),
 
   // By the child's id and the dragon's number. A child's first dragon is number 1.
@@ -57,14 +57,13 @@ pub const database = saved_state.Database<State>.new()
 // A classroom's devices are shared, so a sign-in lasts this long whether it's in use or not.
 pub const sign_in_lifetime = 2h
 
-// Users sign in with an email address that they've shown is theirs. Their session is in a cookie.
+// People sign in with an email address, and their session is in a cookie.
 pub const store_options: saved_state.Options = saved_state.Options {
   members: members.Options {
     token_transport: :cookie,
     names: :confirmed_emails,
     lifetime: sign_in_lifetime,
-    // So that an admin who leaves can be removed by another. Any admin can then demote or disable
-    // the rest, so say that in your README.
+    // This lets any admin demote or disable another, so that one who leaves can be removed.
     top_role: Role.admin.rank(),
   },
 }
@@ -74,7 +73,7 @@ pub State is saved_state.Stored {
   keeps_jobs = true
   staff_role = Role.tutor.rank()  // The lowest rank for an export that takes `Staff`.
 
-  // This runs after every change, whichever mutation, job or sign-up made it. If a rule is broken,
+  // This runs after every change, whichever mutation or job made it. If a rule is broken,
   // nothing is saved. state.tests breaks each one on purpose.
   fn rules(before: State, after: State, edit tx: saved_state.Tx) {
     State { names, dragons, homework, notes, levels } = after

@@ -5,7 +5,7 @@ import ../../share/methods { Method }
 
 pub type Mood = curious | puzzled | delighted
 
-// The picture is decoration, since the text beside it always says the same.
+// The picture is decoration, so a screen reader skips it.
 pub view DragonPicture(color: Color, method: Method, level: Level, mood: Mood = :curious) {
   live growth = F64(level.beaten(method)) / F64(level.muddles().size)
   live size = 0.76 + 0.24 * @growth

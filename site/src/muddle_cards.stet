@@ -7,7 +7,7 @@ import ./sum { DragonSum }
 import ./trail { Standing, Stone, standing }
 import ./wording
 
-// A child only sees the muddles that their dragon has beaten, so as not to spoil the hunt.
+// Someone's own notebook only names the muddles that are beaten, so as not to spoil the hunt.
 pub view MuddleBook(dragon: Summary, reader: Reader) {
   <div class="muddle-cards">
     for muddle in dragon.level.muddles() {

@@ -1,4 +1,4 @@
-// The way in. Signing in loads the page afresh, at the same address.
+// The way in. A visitor's sign-in loads the page afresh, at the same address.
 import ../../src/account
 import ./layout { Field }
 import ./sign_in_timer

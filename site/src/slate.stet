@@ -14,7 +14,7 @@ pub view Slate(dragon: Summary, edit fault: Fault?, on.outcome: Outcome, on.ask:
   live work = @kept.value
   live reading = read_problem(@work.top, @work.bottom, dragon.level)
 
-  // Working is for one problem, so it's rubbed out when that changes.
+  // Working is for one problem, so it's wiped when that changes.
   fn set_problem(top: Str, bottom: Str) {
     @kept.set(Work { top, bottom })
     @fault = none
