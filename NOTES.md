@@ -51,6 +51,7 @@ Teaching
 - A 2-digit dragon's list leaves out One and Done (borrows only once) and Magic Nine (turns a 0 into 9). Progress, the trail, the dragon's size and the notebook go by its own list.
 - A muddle that an earlier example rules out is skipped, and counts as beaten. Someone's own notebook only names the muddles that are beaten, but that's a game and not a secret.
 - Letting a dragon try a problem teaches it nothing, and isn't saved. Nor is asking for a clue, or repeating an example that it has accepted.
+- While a dragon works a problem in a short window, its words are beside the sum.
 - A notebook keeps the latest 30 examples that were sent back, and counts them all.
 
 Rubbing out

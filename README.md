@@ -1,116 +1,92 @@
 # Teach the Little Dragon
 
-A tutoring game in which children teach column subtraction to a dragon. The dragon adopts the first method on a short list that fits the worked examples it has been given. Seven of the eight are *muddles*, such as always taking the smaller digit from the larger. A 2-digit dragon only meets five of them.
+This is a web game in which children practice column subtraction by teaching it to a dragon, while their tutor follows along.
 
-- **A child** hatches a dragon, works examples for it on a slate, and watches it do the homework digit by digit. An example that it would have got wrong cures its muddle, and it grows. There are clues for a child who's stuck. They can rub out the notebook's "Nothing new" cards, though the dragon still remembers those examples.
-- **A tutor** gives each child a level of 2, 3 or 4 digits, which their next dragon takes. They set homework, and are told what it gives each level and which muddles it catches. They see every dragon's progress as it happens, who may need help, and whether a child's own slips look like a muddle. They can leave a child a note.
+A dragon adopts the first method on a short list that fits the worked examples it has been given. Seven of the eight methods are *muddles*, such as always taking the smaller digit from the larger. The child watches the dragon do its homework digit by digit, and looks for an example that it would get wrong, since teaching it that one cures the muddle. There are clues for a child who's stuck. A dragon with no muddle left is fully grown.
 
-## Starting it
-It needs Node 22.15 or later.
+Each example gets a card in the dragon's notebook, and the child can rub out the cards that taught it nothing new. The tutor sets the homework, sees who may need help, and can leave a child a note. They also give each child a level of 2, 3 or 4 digits. A 2-digit dragon only meets five of the muddles.
 
-    ADMIN_EMAIL=you@example.com ADMIN_PASSWORD='a long password' stet run --watch
+## Trying it
+You need Stet, and Node 22.15 or later. Start the server in this folder, and it will save its data in data/.
 
-Open http://127.0.0.1:8081, sign in as the tutor, and set some homework. To play, invite a child on the People screen. The mail that would be sent is printed, so open its link in a private window, choose a password and sign in. It also starts with no settings, but nobody can get in until you give those two. A built server also needs SMTP before anyone can be invited, and SMTP=log prints the mail.
+    ADMIN_EMAIL=you@example.com ADMIN_PASSWORD='a long password' stet run
 
-Nobody can create their own account. Tutors invite children, and can disable them. Admins are tutors who also give roles, and can demote or disable each other.
+1. Open http://127.0.0.1:8080, and sign in with that address and password. You're the tutor.
+2. Go to **Homework**, and press **Set homework**. Give it the title "Week 1", and press **Suggest problems** and then **Save**.
+3. Go to **People**, enter the name "Ann" and the email "ann@example.com", and press **Invite**. The server prints the mail instead of sending it. Its link begins with `http://127.0.0.1:8080/reset#`.
+4. Open that link in a private window, where you'll be Ann. Enter "another long one", and press **Set password** and then **Sign in with it**. Sign in as ann@example.com.
+5. Name the dragon "Pip", and press **Hatch my egg**. Pip adds the digits in each column, so its homework reads "0 of 6 right".
+6. Make up the problem 6 − 2, write 4 under the line, and press **Teach Pip**. Pip says "Oh! That little line means take away, not add!" That's Ann's first cure, and the homework now reads "3 of 6 right".
+7. In the tutor's window, go to **Class**. Ann's row shows that Pip's method is now Flip-Flop, with "3 of 6" for homework and 1 example accepted. Press her name to open the notebook, which has the card "Cured Plus Muddle" and suggests 52 − 17 as the next cure.
 
-A classroom's devices are shared, so every sign-in ends after two hours, and a child's screens ask "Not Ann? Sign out". A change of password ends every earlier sign-in, and begins a new one. Where children's names match, a tutor sees their email addresses too.
+Nobody can create their own account, so every child comes in as Ann did. Tutors can also disable a child. Admins, like the one you signed in as, are tutors who can also give roles, and demote or disable each other.
+
+## Limits
+A child can have 25 dragons. A dragon holds 200 examples, and after that only takes one that cures it. Every sign-in ends after two hours, since a classroom's devices are shared. An account can make 20 calls a second, after a burst of 100, and the rest are refused and save nothing.
+
+You may also run into these:
+- A second invitation to an address that hasn't accepted replaces the first one's name and level, with no warning. So brothers and sisters each need an address.
+- An invited child who is disabled and then enabled has to be invited again.
+- A grown 25th dragon still shows "New egg". The child only hears that there are none left when they try to hatch one.
+- A tutor who is made a child still sees their own unsaved note.
+- A tutor sees an address beside children's names that match, but not beside names that only look alike, such as "Sam Lee" with one space and with two.
+- The class table's Homework column sorts by the count, so "5 of 5" ranks below "6 of 11". A search there for "3 digits" can find children at other levels.
 
 ## What's proved
-`stet prove` shows these, for every problem up to 9999 and any run of examples. They're about the server, and the arithmetic that the page uses. Which dragon, level and problem a screen picks, and what it draws and says, are only tested.
+`stet prove` shows the following of the server and the arithmetic, for every problem up to 9999 and any run of examples.
 
-**Marking**
-- Within a dragon's level, every wrong example is sent back and teaches nothing, and no right one is sent back. The marked column is the first that's wrong.
-- The reason that's given is true of that column: it needed a borrow, didn't need one, or has the right borrow and the wrong digit.
-- For an example that fits on the slate, the marked column is on the slate too, and a missing borrow has a Borrow button.
+**Marking.** Within a dragon's level, every wrong example is sent back and teaches nothing, and no right one is sent back. The marked column is the first that's wrong, and the reason that's given is true of it. If the example fits on the slate, so do that column and any Borrow button that it needs.
 
-**Learning**
-- A dragon's method reproduces every example that it has accepted, rubbed out or not, with each digit and borrow, and is the first on its level's list that does.
-- A right example within the dragon's level is accepted, unless it's a repeat or the dragon already holds 200, counting those that are rubbed out. One that the dragon would have got wrong is always accepted, and always cures it.
-- Each muddle makes the mistake that NOTES.md describes, and has a cure. A cured muddle never comes back, and the last method gets every problem right.
-- A muddle's second clue names a kind of problem, and any problem of that kind cures it. That leaves out Plus Muddle's clue, "almost any subtraction".
+**Learning.** A dragon's method is the first on its level's list that reproduces every example it has accepted, with each digit and borrow. A right example within its level that it would have got wrong always cures it. Any other right one there is accepted, unless it's a repeat or the dragon is full. Each muddle makes the mistake that NOTES.md describes, and never comes back once it's cured. The last method gets every problem right. The problem for a muddle's last clue is within the dragon's level and always cures it, so any dragon can be fully grown.
 
-**Levels**
-- An example above a dragon's level is refused, right or wrong, and changes nothing that's saved.
-- A dragon hatches with its child's level, and no call changes it afterwards. A child can hatch an egg just when they have no dragon, or their newest is grown or at another level, up to 25 in all.
-- Any dragon can be fully grown within its level. Its last clue names a problem within that level, and teaching that always cures its muddle. That problem also fits the second clue, for all but Plus Muddle.
-- A level's list leaves out only muddles that get every problem at that level right.
-- When the server accepts a change of level, it saves that for the child, and changes no other child's level and no dragon. That an invitation saves its level is only tested.
-- Given a level, the slate, the homework and "Suggest problems" keep within it, and the suggested problems together catch all of its muddles. A sheet may not have room for them all, and adding them is only tested.
+**Levels and eggs.** A child can hatch an egg just when they have no dragon, or their newest is grown or at another level, up to 25 in all. The dragon takes its child's level, and no call changes that afterwards. An example above it is refused, right or wrong, and nothing is saved or counted. A level's list leaves out only muddles that get all of its problems right.
 
-**Rubbing out**
-- A child can always rub out an example that their own dragon accepted and that cured nothing, even if it's gone already. Any other call to rub out, a tutor's too, is refused and changes nothing that's saved.
-- Rubbing out takes just that example's card. It changes no other card or dragon, and not the method, the cures, the count of tries or when the dragon was last active.
-- No call to the server rubs out a cure from a saved dragon.
-- Teaching a rubbed-out example to the same dragon again brings its card back, in its place, and changes nothing else. But the page only lets a child teach their newest dragon, so they can't get an earlier one's card back.
+**Rubbing out.** A child can always rub out an example that their own dragon accepted and that cured nothing, even if its card has gone already. Any other call to rub out is refused, and saves nothing. Rubbing out takes just that card, and teaching the same dragon the example again brings it back. Neither changes anything else about any dragon.
 
-**What people are shown**
-- The steps that a child watches have the same digits and borrows as the answer that's marked. In the column that's marked wrong, the step shows the dragon's own muddle.
-- Every example since the last cure counts as a try, unless it repeats an accepted one or is above the dragon's level.
-- A muddle is listed as cured just when the dragon had it and an example ruled it out. The other beaten ones are skipped. The notebook has just the accepted examples that aren't rubbed out, in order, each with the muddle that it cured.
-- A child and a tutor can always read that child's notebook. What they're sent has the saved dragon's level, method, examples and counts. The count of accepted examples leaves out those that are rubbed out, which are counted apart.
-- A sheet's score counts just the problems that the dragon works rightly.
-- The muddles that a problem catches are just those that get it wrong. The ones that a sheet misses at a level are just those on that level's list that would get full marks.
+**Homework.** The steps of a dragon's working have the same digits and borrows as the answer that's marked, and show its own muddle in the column that's wrong. Given a level, the homework keeps to the problems within it, and a score counts just those that are worked rightly. The lists of muddles that problems catch and miss are exact. A level's suggested problems are within it, and together catch all of its muddles.
 
-**What's saved**
-- The server lets a child teach any dragon of their own, within its level. Its reply agrees with what it saves, so a child is only told of a cure that's saved.
-- Hatching saves the dragon that was asked for, and changes no other.
-- When the server accepts a change to a sheet or a note, it saves what it tells the tutor, and changes no other sheet or note.
-- No call to the server changes someone else's dragon, or makes a dragon forget an example that it has accepted. A tutor can't change a dragon, and only a tutor can change homework, a note or a level.
+**What's saved and sent.** A child is only told of a cure that's saved. When the server accepts an egg, a level, a sheet or a note, it saves what was asked for or what it replies, and changes no other. A child and a tutor can always read that child's notebook, and are sent the saved dragon's level, method, cures, counts and remaining cards, in order. Every example since the last cure counts as a try, unless it repeats an accepted one or is above the level. Given a list of names, the server finds just those that match another.
 
-**Who is who**
-- A call to join is always refused, before it mails a code or adds anyone. The compiler checks that nothing else uses Stet's sign-up with a password, and that only a tutor's invitation or the first admin's setup adds such an account.
-- Given a list of names, the server finds just those that match another. That matching ignores capitals and spaces at the ends, that the list has the right children, and that each gets the right address, are only tested.
+**Who may do what.** A child can teach any dragon of their own, and nobody else can change it. No call makes a dragon forget an example, or rubs out a cure. Only a tutor can change homework, a note or a level. A call to join is always refused, and the compiler checks that only an invitation or the first admin's setup adds an account with a password.
 
-**Privacy**
-- Another child's name, level, note and dragons, and whether they have any or how many, make no difference to the reply or the refusal that a child gets. That covers reading a name, a level, a dragon, a notebook, a note and the homework, and hatching, teaching and rubbing out, so none of those tells a child of a namesake. src/privacy.stet has the proof.
-- The one function that opens a saved dragon, note or level for a caller does so just for its own child and for tutors. The compiler checks that no other code that runs opens one, apart from the store's rules.
+**Privacy.** Another child's name, level, note and dragons make no difference to the reply or the refusal that a child gets. That covers reading a name, a level, a dragon, a notebook, a note and the homework, and hatching, teaching and rubbing out. One function opens a saved dragon, note or level for a caller, and does so just for its own child and for tutors. The compiler checks that no other code opens one, apart from the store's rules.
+
+**On the page.** A few claims are in the page's own code, and need `stet prove site`. They show that the slate only reads a problem within its level, and that any problem of the kind that a second clue names cures that muddle, as the last clue's does. That leaves out Plus Muddle's second clue, "almost any subtraction".
 
 ### Where the proofs stop
-- They trust Stet's libraries to say who is calling, to refuse a child an export that takes `Staff`, to send a reply as it was returned, and to write a change to disk before replying. package.stet forbids the calls that would discard a change, or skip its proof.
-- The privacy proof covers only the exports that it names, and not the ones for accounts. It says nothing of timing.
-- They're about calls that return. Marking, working a problem, a dragon's lesson, its rubbing out and its summary are also proved not to panic, unless a count overflows 64 bits.
-- They don't say that the server ever accepts a tutor's note, change of level, or edit or removal of a sheet. That's only tested.
-- The claims on a dragon's steps and clues restate its words as arithmetic, and only a reader can tell that the two agree.
-- The store's rules are about this build's changes, and not rows that another build saved.
+The proofs trust Stet's libraries to say who is calling, to refuse a child an export that takes `Staff`, to send a reply as it was returned, and to write a change to disk before replying. They're about this build's changes, and not rows that another build saved. The privacy proof leaves out the calls for accounts, and says nothing of timing.
 
-## What's checked as it runs
-- Only a tutor can set someone else's name. The store checks that at each change.
-- A child's dragons are numbered from 1 with no gaps. That's proved of each change, and checked at a start on another build's rows.
-- A sign-in is at most two hours old. Stet checks that at each call, even for one that an earlier build began.
-- An account makes at most 20 calls a second, after a burst of 100.
-- Numbers, names, notes and sheets are within their limits, and an accepted example is right and within its dragon's level. Each is checked as it's read.
+They're about calls that return, though marking, working a problem, and a dragon's lesson, rubbing out and summary are also proved not to panic, unless a count overflows 64 bits. The claims on a dragon's steps and clues restate its words as arithmetic, and only a reader can tell that the two agree.
+
+Some rules are checked as the program runs instead. These are the age of a sign-in, the rate of calls, that only a tutor sets someone else's name, and the limits on numbers, names, notes and sheets. A saved example is checked to be right and within its level as it's read, and another build's dragons are checked to be numbered with no gaps.
 
 ## What's only tested
-`stet test` covers the rest, mostly with scenes that open the real page against the real server. The ones on layout and double clicks need Chromium, and so does test/lost_script.py, which also needs Python.
-- That the running server agrees with a plain model, and saves what a dragon was taught, once, through lost replies, crashes and several devices at a time.
-- That no route at all gives away another child's work, name, level, note or number of dragons, or that a child has a namesake. These tests find each export by themselves.
-- That only tutors see the class, who is listed in it and as what, and the names and the list of dragons in a notebook. That a visitor sees nothing, and the rest about accounts and invitations.
-- That an open page hides its work, typing and notices when the two hours end, even offline, in the background or after a lost request, and gives them back only to the same person. That a page whose script is lost shows no work.
-- That a marked column always has its advice, and that "Rub out" only promises a card back if the page can bring it back.
-- That no earlier sign-in, or copy of one, works after a change of password, and that the page then keeps the new time.
-- That children and dragons from before there were levels are at 4 digits, and have no card rubbed out.
-- That a tutor's edit is saved as they typed it, and doesn't overwrite another's.
-- All that the page draws and sends, including the marks, the count of muddles beaten, the offer of an egg, which cards have "Rub out" and the question that it asks, who may need help or is ready to move up, which muddles a slip looks like and the dragon's words.
-- That unsaved work outlasts a link or a reload but not a sign-out, and that each screen and the top bar fit from 320 pixels up.
-- That a dragon's sum, its latest words and the buttons are in sight together, in windows from 667 × 375 up.
+`stet test --scripts` covers the rest, mostly with scenes that open the real page against the real server. Some of them need Chromium, and the scripts in test/ need Python.
+
+All that the page draws, says and sends is only tested, including which dragon, level and problem a screen picks. So are the keeping of unsaved work, and the hiding of an open page when its sign-in ends, even offline. Tests also show that each screen, its top bar and its dialogs fit from 320 pixels wide. In windows from 667 × 375 up, they show that the sum that a dragon is working, its latest words and the buttons are in sight together, though earlier words may scroll away.
+
+On the server, accounts, invitations, mail and changes of password are only tested. So are who sees the class and who is listed in it, which names count as matching and whose address goes with each, and the names and the list of dragons in a notebook. Only tests show that an invitation saves its level, and that a tutor's edits are accepted as they were typed and don't overwrite another's.
+
+Other tests compare the running server with a plain model, and put it through lost replies, crashes and several devices at once. They try every route for a leak of another child's data. They also start it on what earlier builds saved, whose children and dragons are at 4 digits if they had no level.
 
 ## Finding your way
-- share/ has the arithmetic, which the server and the page both use. Start with subtraction.stet, methods.stet and levels.stet.
-- src/ is the server. dragon.stet is how a dragon learns, state.stet is what's saved and its rules, and access.stet says who may do what. privacy.stet is only a proof.
-- site/ is the page, which starts in site/src/app.stet.
-- NOTES.md has the rules, and any open question.
+share/ has the arithmetic that the server and the page both use, beginning with subtraction.stet and methods.stet. The server is in src/, where dragon.stet and its parts in dragon/ say how a dragon learns, state.stet says what's saved, and access.stet says who may see it. The page starts in site/src/app.stet. NOTES.md has the rules, and AGENTS.md says how to make a change.
 
-The page uses Stet's look, data table, dialogs, tabs, toasts, avatars and icons. It leaves out extra/sortable, since the order of a sheet's problems changes nothing, tooltips, which a child on a tablet can't hover for, and menus, since every choice fits on the screen or in a plain select. "Rub out" asks with an AlertDialog, since `dialog.confirm` complains if another device rubs out the card first. Sums are drawn by hand, since they aren't tables of records.
+While you work, `stet run --watch` serves the page with each edit at port 8081. A printed link still has 8080, so change that before you open it.
 
-After you change a saved type, run `stet accept`.
+The page uses Stet's look, data table, dialogs, tabs, toasts, avatars and icons. It leaves out extra/sortable, since the order of a sheet's problems changes nothing, tooltips, which a child on a tablet can't hover for, and menus, since every choice fits on the screen or in a plain select. Sums are drawn by hand, since they aren't tables of records.
 
 ## Putting it online
-Stet's pages are experimental, and `stet doc KNOWN.pages` lists their known bugs.
+Stet's support for pages is experimental. Run `stet release`, copy everything in out/ to the server, and start out/main there with the settings below. If that's another kind of machine, add a target such as `--target x86_64-linux-gnu`. For a hosting service, add `--verify` and then run `stet deploy docker`, which writes a Dockerfile.
 
-For a hosting service, run `stet release --verify --target x86_64-linux-gnu` and then `stet deploy docker`, which adds a Dockerfile and out/backup. Ship everything in out/, and give it these settings. `stet doc DEPLOY BACKUPS` has the rest.
-- HOST=0.0.0.0 serves other machines, and PORT is 8080 by default. HOSTS lists the names that people call it by, separated by commas, such as notes.example.com or a router's nas.lan or nas.fritz.box. The server refuses any other, apart from an address or a local name such as localhost.
-- STET_BEHIND_PROXY=https says that a proxy in front of it handles TLS. With no proxy, as on a local network, set it to `none`. Passwords and cookies then travel unencrypted.
-- DATA is the folder that it saves in, which has to be on a disk that lasts. After the first start, set DATA_THERE=1, so that it won't start empty if that disk is missing. Back it up with `out/backup --from FOLDER --to NEW_FOLDER`, and never with cp.
-- ADMIN_EMAIL and ADMIN_PASSWORD add an admin, who is the first tutor. Use an address that's yours, since its mail can reset the password. If no admin can sign in, a new address adds another.
-- SMTP is the mail relay's HOST:PORT, and SMTP_LOGIN is user:password@HOST if it needs a login. MAIL_FROM is the sender's address, and SITE_URL is where a mail's links lead.
+| Setting | What it does |
+|-|-|
+| ADMIN_EMAIL, ADMIN_PASSWORD | These add the first admin, and nobody can get in without them. Use your own address, since its mail can reset the password. If no admin can sign in, a new address adds another. |
+| SMTP, SMTP_LOGIN | SMTP is the mail relay's HOST:PORT, or `log` to print each mail. SMTP_LOGIN is user:password@HOST, if the relay needs one. Without mail, nobody can be invited or reset a password. |
+| MAIL_FROM, SITE_URL | These are the sender's address, and where a mail's link leads. |
+| HOST, PORT | HOST=0.0.0.0 serves other machines. PORT is 8080 unless you set it. |
+| HOSTS | This lists the names that people call the server by, separated by commas, such as dragon.example.com. It refuses any other, apart from an address or a local name such as localhost. |
+| STET_BEHIND_PROXY | Set this to `https` if a proxy in front handles TLS. With no proxy, set it to `none`, and passwords and cookies then travel unencrypted. |
+| DATA, DATA_THERE | DATA is the folder that it saves in, which has to be on a disk that lasts. After the first start, set DATA_THERE=1, so that it won't start empty if that disk is missing. |
+
+Back the data up with `out/backup --from FOLDER --to NEW_FOLDER`, and never with cp. `stet deploy docker` and `stet deploy backup` both write that program.
