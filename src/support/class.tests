@@ -55,8 +55,8 @@ pub fn newest_sheet(reader: TestClient) -> ListedSheet {
   copy reader.send(Server.homework.list())[0]
 }
 
-// Sets up a sheet, Ann with a dragon and a note, and Bo with neither. Returns the address with her id
-// in place of ANN, and the sheet's in place of SHEET.
+// Sets up a sheet, Ann with a dragon and a note, and Bo with neither. Returns the address with her
+// id in place of ANN, and the sheet's in place of SHEET.
 pub fn set_up_class(address: Str) -> Text {
   (_, _, tutor) = (with_dragon("ann", "Pip"), invited("bo"), signed_in("admin"))
   (ann_id, sheet) = (id_of(tutor, "ann"), set_homework("Week 1", [(52, 17)]))

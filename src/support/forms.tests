@@ -4,18 +4,18 @@ import ./accounts { signed_in }
 import ./class { set_up_class }
 import ./pages { fill_slate }
 
-// Every form but the way in, with who fills it in and where, in the class that `set_up_class` makes.
-// `is_kept` says whether all of its typing comes back after a link or a reload.
-pub table Form | person: Str | address: Str | button: Str | is_kept: Bool {
-  egg | "bo" | "/" | "Hatch my egg" | true
-  slate | "ann" | "/" | "Teach Pip" | true
-  new_password | "ann" | "/account" | "Change password" | false
-  reset_link | "ann" | "/forgot-password" | "Send a link" | false
-  reset | "ann" | "/reset#a-code" | "Set password" | false
-  note | "admin" | "/class/ANN" | "Save note" | true
-  new_sheet | "admin" | "/homework/new" | "Save" | true
-  edited_sheet | "admin" | "/homework/SHEET" | "Save" | true
-  invitation | "admin" | "/people" | "Invite" | false
+// Every form but the way in, with who fills it in and where, in the class that `set_up_class`
+// makes. `is_kept` says whether all of its typing comes back after a link or a reload.
+pub table Form | person: Str | address: Str       | button: Str       | is_kept: Bool {
+  egg          | "bo"        | "/"                | "Hatch my egg"    | true
+  slate        | "ann"       | "/"                | "Teach Pip"       | true
+  new_password | "ann"       | "/account"         | "Change password" | false
+  reset_link   | "ann"       | "/forgot-password" | "Send a link"     | false
+  reset        | "ann"       | "/reset#a-code"    | "Set password"    | false
+  note         | "admin"     | "/class/ANN"       | "Save note"       | true
+  new_sheet    | "admin"     | "/homework/new"    | "Save"            | true
+  edited_sheet | "admin"     | "/homework/SHEET"  | "Save"            | true
+  invitation   | "admin"     | "/people"          | "Invite"          | false
 }
 
 pub fn fill_in(tab: BrowserTab, form: Form) {

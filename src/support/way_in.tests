@@ -21,7 +21,9 @@ fn lines_of_way_in(reason: Str) -> List<Text> {
 }
 
 // The first line of a screen is its address.
-fn lines_showing(tab: BrowserTab) -> List<Text> { tab.screen().lines()[1..].map(line => Text(line)) }
+fn lines_showing(tab: BrowserTab) -> List<Text> {
+  tab.screen().lines()[1..].map(line => Text(line))
+}
 
 pub fn expect_only_sign_in(tab: BrowserTab) {
   expect tab.title() == "Sign in again"
