@@ -20,7 +20,8 @@ Who may do what
 
 Sign-ins
 - Every sign-in ends two hours after it began, in use or not, or at a change of password if that's sooner. Neither it nor a copy of it can then see or change anything.
-- By a minute after a sign-in ends, an open page shows nothing of anyone's name, work or typing, whatever the network has done. Only the server can tell a page that its sign-in was ended early, so until it hears, it goes by the two hours.
+- By a minute after a sign-in ends, an open page shows nothing of anyone's name, work or typing, whatever the network has done. Only the server can tell a page that its sign-in was ended early, so until it hears, it goes by the two hours. Whoever signs in next sees only what's theirs to see.
+- Someone who signs in again while the server can be reached gets a working page, and never a blank one.
 
 ## Other rules
 Accounts
@@ -34,7 +35,8 @@ Shared devices
 - The screens for hatching and teaching say "Not Ann? Sign out" near the top, with the child's own name, which is cut short if it doesn't fit.
 - Whoever changes their password carries on with a new sign-in, and a new two hours.
 - A page shows no work until it has heard how long its sign-in has left. If it can't find out, it shows the way in with "This page can't reach the server.", and carries on by itself once it can. If its script is lost, it only offers a reload.
-- When a sign-in ends, the page asks for another. It hides whichever screen was open, even one for an error or a forgotten password, and any notices. If the same person signs in there, all is as they left it.
+- When a sign-in ends, the page asks for another. It hides whichever screen was open, even one for an error or a forgotten password, and any notices.
+- If the same person signs in again, there or in another tab, the page shows what belongs at its address, with no reload, wherever Back or Forward has taken it. Their slate, sheet or note is as they left it, and the page goes by the new sign-in's two hours.
 - What's on the slate outlasts a link or a reload in that tab, though its mark doesn't. A tutor's unsaved sheet or note is kept on the device too. They're all erased by a sign-out, by someone else's sign-in, or by a reload once the sign-in has ended.
 
 Levels and eggs

@@ -175,7 +175,7 @@ test "an error page that's offline shows only the way in once its sign-in ends" 
 }
 
 // Every screen that needs a sign-in, with who can open it and the calls that it makes as it opens.
-const screens: [(Str, Str, Str)] = [
+pub const screens: [(Str, Str, Str)] = [
   ("ann", "/", "account/my_name account/is_tutor den/mine den/my_level homework/list notes/mine"),
   ("ann", "/egg", "account/my_name"),
   ("ann", "/notebook", "notebook/read"),
