@@ -13,6 +13,7 @@ import ./notebook_screen
 import ./people_screen
 import ./reset_screens
 import ./sheet_editor
+import ./sign_in_timer
 import ./welcome { Welcome }
 
 // A classroom's devices are shared, and a tutor's draft of a note is private.
@@ -21,8 +22,8 @@ const config = site.Config { erase_unsent_at_sign_out: true }
 // This takes a screen's place if there's no such address, or if a query that the screen awaits is
 // refused.
 view ErrorPage(error: CallError) at else in Layout {
-  // If a session has just ended, the layout is already offering a sign-in.
-  live is_visitor = error.kind is :signed_out and not Server.session_ended
+  // If a sign-in has ended here, it's the layout that offers another.
+  live is_visitor = error.kind is :signed_out and not sign_in_timer.has_had_sign_in
 
   if @is_visitor {
     <Welcome/>

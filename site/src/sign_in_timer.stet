@@ -17,6 +17,10 @@ pub live phase: Phase = match @timer {
   :run_out => :ended
 }
 
+// Once this is true it stays so, and the page is never a visitor's. A refusal can't tell the two
+// apart, since one from the last sign-in stays on the screen until the next one's answers come.
+pub live has_had_sign_in = @phase is :signed_in | :ended
+
 type Timer = unset | unanswered | running(until: Moment) | run_out
 
 var is_started = false
@@ -30,8 +34,8 @@ pub fn start() { @is_started = true }
 // Call this when the page has been given a new sign-in in place of one that hadn't ended.
 pub fn start_again() { ask_time_left.restart() }
 
-// Call this once the server has said that the page is a visitor's, so that it has nothing to ask or
-// hide. That's for good, since a sign-in loads the page afresh.
+// Call this once the page is known to be a visitor's, so that it has nothing to ask or hide. That's
+// for good, since a visitor's sign-in loads the page afresh.
 pub fn stand_down() {
   @is_started = false
   @timer = :unset
@@ -72,6 +76,14 @@ task keep_time {
   :running(deadline) = @timer else return
   await sleep_until(deadline)
   @timer = :run_out
+}
+
+// A sign-in may end before the page has heard its time, and the server's word lasts only until the
+// next one begins.
+task remember_end {
+  run while Server.session_ended
+
+  if @timer is :unset | :unanswered { @timer = :run_out }
 }
 
 // One long sleep would stand still while the device slept.
