@@ -61,9 +61,9 @@ They're about calls that return, though marking, working a problem, and a dragon
 Some rules are checked as the program runs instead. These are the age of a sign-in, the rate of calls, that only a tutor sets someone else's name, and the limits on numbers, names, notes and sheets. A saved example is checked to be right and within its level as it's read, and another build's dragons are checked to be numbered with no gaps.
 
 ## What's only tested
-`stet test --scripts` covers the rest, mostly with scenes that open the real page against the real server. Some of them need Chromium, and the scripts in test/ need Python.
+`stet test --thorough --scripts` covers the rest, mostly with scenes that open the real page against the real server. Some of them need Chromium, and the scripts in test/ need Python. Without `--thorough` the scripts get a development build, which prints its mail, so test/no_mail.py fails.
 
-All that the page draws, says and sends is only tested, including which dragon, level and problem a screen picks. So are the keeping of unsaved work, and the hiding of an open page when its sign-in ends, even offline. Tests also show that each screen, its top bar and its dialogs fit from 320 pixels wide. In windows from 667 × 375 up, they show that the sum that a dragon is working, its latest words and the buttons are in sight together, though earlier words may scroll away.
+All that the page draws, says and sends is only tested, including which dragon, level and problem a screen picks. So are the keeping of unsaved work, the hiding of an open page when its sign-in ends, even offline, and its return at the next sign-in, after Back or Forward too. Tests also show that each screen, its top bar and its dialogs fit from 320 pixels wide. In windows from 667 × 375 up, they show that the sum that a dragon is working, its latest words and the buttons are in sight together, though earlier words may scroll away.
 
 On the server, accounts, invitations, mail and changes of password are only tested. So are who sees the class and who is listed in it, which names count as matching and whose address goes with each, and the names and the list of dragons in a notebook. Only tests show that an invitation saves its level, and that a tutor's edits are accepted as they were typed and don't overwrite another's.
 
